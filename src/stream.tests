@@ -1,0 +1,49 @@
+fn stream_along(route: Str) -> Stream {
+  Stream(20.0, 100.0, json.decode_strict<List<WrittenStep>>(route), ["A", "B", "C", "D"])
+}
+
+const forked =
+  `["A", {"split": [{"share": 0.25, "route": ["B"]}, {"share": 0.75, "route": ["C"]}]}, "D"]`
+
+test "each branch carries its share of the flow" {
+  expect stream_along(forked).visits().map(visit => (visit.unit, visit.heat_rate))
+    == [(0, 100.0), (1, 25.0), (2, 75.0), (3, 100.0)]
+}
+
+test "branches start at one temperature, and mix by their shares" {
+  gains = [100.0, 200.0, 300.0, 400.0]
+  var rises = [0.0; 4]
+  expect stream_along(forked).follow(1.0, edit rises, unit => gains[unit]) == 10.0
+  expect rises == [0.0, 1.0, 1.0, 6.0]
+  expect stream_along(forked).follow(0.5, edit rises, unit => gains[unit]) == 20.0
+}
+
+test "splits nest, and a branch may be a bare pipe" {
+  inner = `{"split": [{"share": 0.5, "route": ["A"]}, {"share": 0.5, "route": []}]}`
+  nested = stream_along(
+    `[{"split": [{"share": 0.5, "route": [`
+      + inner
+      + `, "B"]},`
+      + `{"share": 0.5, "route": ["C"]}]}]`
+  )
+  var rises = [0.0; 4]
+  expect nested.follow(1.0, edit rises, _ => 100.0) == 3.0
+  expect rises == [0.0, 2.0, 0.0, 0.0]
+}
+
+test "rounded shares lose no heat" {
+  thirds = stream_along(
+    `[{"split": [{"share": 0.333, "route": ["A"]},` + `{"share": 0.666, "route": ["B"]}]}, "C"]`
+  )
+  var rises = [0.0; 4]
+  expect thirds.follow(1.0, edit rises, _ => 100.0).is_near(3.0, 1e-12)
+  expect thirds.visits()[0].heat_rate.is_near(100.0 / 3.0, 1e-12)
+}
+
+test "a route with an unknown unit or missing flow is refused" {
+  expect stream_along(`["A", "Z"]`) fails RouteError.unknown_unit("Z")
+  expect stream_along(
+    `[{"split": [{"share": 0.5, "route": ["A"]}]}]`
+  ) fails RouteError.uneven_shares(_)
+  expect stream_along(`[{"split": []}]`) fails RouteError.uneven_shares(_)
+}
