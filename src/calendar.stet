@@ -1,0 +1,161 @@
+// A cleaning calendar, which can't be made to break the plant's rules.
+//
+// Days are numbered from 0, the first day of the planning period.
+
+pub type Length = Int where it >= 1, "must be at least 1"
+
+// The days from `start` up to `end`, which isn't one of them.
+pub data Span { start: Int, end: Int }
+
+pub fn Span.covers(self, day: Int) -> Bool { @start <= day < @end }
+
+// What it takes to clean one unit.
+pub data Job { days: Length, has_bypass: Bool }
+
+// There's one job for each unit. Shutdowns may touch or overlap, and be in any order.
+pub data Rules { days: Size, crews: Size, jobs: List<Job>, shutdowns: List<Span> }
+
+pub fn Rules.is_shut_down(self, day: Int) -> Bool {
+  claim result == any shutdown in @shutdowns { shutdown.start <= day < shutdown.end }
+
+  @shutdowns.any(shutdown => shutdown.covers(day))
+}
+
+pub data Cleaning { unit: Size, span: Span }
+
+pub table Refusal | message: Str {
+  outside_period  | "it doesn't fit inside the planning period"
+  needs_shutdown  | "the unit has no bypass, so every day of it must be in a listed shutdown"
+  already_out     | "the unit is already being cleaned then"
+  no_crew         | "no crew is free on every day of it"
+}
+
+// The cleanings are in no particular order.
+pub type Calendar { pub readonly rules: Rules, pub readonly cleanings: List<Cleaning> }
+  // Each cleaning takes its full number of days, all of them within the period.
+  claim every cleaning in @cleanings { is_complete(@rules, cleaning) }
+  // A unit without a bypass is cleaned only during a listed shutdown.
+  claim every cleaning in @cleanings { spares_production(@rules, cleaning) }
+  // Simultaneous cleanings never outnumber the crews.
+  claim every day: Int { crews_at_work(@cleanings, day) <= @rules.crews }
+  // No unit is cleaned twice at once.
+  claim every i, a in @cleanings {
+    every j, b in @cleanings {
+      if i != j { not clash(a, b) }
+    }
+  }
+
+spec fn is_complete(rules: Rules, cleaning: Cleaning) -> Bool {
+  cleaning.unit < rules.jobs.size
+    and 0 <= cleaning.span.start
+    and cleaning.span.end <= rules.days
+    and cleaning.span.end - cleaning.span.start == rules.jobs[cleaning.unit].days
+}
+
+spec fn spares_production(rules: Rules, cleaning: Cleaning) -> Bool {
+  (cleaning.unit < rules.jobs.size and rules.jobs[cleaning.unit].has_bypass)
+    or every day in cleaning.span.start..cleaning.span.end {
+      any shutdown in rules.shutdowns { shutdown.start <= day < shutdown.end }
+    }
+}
+
+spec fn crews_at_work(cleanings: [Cleaning], day: Int) -> Int {
+  cleanings.count(cleaning => cleaning.span.start <= day < cleaning.span.end)
+}
+
+spec fn clash(a: Cleaning, b: Cleaning) -> Bool {
+  a.unit == b.unit and a.span.start < b.span.end and b.span.start < a.span.end
+}
+
+spec fn has_room(calendar: Calendar, unit: Size, start: Int) -> Bool {
+  job = calendar.rules.jobs.get(unit) else return false
+  end = start + job.days
+  0 <= start and end <= calendar.rules.days and every day in start..end {
+    (job.has_bypass
+        or any shutdown in calendar.rules.shutdowns { shutdown.start <= day < shutdown.end })
+      and crews_at_work(calendar.cleanings, day) < calendar.rules.crews
+      and not is_being_cleaned(calendar.cleanings, unit, day)
+  }
+}
+
+spec fn is_being_cleaned(cleanings: [Cleaning], unit: Int, day: Int) -> Bool {
+  any cleaning in cleanings {
+    cleaning.unit == unit and cleaning.span.start <= day < cleaning.span.end
+  }
+}
+
+pub fn Calendar.new(take rules: Rules) -> Calendar { Calendar { rules, cleanings: [] } }
+
+// Returns the reason why the unit's cleaning can't start on that day, if there is one.
+fn Calendar.refusal(self, unit: Size, start: Int) -> Refusal? {
+  require unit < @rules.jobs.size
+
+  job = @rules.jobs[unit]
+  if start < 0 or start > @rules.days - job.days { return :outside_period }
+
+  end = start + job.days
+  if not job.has_bypass {
+    for day in start..end {
+      if not @rules.is_shut_down(day) { return :needs_shutdown }
+    }
+  }
+
+  if @cleanings.any(
+    other => other.unit == unit and other.span.start < end and start < other.span.end
+  ) {
+    return :already_out
+  }
+
+  for day in start..end {
+    if @cleanings.count(other => other.span.covers(day)) >= @rules.crews { return :no_crew }
+  }
+
+  none
+}
+
+// Adds a cleaning, or leaves the calendar as it was and says why not.
+pub fn Calendar.book(edit self, unit: Size, start: Int) -> Refusal? {
+  require unit < @rules.jobs.size
+
+  // A cleaning is refused only if it would break a rule.
+  claim (result is none) == has_room(old self, unit, start)
+  claim @rules == old @rules
+  claim if result is none {
+    @cleanings.size == (old @cleanings).size + 1
+      and (old @cleanings).is_prefix_of(@cleanings)
+      and @cleanings.last() is some(added)
+      and added.unit == unit
+      and added.span.start == start
+  } else {
+    @cleanings == old @cleanings
+  }
+
+  if @refusal(unit, start) is some(reason) { return reason }
+  @cleanings.push(Cleaning { unit, span: Span { start, end: start + @rules.jobs[unit].days } })
+  none
+}
+
+pub fn Calendar.cancel(edit self, at: Size) -> Cleaning {
+  require at < @cleanings.size
+
+  @cleanings.remove(at)
+}
+
+// Returns, for each unit, whether it's out of service that day.
+pub fn Calendar.units_out(self, day: Int) -> List<Bool> {
+  claim result.size == @rules.jobs.size
+  claim every unit, out in result { out == is_being_cleaned(@cleanings, unit, day) }
+
+  var is_out = List.filled(@rules.jobs.size, false)
+  for cleaning in @cleanings {
+    if cleaning.span.covers(day) { is_out[cleaning.unit] = true }
+  }
+
+  is_out
+}
+
+pub fn Calendar.in_order(self) -> List<Cleaning> {
+  claim is_permutation(result, @cleanings)
+
+  @cleanings.sorted_by(cleaning => (cleaning.span.start, cleaning.unit))
+}

@@ -1,0 +1,58 @@
+// Units 0 and 1 have bypasses, and unit 2 has none. The shutdowns are days 10 to 15, and day 25.
+fn empty_month(crews: Size) -> Calendar {
+  Calendar(Rules {
+    days: 30,
+    crews,
+    jobs: [
+      Job { days: 3, has_bypass: true },
+      Job { days: 5, has_bypass: true },
+      Job { days: 4, has_bypass: false },
+    ],
+    shutdowns: [
+      Span { start: 25, end: 26 },
+      Span { start: 13, end: 16 },
+      Span { start: 10, end: 13 },
+    ],
+  })
+}
+
+test "a unit without a bypass fits only inside shutdowns, even two that touch" {
+  start = each(-1..31)
+  var calendar = empty_month(1)
+  expect (calendar.book(2, start) is none) == (10 <= start <= 12)
+}
+
+test "a cleaning is never cut short by the end of the period" {
+  var calendar = empty_month(1)
+  expect calendar.book(0, each(-1, 28, Int.max_value(), Int.min_value())) == :outside_period
+  expect calendar.book(0, 27) is none
+}
+
+test "a crew is free the day after it finishes" {
+  var calendar = empty_month(1)
+  expect calendar.book(0, 5) is none
+  expect calendar.book(1, each(1, 4, 7)) == :no_crew
+  expect calendar.book(1, each(0, 8)) is none
+}
+
+test "two crews clean two units at once, but not one unit twice, nor three" {
+  var calendar = empty_month(2)
+  expect calendar.book(0, 10) is none
+  expect calendar.book(0, 12) == :already_out
+  expect calendar.book(1, 10) is none
+  expect calendar.book(2, 12) == :no_crew
+  expect calendar.cancel(0).unit == 0
+  expect calendar.book(2, 12) is none
+}
+
+test "with no crew nothing is cleaned" {
+  var calendar = empty_month(0)
+  expect calendar.book(0, 0) == :no_crew
+}
+
+test "a unit is out on each day of its cleaning, and on no other" {
+  var calendar = empty_month(1)
+  expect calendar.book(1, 3) is none
+  day = each(0..10)
+  expect calendar.units_out(day) == [false, 3 <= day <= 7, false]
+}
