@@ -1,0 +1,176 @@
+// The plant that the specialists describe, and the reading and checking of its file.
+import format
+import json { Json }
+import time { Date }
+import ./calendar { Job, Length, Rules, Span }
+import ./exchanger { Celsius, Exchanger, NonNegative, Positive }
+import ./stream { Stream, WrittenStep }
+
+type Name = Text
+  where not it.is_empty() and it == it.trim() and not it.chars.any(c => c.is_unsafe_to_print()),
+    "must be printable text with no spaces around it"
+
+type Efficiency = F64 where 0.0 < it <= 1.0, "must be above 0 and at most 1"
+
+// Both dates are included.
+pub data Period { first: Date, last: Date } where first <= last, "can't end before it begins"
+
+pub fn Period.day_of(self, date: Date) -> Int { time.days_between(@first, date) }
+
+pub fn Period.date_of(self, day: Int) -> Date {
+  @first.plus_days(day) else panic("only the days of the period are shown")
+}
+
+fn Period.span_of(self, other: Period) -> Span {
+  Span { start: @day_of(other.first), end: @day_of(other.last) + 1 }
+}
+
+// The capacity is the heat that the crude can absorb, and not the fuel that's fired.
+pub data Furnace {
+  outlet_c: Celsius,
+  capacity_mw: Positive,
+  efficiency: Efficiency,
+  fuel_price_per_mwh: NonNegative,
+}
+
+data WrittenStream {
+  name: Text = "",
+  flow_kg_s: Positive,
+  heat_capacity_kj_kg_k: Positive,
+  inlet_c: Celsius,
+  route: List<WrittenStep>,
+}
+
+data WrittenUnit {
+  name: Name,
+  exchanger: format.Flat<Exchanger>,
+  deposit_m2k_w: NonNegative = 0.0,
+  has_bypass: Bool,
+  cleaning_days: Length,
+  cleaning_cost: Size,
+}
+
+data WrittenPlant is Json {
+  period: Period,
+  crews: Size,
+  shutdowns: List<Period> = [],
+  furnace: Furnace,
+  margin_per_tonne: NonNegative,
+  crude: WrittenStream,
+  hot_streams: List<WrittenStream>,
+  units: List<WrittenUnit>,
+}
+
+// The heat rates are those through this unit at full throughput. `hot_stream` is a position in the
+// plant's `hot_streams`.
+pub data Unit {
+  name: Text,
+  exchanger: Exchanger,
+  first_deposit: F64,
+  cleaning_cost: Int,
+  crude_rate: F64,
+  hot_rate: F64,
+  hot_stream: Size,
+}
+
+// Every unit is on the crude's route once, and on one hot stream's route once.
+pub type Plant {
+  pub readonly period: Period,
+  pub readonly rules: Rules,
+  pub readonly furnace: Furnace,
+  pub readonly margin_per_tonne: F64,
+  pub readonly crude_kg_s: F64,
+  pub readonly crude: Stream,
+  pub readonly hot_streams: List<Stream>,
+  pub readonly units: List<Unit>,
+}
+
+pub data Invalid { message: Text }
+
+pub fn parse(source: [u8]) -> Plant {
+  written = json.decode_strict<WrittenPlant>(source, accepts_non_finite: false) catch e {
+    fail Invalid { message: "{e}" }
+  }
+
+  names = unit_names(written.units)
+  crude = connect(written.crude, "crude", names)
+  var hot_streams = List<Stream>()
+  for at, hot in written.hot_streams { hot_streams.push(connect(hot, "hot_streams[{at}]", names)) }
+
+  var units = List<Unit>()
+  for at, unit in written.units {
+    (_, crude_rate) = only_visit([crude], at, unit.name, "the crude's route")
+    (hot_stream, hot_rate) = only_visit(hot_streams, at, unit.name, "the hot streams' routes")
+    units.push(Unit {
+      name: unit.name,
+      exchanger: unit.exchanger.value,
+      first_deposit: unit.deposit_m2k_w,
+      cleaning_cost: unit.cleaning_cost,
+      crude_rate,
+      hot_rate,
+      hot_stream,
+    })
+  }
+
+  Plant {
+    period: written.period,
+    rules: cleaning_rules(written),
+    furnace: written.furnace,
+    margin_per_tonne: written.margin_per_tonne,
+    crude_kg_s: written.crude.flow_kg_s,
+    crude,
+    hot_streams,
+    units,
+  }
+}
+
+fn unit_names(units: [WrittenUnit]) -> List<Text> {
+  if units.is_empty() {
+    fail Invalid { message: "units: there must be at least one" }
+  }
+
+  var names = List<Text>()
+  for unit in units {
+    if names.has(unit.name) { fail Invalid { message: "units: two are named {unit.name}" } }
+    names.push(unit.name)
+  }
+
+  names
+}
+
+fn connect(written: WrittenStream, path: Str, names: [Text]) -> Stream {
+  heat_rate = written.flow_kg_s * written.heat_capacity_kj_kg_k * 1000.0
+  Stream(written.inlet_c, heat_rate, written.route, names) catch e {
+    problem = match e {
+      :unknown_unit(name) => "no unit is named {name}"
+      :uneven_shares(total) => "the shares of a split add up to {total.to_fixed(3)}, and not to 1"
+    }
+
+    fail Invalid { message: "{path}.route: {problem}" }
+  }
+}
+
+// Returns which of the streams passes through the unit, and at what heat rate.
+fn only_visit(streams: [Stream], unit: Size, name: Str, routes: Str) -> (Size, F64) {
+  var found = List<(Size, F64)>()
+  for at, each_stream in streams {
+    for visit in each_stream.visits() {
+      if visit.unit == unit { found.push((at, visit.heat_rate)) }
+    }
+  }
+
+  [only] = found else fail Invalid {
+    message: "{name} must be on {routes} once, but is there {found.size} times",
+  }
+
+  only
+}
+
+fn cleaning_rules(written: WrittenPlant) -> Rules {
+  Rules {
+    days: written.period.span_of(written.period).end,
+    crews: written.crews,
+    jobs: written.units.map(unit => Job { days: unit.cleaning_days, has_bypass: unit.has_bypass }),
+    shutdowns: written.shutdowns.map(shutdown => written.period.span_of(shutdown)),
+  }
+}

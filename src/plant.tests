@@ -1,0 +1,53 @@
+import ./samples
+
+fn complaint(from: Str, to: Str) -> Text {
+  _ = samples.pair_with([(from, to)]) catch e { return e.message }
+  "accepted"
+}
+
+test "dates become day numbers, with both ends included" {
+  pair = parse(samples.pair)
+  expect pair.rules == Rules {
+    days: 60,
+    crews: 1,
+    jobs: [Job { days: 3, has_bypass: false }, Job { days: 2, has_bypass: true }],
+    shutdowns: [Span { start: 30, end: 34 }],
+  }
+
+  expect pair.period.date_of(59) == pair.period.last
+}
+
+test "a unit knows the streams that pass through it" {
+  unit = parse(samples.refinery).units[4]
+  expect unit.name == "E4B" and unit.hot_stream == 2
+  expect unit.crude_rate.is_near(0.45 * 125.0 * 2300.0, 1e-6)
+  expect unit.hot_rate.is_near(55.0 * 2600.0, 1e-6)
+}
+
+test "wrong connections are refused" {
+  expect complaint(`["A", "B"]`, `["A"]`)
+    == "B must be on the crude's route once, but is there 0 times"
+  expect complaint(`["B", "A"]`, `["B", "A", "B"]`)
+    == "B must be on the hot streams' routes once, but is there 2 times"
+  expect complaint(`["B", "A"]`, `["B", "C"]`) == "hot_streams[0].route: no unit is named C"
+  expect complaint(`["A", "B"]`, `[{"split": [{"share": 0.9, "route": ["A", "B"]}]}]`)
+    == "crude.route: the shares of a split add up to 0.900, and not to 1"
+  expect complaint(`"name": "B"`, `"name": "A"`) == "units: two are named A"
+}
+
+test "a wrong value is refused with its place" {
+  expect complaint(`"area_m2": 200`, `"area_m2": 0`) == `"units[0].area_m2": must be above 0`
+  expect complaint(`"area_m2": 200`, `"area_m2": 1e999`) == `"units[0].area_m2": is out of range`
+  expect complaint(`"cleaning_days": 3`, `"cleaning_days": 0`)
+    == `"units[0].cleaning_days": must be at least 1`
+  expect complaint("2027-04-03", "2027-03-03") == `"shutdowns[0]": can't end before it begins`
+  expect complaint(`"crews": 1`, `"crews": -1`) == `"crews": must be at least 0, and not too large`
+  expect complaint(`"name": "B"`, `"name": "B "`)
+    == `"units[1].name": must be printable text with no spaces around it`
+}
+
+test "a bypass is never assumed, and a misspelled field is never skipped" {
+  expect complaint(`"has_bypass": false,`, "") == `"units[0].has_bypass": is needed`
+  expect complaint(`"area_m2": 200`, `"area_m2": 200, "layuot": "counterflow"`)
+    == `"units[0]": line 13: layuot isn't allowed here. Did you mean layout?`
+}

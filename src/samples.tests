@@ -1,0 +1,21 @@
+// Plant files that the tests share.
+import ./plant { Plant }
+
+pub const refinery: [u8] = embed "../examples/refinery.json"
+
+// Two units that foul quickly, over 60 days, of which days 30 to 33 are a shutdown. The hot stream
+// runs against the crude, so each unit's inlet depends on the other's outlet.
+pub const pair: [u8] = embed "../examples/pair.json"
+
+// Returns the file with every `from` replaced by its `to`.
+pub fn edited(source: [u8], edits: [(Str, Str)]) -> List<u8> {
+  var text = copy source
+  for (from, to) in edits {
+    if not text.contains(from) { panic("the sample lacks the text to replace") }
+    text = text.replace(from, to)
+  }
+
+  text
+}
+
+pub fn pair_with(edits: [(Str, Str)]) -> Plant { plant.parse(edited(pair, edits)) }
