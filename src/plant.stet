@@ -99,7 +99,7 @@ pub fn parse(source: [u8]) -> Plant {
 
   var units = List<Unit>()
   for at, unit in written.units {
-    (_, crude_rate) = only_visit([crude], at, unit.name, "the crude's route")
+    (_, crude_rate) = only_visit([copy crude], at, unit.name, "the crude's route")
     (hot_stream, hot_rate) = only_visit(hot_streams, at, unit.name, "the hot streams' routes")
     units.push(Unit {
       name: unit.name,
