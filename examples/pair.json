@@ -2,7 +2,7 @@
   "period": {"first": "2027-03-01", "last": "2027-04-29"},
   "crews": 1,
   "shutdowns": [{"first": "2027-03-31", "last": "2027-04-03"}],
-  "furnace": {"outlet_c": 350, "capacity_mw": 20, "efficiency": 0.8, "fuel_price_per_mwh": 30},
+  "furnace": {"outlet_c": 350, "capacity_mw": 17, "efficiency": 0.8, "fuel_price_per_mwh": 30},
   "margin_per_tonne": 25,
   "crude": {"flow_kg_s": 50, "heat_capacity_kj_kg_k": 2, "inlet_c": 50, "route": ["A", "B"]},
   "hot_streams": [

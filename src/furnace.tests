@@ -9,7 +9,7 @@ test "a furnace with room to spare makes up the rest of the heat" {
 
 test "with every unit out, the furnace heats only the crude that it can manage alone" {
   operation = operate(Train(plant.parse(samples.pair)), [0.0, 0.0], [true, true])
-  expect operation.balance.flow.throughput.is_near(20.0 / 30.0, 1e-7)
+  expect operation.balance.flow.throughput.is_near(17.0 / 30.0, 1e-7)
 }
 
 test "crude that's already hot enough needs no fuel" {
@@ -26,7 +26,7 @@ test "throughput is cut when the furnace is full, and only as far as it must be"
   outlet = each("350", "240")
   capacity_mw = F64(Int(capacity) + 1) / 10.0
   train = Train(samples.pair_with([
-    (`"capacity_mw": 20`, "\"capacity_mw\": {capacity_mw}"),
+    (`"capacity_mw": 17`, "\"capacity_mw\": {capacity_mw}"),
     (`"outlet_c": 350`, "\"outlet_c\": {outlet}"),
   ]))
 

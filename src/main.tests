@@ -24,7 +24,7 @@ test "balance shows every unit's temperatures" with scenarios {
     Heat gained by the crude (MW)      18.00
     Furnace inlet (°C)                 230.0
     Furnace duty (MW)                  12.00
-    Furnace capacity (MW)              20.00
+    Furnace capacity (MW)              17.00
     Throughput (%)                     100.0
 
     """

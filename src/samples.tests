@@ -1,4 +1,5 @@
 // Plant files that the tests share.
+import ./calendar { Calendar }
 import ./plant { Plant }
 
 pub const refinery: [u8] = embed "../examples/refinery.json"
@@ -19,3 +20,13 @@ pub fn edited(source: [u8], edits: [(Str, Str)]) -> List<u8> {
 }
 
 pub fn pair_with(edits: [(Str, Str)]) -> Plant { plant.parse(edited(pair, edits)) }
+
+// Returns a calendar with these cleanings, each a unit and its first day.
+pub fn booked(site: Plant, cleanings: [(Size, Int)]) -> Calendar {
+  var result = Calendar(site.rules)
+  for (unit, start) in cleanings {
+    if result.book(unit, start) is not none { panic("the test's calendar breaks a rule") }
+  }
+
+  result
+}

@@ -1,0 +1,127 @@
+// Runs the plant through the planning period under a calendar, a day at a time, and prices it.
+import ./calendar { Calendar }
+import ./furnace { Operation }
+import ./plant { Plant }
+import ./train { Train }
+
+const megawatt_hours_per_watt_day = 24.0 / 1e6
+const tonnes_per_day_at_one_kg_s = 86.4
+
+// Lost heat is what it takes to make up for the crude reaching the furnace colder than it would
+// from a clean train. Lost production is the crude that's turned away because the furnace is full.
+pub data Totals {
+  fuel_mwh: F64 = 0.0,
+  lost_heat_mwh: F64 = 0.0,
+  lost_tonnes: F64 = 0.0,
+  limited_days: Int = 0,
+  worst_imbalance_w: F64 = 0.0,
+}
+
+fn Totals.add(edit self, other: Totals) {
+  @fuel_mwh += other.fuel_mwh
+  @lost_heat_mwh += other.lost_heat_mwh
+  @lost_tonnes += other.lost_tonnes
+  @limited_days += other.limited_days
+  @worst_imbalance_w = max(@worst_imbalance_w, other.worst_imbalance_w)
+}
+
+// Costs are rounded to whole units of money, so that the report's figures add up exactly.
+pub type Costs {
+  pub readonly fuel: Size,
+  pub readonly lost_production: Size,
+  pub readonly cleaning: Size,
+}
+
+pub fn Costs.total(self) -> Int { @fuel + @lost_production + @cleaning }
+
+pub data CostTooLarge {}
+
+// One day's results. There's no operation during a shutdown. The deposits are those that the day
+// was balanced with.
+pub data Day {
+  number: Int,
+  deposits: List<F64>,
+  is_out: List<Bool>,
+  operation: Operation?,
+  totals: Totals,
+}
+
+// All that one day hands on to the next.
+data State { deposits: List<F64>, totals: Totals }
+
+pub type Forecast {
+  pub readonly calendar: Calendar,
+  pub readonly totals: Totals,
+  pub readonly costs: Costs,
+}
+
+pub fn Forecast.new(train: Train, take calendar: Calendar) -> Forecast {
+  clean_c = clean_outlet_c(train)
+  var state = first_state(train.plant)
+  for day in 0..calendar.rules.days { _ = state.advance(train, calendar, clean_c, day) }
+  costs = price(train.plant, calendar, state.totals)
+  Forecast { calendar, totals: state.totals, costs }
+}
+
+fn first_state(plant: Plant) -> State {
+  State { deposits: plant.units.map(unit => unit.first_deposit), totals: Totals {} }
+}
+
+// Returns the temperature at which the crude would reach the furnace from a clean train.
+fn clean_outlet_c(train: Train) -> F64 {
+  size = train.plant.units.size
+  furnace.operate(train, List.filled(size, 0.0), List.filled(size, false)).balance.crude_out_c
+}
+
+fn State.advance(edit self, train: Train, calendar: Calendar, clean_c: F64, number: Int) -> Day {
+  // A cleaning always runs to its end, and the unit is out until then, so its deposit can go at
+  // once.
+  is_out = calendar.units_out(number)
+  for at, out in is_out {
+    if out { @deposits[at] = 0.0 }
+  }
+
+  deposits = copy @deposits
+  if calendar.rules.is_shut_down(number) {
+    return Day { number, deposits, is_out, operation: none, totals: Totals {} }
+  }
+
+  operation = furnace.operate(train, deposits, is_out)
+  for at, unit in train.plant.units {
+    if is_out[at] { continue }
+    wall_c = operation.balance.units[at].wall_c
+    @deposits[at] += unit.exchanger.daily_growth(operation.balance.flow, wall_c)
+  }
+
+  totals = one_day_of(operation, train.plant, clean_c)
+  @totals.add(totals)
+  Day { number, deposits, is_out, operation, totals }
+}
+
+fn one_day_of(operation: Operation, plant: Plant, clean_c: F64) -> Totals {
+  balance = operation.balance
+  throughput = balance.flow.throughput
+  lost_w = plant.crude.heat_rate * throughput * (clean_c - balance.crude_out_c)
+  Totals {
+    fuel_mwh: operation.furnace_w / plant.furnace.efficiency * megawatt_hours_per_watt_day,
+    lost_heat_mwh: lost_w * megawatt_hours_per_watt_day,
+    lost_tonnes: plant.crude_kg_s * (1.0 - throughput) * tonnes_per_day_at_one_kg_s,
+    limited_days: Int(throughput < 1.0),
+    worst_imbalance_w: (balance.given_w - balance.gained_w).abs(),
+  }
+}
+
+fn price(plant: Plant, calendar: Calendar, totals: Totals) -> Costs {
+  Costs {
+    fuel: whole_money(totals.fuel_mwh * plant.furnace.fuel_price_per_mwh),
+    lost_production: whole_money(totals.lost_tonnes * plant.margin_per_tonne),
+    cleaning: whole_money(
+      calendar.cleanings.sum(each => F64(plant.units[each.unit].cleaning_cost))
+    ),
+  }
+}
+
+fn whole_money(amount: F64) -> Size {
+  whole = amount.round().to_int() else fail CostTooLarge {}
+  Size.of(whole) else fail CostTooLarge {}
+}

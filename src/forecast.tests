@@ -1,0 +1,146 @@
+import arrays
+import ./samples
+
+const no_fouling = [
+  (`"deposition_m2k_w_day": 40`, `"deposition_m2k_w_day": 0`),
+  (`"deposition_m2k_w_day": 30`, `"deposition_m2k_w_day": 0`),
+]
+
+fn days_of(train: Train, cleanings: [(Size, Int)]) -> List<Day> {
+  calendar = samples.booked(train.plant, cleanings)
+  var state = first_state(train.plant), days = List<Day>()
+  for day in 0..60 {
+    days.push(state.advance(train, calendar, clean_outlet_c(train), day))
+  }
+
+  days
+}
+
+test "a train that stays clean burns the same fuel each day, and none in a shutdown" {
+  train = Train(samples.pair_with(no_fouling))
+  forecast = Forecast(train, samples.booked(train.plant, []))
+  expect forecast.totals.fuel_mwh.is_near(56.0 * 24.0 * 12.0 / 0.8, 1e-6)
+  expect forecast.totals.lost_heat_mwh == 0.0
+  expect forecast.costs == Costs { fuel: 604_800, lost_production: 0, cleaning: 0 }
+}
+
+test "a cleaning costs its price, and the heat that's lost while the unit is out" {
+  // Without B the crude gets 13.5 MW in place of 18. A is cleaned in the shutdown, and loses none.
+  train = Train(samples.pair_with(no_fouling))
+  forecast = Forecast(train, samples.booked(train.plant, [(1, 5), (0, 30)]))
+  expect forecast.totals.lost_heat_mwh.is_near(2.0 * 24.0 * 4.5, 1e-6)
+  expect forecast.costs == Costs { fuel: 604_800 + 8_100, lost_production: 0, cleaning: 7_000 }
+}
+
+test "a unit passes no heat on any day of its cleaning, and comes back clean" {
+  days = days_of(Train(plant.parse(samples.pair)), [(1, 20)])
+  for day in days {
+    operation = day.operation else continue
+    expect (operation.balance.units[1].duty_w == 0.0) == (20 <= day.number <= 21)
+  }
+
+  expect days[19].deposits[1] > 0.0 and days[22].deposits[1] == 0.0 and days[23].deposits[1] > 0.0
+}
+
+test "deposits stand still during a shutdown" {
+  days = days_of(Train(plant.parse(samples.pair)), [])
+  expect days[29].deposits[1] < days[30].deposits[1]
+  expect days[30].deposits == days[34].deposits
+}
+
+test "cleaning one unit changes how the other fouls" {
+  // A clean B leaves less heat in the hot stream, which cools A's wall.
+  train = Train(plant.parse(samples.pair))
+  growth_of_a = [days_of(train, []), days_of(train, [(1, 30)])].map(
+    days => days[35].deposits[0] - days[34].deposits[0]
+  )
+  expect growth_of_a[1] < 0.8 * growth_of_a[0]
+}
+
+test "a cost that can't be counted fails" {
+  train = Train(samples.pair_with([(`"fuel_price_per_mwh": 30`, `"fuel_price_per_mwh": 1e300`)]))
+  expect Forecast(train, samples.booked(train.plant, [])) fails CostTooLarge {}
+}
+
+// A slow model of examples/pair.json, written from the README's formulas and calling none of the
+// program. It settles the temperatures by going round the loop, and finds the throughput by
+// halving.
+
+data ModelDay { furnace_w: F64, outlet_c: F64, walls_c: [F64; 2] }
+
+fn model_day(deposits: [F64; 2], is_out: [Bool; 2], throughput: F64) -> ModelDay {
+  rate = 1e5 * throughput
+  film = 1000.0 * throughput.pow(0.8)
+  closed = [0, 1].map(unit => {
+    ntu = 200.0 / (1.0 / film + deposits[unit] + 1.0 / (1000.0 * throughput.pow(0.6))) / rate
+    if is_out[unit] { 0.0 } else { ntu / (1.0 + ntu) }
+  })
+
+  var crude_between = 50.0, hot_between = 320.0
+  for _ in 0..40 {
+    crude_between = 50.0 + closed[0] * (hot_between - 50.0)
+    hot_between = 320.0 - closed[1] * (320.0 - crude_between)
+  }
+
+  outlet_c = crude_between + (320.0 - hot_between)
+  walls_c = arrays.map([(50.0, crude_between), (crude_between, outlet_c)], ((from, to)) => {
+    (from + to) / 2.0 + rate * (to - from) / 200.0 / film
+  })
+
+  ModelDay { furnace_w: rate * (350.0 - outlet_c), outlet_c, walls_c }
+}
+
+fn model_throughput(deposits: [F64; 2], is_out: [Bool; 2]) -> F64 {
+  if model_day(deposits, is_out, 1.0).furnace_w <= 17e6 { return 1.0 }
+  var low = 0.0, high = 1.0
+  for _ in 0..30 {
+    middle = (low + high) / 2.0
+    if model_day(deposits, is_out, middle).furnace_w > 17e6 { high = middle } else { low = middle }
+  }
+
+  low
+}
+
+fn model_totals(cleanings: [(Size, Int)]) -> Totals {
+  var deposits = [0.0, 0.0], totals = Totals {}
+  for day in 0..60 {
+    var is_out = [false, false]
+    for (unit, start) in cleanings {
+      if start <= day < start + [3, 2][unit] { is_out[unit] = true }
+      if day == start + [3, 2][unit] { deposits[unit] = 0.0 }
+    }
+
+    if 30 <= day <= 33 { continue }
+    throughput = model_throughput(deposits, is_out)
+    today = model_day(deposits, is_out, throughput)
+    totals.fuel_mwh += today.furnace_w / 1e6 * 24.0 / 0.8
+    totals.lost_heat_mwh += 0.1 * throughput * (230.0 - today.outlet_c) * 24.0
+    totals.lost_tonnes += (1.0 - throughput) * 50.0 * 86_400.0 / 1000.0
+    if throughput < 1.0 { totals.limited_days += 1 }
+    for unit in 0..2 {
+      reaction = (-48_000.0 / (8.314462618 * (today.walls_c[unit] + 273.15))).exp()
+      deposits[unit] += [40.0, 30.0][unit] * throughput.pow(-0.8) * reaction
+    }
+  }
+
+  totals
+}
+
+type Unit = Int where 0 <= it <= 1
+type Start = Int where 0 <= it < 60
+
+test "the forecast agrees with a slow model" (wanted: List<(Unit, Start)>, cleans_a: Bool) {
+  train = Train(plant.parse(samples.pair))
+  var calendar = samples.booked(train.plant, if cleans_a { [(0, 31)] } else { [] })
+  for (unit, start) in wanted { _ = calendar.book(unit, start) }
+
+  forecast = Forecast(train, calendar)
+  expected = model_totals(calendar.cleanings.map(cleaning => (cleaning.unit, cleaning.span.start)))
+  expect forecast.totals.fuel_mwh.is_near(expected.fuel_mwh, 0.01)
+  expect forecast.totals.lost_heat_mwh.is_near(expected.lost_heat_mwh, 0.01)
+  expect forecast.totals.lost_tonnes.is_near(expected.lost_tonnes, 0.05)
+  expect forecast.totals.limited_days == expected.limited_days
+  expect F64(forecast.costs.lost_production).is_near(expected.lost_tonnes * 25.0, 2.0)
+}
+
+test "the model's plant reaches its furnace's limit" { expect model_totals([]).limited_days > 10 }
