@@ -135,6 +135,31 @@ pub fn Calendar.book(edit self, unit: Size, start: Int) -> Refusal? {
   none
 }
 
+// Books the unit to start as near to `wanted` as the rules allow, on one of the days in `allowed`.
+// Returns that day, or none if there's no room. A unit without a bypass goes to the front of the
+// free part of its shutdown, so that the rest stays in one piece for other units.
+pub fn Calendar.book_near(edit self, unit: Size, wanted: Int, allowed: Span) -> Int? {
+  require unit < @rules.jobs.size
+
+  var start = try @nearest_room(unit, wanted, allowed)
+  if not @rules.jobs[unit].has_bypass {
+    while allowed.covers(start - 1) and @refusal(unit, start - 1) is none { start -= 1 }
+  }
+
+  if @book(unit, start) is not none { panic("that day was just found to have room") }
+  start
+}
+
+fn Calendar.nearest_room(self, unit: Size, wanted: Int, allowed: Span) -> Int? {
+  for distance in 0..=max(wanted - allowed.start, allowed.end - wanted) {
+    for start in [wanted - distance, wanted + distance] {
+      if allowed.covers(start) and @refusal(unit, start) is none { return start }
+    }
+  }
+
+  none
+}
+
 pub fn Calendar.cancel(edit self, at: Size) -> Cleaning {
   require at < @cleanings.size
 

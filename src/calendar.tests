@@ -56,3 +56,12 @@ test "a unit is out on each day of its cleaning, and on no other" {
   day = each(0..10)
   expect calendar.units_out(day) == [false, 3 <= day <= 7, false]
 }
+
+test "a cleaning goes to the nearest day with room, or to the front of a shutdown" {
+  var calendar = empty_month(1)
+  month = Span { start: 0, end: 30 }
+  expect calendar.book_near(2, 29, month) == 10
+  expect calendar.book_near(0, 12, month) == 14
+  expect calendar.book_near(1, 9, Span { start: 6, end: 17 }) is none
+  expect calendar.book_near(1, 9, month) == 5
+}

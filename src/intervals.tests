@@ -1,0 +1,40 @@
+import ./plant
+import ./samples
+
+fn starts(edits: [(Str, Str)], interval: Length) -> List<(Int, Int)> {
+  calendar = calendar_for(samples.pair_with(edits).rules, interval)
+  calendar.in_order().map(cleaning => (Int(cleaning.unit), cleaning.span.start))
+}
+
+test "a unit with a bypass is cleaned when it's due, and one without in the nearest shutdown" {
+  expect starts([], 25) == [(1, 25), (0, 30), (1, 50)]
+}
+
+test "a unit waits for the crew, or goes just ahead of it" {
+  expect starts([], 31) == [(0, 30), (1, 33)]
+  expect starts([], 30) == [(1, 28), (0, 30)]
+  expect starts([(`"crews": 1`, `"crews": 2`)], 30) == [(0, 30), (1, 30)]
+}
+
+test "a shutdown between two turns is used once" {
+  long_shutdown = [("2027-03-31", "2027-03-27"), ("2027-04-03", "2027-04-05")]
+  expect starts(long_shutdown, 20) == [(1, 20), (0, 26), (1, 40)]
+}
+
+test "an interval as long as the period cleans nothing" {
+  expect starts([], each(60, Int.max_value())) == []
+}
+
+test "the ladder is in whole weeks, and reaches past the period" {
+  expect ladder(1) == [7]
+  expect ladder(30) == [7, 14, 21, 28, 35]
+  expect ladder(3650).size < 130 and ladder(3650).any(interval => interval >= 3650)
+}
+
+test "the baseline is the cheapest interval, unless one is given" {
+  train = Train(plant.parse(samples.pair))
+  weeks = each(1..=9)
+  given = baseline(train, weeks * 7)
+  expect given.interval == weeks * 7
+  expect baseline(train, none).forecast.costs.total() <= given.forecast.costs.total()
+}
