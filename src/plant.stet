@@ -21,6 +21,10 @@ pub fn Period.date_of(self, day: Int) -> Date {
   @first.plus_days(day) else panic("only the days of the period are shown")
 }
 
+pub fn Period.dates_of(self, span: Span) -> Period {
+  Period { first: @date_of(span.start), last: @date_of(span.end - 1) }
+}
+
 fn Period.span_of(self, other: Period) -> Span {
   Span { start: @day_of(other.first), end: @day_of(other.last) + 1 }
 }

@@ -1,0 +1,42 @@
+import ./plant
+import ./samples
+
+fn complaint(rows: Str) -> Text {
+  _ = parse(plant.parse(samples.pair), "unit,first_day,last_day\n{rows}") catch e {
+    return e.message
+  }
+
+  "accepted"
+}
+
+test "a calendar is written in date order" {
+  pair = plant.parse(samples.pair)
+  expect write(pair, samples.booked(pair, [(1, 58), (0, 30)]))
+    == "unit,first_day,last_day\nA,2027-03-31,2027-04-02\nB,2027-04-28,2027-04-29\n"
+}
+
+test "a calendar reads back, whatever its units are named" {
+  name = each(`"B"`, `"=B, \"hot\""`, `"007"`, `"'tis"`, `"1e5"`, `"Ø-1"`)
+  pair = samples.pair_with([(`"B"`, name)])
+  calendar = samples.booked(pair, [(1, 0), (0, 30), (1, 58)])
+  expect parse(pair, write(pair, calendar)).cleanings == calendar.cleanings
+}
+
+test "the last day may be left out" {
+  pair = plant.parse(samples.pair)
+  text = each("unit, first_day\r\nB, 2027-03-02\r\n", "unit,first_day,last_day\nB,2027-03-02,")
+  expect parse(pair, text).cleanings == samples.booked(pair, [(1, 1)]).cleanings
+}
+
+test "a row that breaks a rule is refused, with the rule" {
+  expect complaint("A,2027-04-02,")
+    == "can't clean A from 2027-04-02: the unit has no bypass, so every day of it must be in a listed shutdown"
+  expect complaint("A,2027-03-31,\nB,2027-04-02,")
+    == "can't clean B from 2027-04-02: no crew is free on every day of it"
+  expect complaint("B,2027-03-05,2027-03-05")
+    == "can't clean B from 2027-03-05: it takes 2 days, so it doesn't end on 2027-03-05"
+  expect complaint("B,2027-04-29,")
+    == "can't clean B from 2027-04-29: it doesn't fit inside the planning period"
+  expect complaint("C,2027-03-05,") == "can't clean C from 2027-03-05: there's no such unit"
+  expect complaint("B,soon,").contains("line 2")
+}
