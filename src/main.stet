@@ -2,30 +2,53 @@
 import cli
 import io
 import system
+import ./calendar { Calendar, Length }
+import ./calendar_file
+import ./forecast { Forecast }
 import ./furnace
+import ./intervals { Baseline }
 import ./plant
 import ./report
 import ./train { Train }
 
 // Plans the cleaning of a refinery's crude preheat train.
 type Command =
+  | assess(plant: cli.File, calendar: cli.File, Comparing)  // check and price your own calendar
   | balance(plant: cli.File)  // show the temperatures with today's deposits
 
+data Comparing {
+  interval: Length?,  // the fixed interval to compare with, in place of the cheapest
+}
+
 Command is cli.Cli
+Comparing is cli.Cli { interval as "--interval DAYS" }
 
 // Returns the report.
 fn run(command: Command) -> Text {
   match command {
+    :assess(file, calendar, options) => assess(read_train(file), calendar, options)
     :balance(file) => balance(read_train(file))
   }
 }
 
 fn read_train(file: cli.File) -> Train {
-  described = plant.parse(io.read(file.path())) catch plant.Invalid(problem) {
-    fail plant.Invalid { message: "{file.text()}: {problem.message}" }
-  }
+  source = io.read(file.path())
+  Train(plant.parse(source) catch e { fail found_in(file, e) })
+}
 
-  Train(described)
+fn found_in(file: cli.File, problem: plant.Invalid) -> plant.Invalid {
+  plant.Invalid { message: "{file.text()}: {problem.message}" }
+}
+
+fn assess(preheat: Train, file: cli.File, options: Comparing) -> Text {
+  text = io.read_text(file.path())
+  given = calendar_file.parse(preheat.plant, text) catch e { fail found_in(file, e) }
+  compare(preheat, Forecast(preheat, given), intervals.baseline(preheat, options.interval))
+}
+
+fn compare(preheat: Train, chosen: Forecast, fixed: Baseline) -> Text {
+  idle = Forecast(preheat, Calendar(preheat.plant.rules))
+  report.comparison(preheat.plant, chosen, fixed, idle)
 }
 
 fn balance(preheat: Train) -> Text {
@@ -44,6 +67,7 @@ fn main() -> u8 {
     return match e {
       plant.Invalid(problem) => complain(1, problem.message)
       train.Unbalanced(_) => complain(1, "the heat can't be balanced with numbers this extreme")
+      forecast.CostTooLarge(_) => complain(1, "the costs are too large to count")
       io.Error(problem) => complain(2, "{problem}")
     }
   }

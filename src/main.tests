@@ -46,3 +46,42 @@ test "a plant that's missing, wrong or too extreme gets a message and no report"
       == failure(1, "the heat can't be balanced with numbers this extreme")
   })
 }
+
+test "assess prices a calendar beside fixed intervals" with scenarios {
+  expected = """
+    Next: clean B, starting 2027-03-16.
+
+    Unit  First day   Last day     Cost  Plant
+    B     2027-03-16  2027-03-17  3,000  running
+    A     2027-04-01  2027-04-03  4,000  shut down
+
+    2027-03-01 to 2027-04-29  This calendar  Every 25 days  No cleaning
+    Cleanings                             2              3            0
+    Fuel (MWh)                       25,356         24,718       26,874
+    Lost heat (MWh)                   4,199          3,749        5,626
+    Lost production (t)                 636          1,530        3,825
+    Days at furnace limit                 5              4           25
+    Fuel cost                       760,679        741,550      806,214
+    Lost production cost             15,895         38,256       95,636
+    Cleaning cost                     7,000         10,000            0
+    Total cost                      783,574        789,806      901,850
+
+    This calendar saves 6,232 (0.8%) against cleaning every 25 days.
+    On its worst day, heat given up and heat gained differ by 0.000 W.
+
+    """
+  with_tool(() => {
+    write_file("mine.csv", "unit,first_day\nA,2027-04-01\nB,2027-03-16\n")
+    expect run_command("assess pair.json mine.csv --interval 25")
+      == CommandResult { stdout: expected }
+  })
+}
+
+test "assess refuses a calendar that breaks a rule" with scenarios {
+  with_tool(() => {
+    write_file("mine.csv", "unit,first_day\nA,2027-04-01\nB,2027-04-03\n")
+    expect run_command("assess pair.json mine.csv")
+      == failure(1, "mine.csv: can't clean B from 2027-04-03: no crew is free on every day of it")
+    expect run_command("assess pair.json mine.csv --interval 0").exit_code == 2
+  })
+}

@@ -1,6 +1,9 @@
 // The reports that people read.
 import unicode { Align }
+import ./calendar { Calendar, Rules, Span }
+import ./forecast { Forecast }
 import ./furnace { Operation }
+import ./intervals { Baseline }
 import ./plant { Plant }
 
 fn megawatts(watts: F64) -> Text { (watts / 1e6).to_fixed(2) }
@@ -33,4 +36,110 @@ pub fn temperatures(plant: Plant, operation: Operation) -> Text {
   ])
 
   "{figure_table(rows)}\n{totals}"
+}
+
+// Shows a calendar, and sets its results beside those of fixed intervals and of never cleaning.
+pub fn comparison(plant: Plant, chosen: Forecast, fixed: Baseline, idle: Forecast) -> Text {
+  interval = fixed.interval.with_noun("day", "days")
+  var rows: List<List<Text>> = [
+    [
+      "{plant.period.first} to {plant.period.last}",
+      "This calendar",
+      "Every {interval}",
+      "No cleaning",
+    ],
+  ]
+
+  for figure in Figure.all {
+    rows.push([figure.label, figure.of(chosen), figure.of(fixed.forecast), figure.of(idle)])
+  }
+
+  verdict = savings(chosen.costs.total(), fixed.forecast.costs.total())
+  imbalance = chosen.totals.worst_imbalance_w.to_fixed(3)
+  """
+    {schedule(plant, chosen.calendar)}
+    {figure_table(rows)}
+    This calendar {verdict} against cleaning every {interval}.
+    On its worst day, heat given up and heat gained differ by {imbalance} W.
+
+    """
+}
+
+fn schedule(plant: Plant, calendar: Calendar) -> Text {
+  cleanings = calendar.in_order()
+  next = cleanings.first() else return "Next: nothing. No unit is cleaned in this period.\n"
+
+  var rows: List<List<Text>> = [["Unit", "First day", "Last day", "Cost", "Plant"]]
+  for cleaning in cleanings {
+    unit = plant.units[cleaning.unit]
+    dates = plant.period.dates_of(cleaning.span)
+    status = plant_status(plant.rules, cleaning.span)
+    rows.push([
+      unit.name,
+      "{dates.first}",
+      "{dates.last}",
+      unit.cleaning_cost.with_commas(),
+      status,
+    ])
+  }
+
+  names = cleanings
+    .filter(cleaning => cleaning.span.start == next.span.start)
+    .map(cleaning => plant.units[cleaning.unit].name)
+  listing = unicode.format_table(rows, [:left, :left, :left, :right])
+  "Next: clean {names.join(" and ")}, starting {plant.period.date_of(next.span.start)}.\n\n{listing}"
+}
+
+fn plant_status(rules: Rules, span: Span) -> Str {
+  var stopped_days = 0
+  for day in span.start..span.end { stopped_days += Int(rules.is_shut_down(day)) }
+  if stopped_days == 0 { return "running" }
+  if stopped_days == span.end - span.start { "shut down" } else { "partly shut down" }
+}
+
+table Figure           | label: Str {
+  cleanings            | "Cleanings"
+  fuel                 | "Fuel (MWh)"
+  lost_heat            | "Lost heat (MWh)"
+  lost_production      | "Lost production (t)"
+  limited_days         | "Days at furnace limit"
+  fuel_cost            | "Fuel cost"
+  lost_production_cost | "Lost production cost"
+  cleaning_cost        | "Cleaning cost"
+  total_cost           | "Total cost"
+}
+
+fn Figure.of(self, forecast: Forecast) -> Text {
+  match self {
+    :cleanings => forecast.calendar.cleanings.size.with_commas()
+    :fuel => rounded(forecast.totals.fuel_mwh)
+    :lost_heat => rounded(forecast.totals.lost_heat_mwh)
+    :lost_production => rounded(forecast.totals.lost_tonnes)
+    :limited_days => forecast.totals.limited_days.with_commas()
+    :fuel_cost => forecast.costs.fuel.with_commas()
+    :lost_production_cost => forecast.costs.lost_production.with_commas()
+    :cleaning_cost => forecast.costs.cleaning.with_commas()
+    :total_cost => forecast.costs.total().with_commas()
+  }
+}
+
+fn rounded(amount: F64) -> Text {
+  if amount.round().to_int() is some(whole) { whole.with_commas() } else { "{amount}" }
+}
+
+fn savings(cost: Int, fixed_cost: Int) -> Text {
+  gap = (fixed_cost - cost).abs()
+  share = if fixed_cost == 0 {
+    ""
+  } else {
+    " ({(100.0 * F64(gap) / F64(fixed_cost)).to_fixed(1)}%)"
+  }
+
+  "{if cost <= fixed_cost { "saves" } else { "loses" }} {gap.with_commas()}{share}"
+}
+
+test savings {
+  9_000, 12_000 => "saves 3,000 (25.0%)"
+  12_000, 9_000 => "loses 3,000 (33.3%)"
+  0, 0          => "saves 0"
 }
