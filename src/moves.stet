@@ -1,0 +1,110 @@
+// Random changes to a calendar, for the search to try. They can only book and cancel, so whatever
+// they come up with keeps the rules.
+import random { Rng }
+import ./calendar { Calendar, Cleaning, Span }
+
+table Move      | weight: F64 {
+  add           | 1.0
+  drop          | 1.0
+  shift         | 5.0
+  hand_over     | 1.0
+  exchange      | 1.0
+  into_shutdown | 1.0
+  respace       | 4.0
+}
+
+// Makes one change, or sometimes several, since some only pay together.
+pub fn vary(take calendar: Calendar, edit rng: Rng) -> Calendar {
+  claim result.rules == old calendar.rules
+
+  loop {
+    choice = rng.weighted(Move.all.map(each => each.weight)) else panic("the moves have weights")
+    apply(
+      if calendar.cleanings.is_empty() { :add } else { Move.all[choice] },
+      edit calendar,
+      edit rng,
+    )
+    if rng.chance(0.7) { return calendar }
+  }
+}
+
+fn apply(kind: Move, edit calendar: Calendar, edit rng: Rng) {
+  unit = rng.below(calendar.rules.jobs.size)
+  match kind {
+    :add => place(edit calendar, unit, rng.below(calendar.rules.days))
+    :drop => _ = cancel_any(edit calendar, edit rng)
+    :shift => {
+      moved = cancel_any(edit calendar, edit rng)
+      place(edit calendar, moved.unit, moved.span.start + offset(calendar.rules.days, edit rng))
+    }
+    :hand_over => {
+      replaced = cancel_any(edit calendar, edit rng)
+      place(edit calendar, unit, replaced.span.start)
+    }
+    :exchange => exchange(edit calendar, edit rng)
+    :into_shutdown => into_shutdown(edit calendar, unit, edit rng)
+    :respace => respace(edit calendar, unit, edit rng)
+  }
+}
+
+// If the unit fits nowhere, the move goes on without it.
+fn place(edit calendar: Calendar, unit: Size, wanted: Int) {
+  _ = calendar.book_near(unit, wanted, Span { start: 0, end: calendar.rules.days })
+}
+
+fn cancel_any(edit calendar: Calendar, edit rng: Rng) -> Cleaning {
+  calendar.cancel(rng.below(calendar.cleanings.size))
+}
+
+// Returns from one day to half the period, either way. Each order of magnitude is as likely.
+fn offset(days: Size, edit rng: Rng) -> Int {
+  size = (F64(days) / 2.0).pow(rng.float()).round().to_int() else panic("it's within the period")
+  if rng.chance(0.5) { size } else { -size }
+}
+
+// Has a cleaning trade places with the one that starts nearest to it.
+fn exchange(edit calendar: Calendar, edit rng: Rng) {
+  first = cancel_any(edit calendar, edit rng)
+  at = calendar.cleanings.find_min_by(each => (each.span.start - first.span.start).abs())
+    else return
+  second = calendar.cancel(at)
+  place(edit calendar, second.unit, first.span.start)
+  place(edit calendar, first.unit, second.span.start)
+}
+
+// Moves the unit's nearest cleaning to a shutdown, where it loses no heat. A random day would
+// seldom land there.
+fn into_shutdown(edit calendar: Calendar, unit: Size, edit rng: Rng) {
+  within =
+    calendar.rules.shutdowns.filter(span => span.end > 0 and span.start < calendar.rules.days)
+  shutdown = rng.choice(within) else return
+  if starts_of(calendar, unit).min_by(start => (start - shutdown.start).abs()) is some(nearest) {
+    cancel_start(edit calendar, unit, nearest)
+  }
+
+  place(edit calendar, unit, shutdown.start)
+}
+
+// Takes two of the unit's cleanings, or the period's ends, and spreads its cleanings evenly between
+// them, with perhaps one more or one fewer. Adding or dropping one seldom pays unless the rest
+// move.
+fn respace(edit calendar: Calendar, unit: Size, edit rng: Rng) {
+  posts = [0] + starts_of(calendar, unit) + [Int(calendar.rules.days)]
+  low = rng.below(posts.size - 1)
+  high = low + 1 + rng.below(posts.size - 1 - low)
+  for start in posts[low + 1..high] { cancel_start(edit calendar, unit, start) }
+
+  gaps = high - low + rng.below(3) - 1
+  for step in 1..gaps {
+    place(edit calendar, unit, posts[low] + (posts[high] - posts[low]) * step / gaps)
+  }
+}
+
+fn starts_of(calendar: Calendar, unit: Size) -> List<Int> {
+  calendar.cleanings.filter(each => each.unit == unit).map(each => each.span.start).sorted()
+}
+
+fn cancel_start(edit calendar: Calendar, unit: Size, start: Int) {
+  at = calendar.cleanings.find_where(each => each.unit == unit and each.span.start == start)
+  _ = calendar.cancel(at else panic("the start came from this calendar"))
+}

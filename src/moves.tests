@@ -1,0 +1,42 @@
+import ./plant
+import ./samples
+
+test "the moves reach every day on which a unit may start, and no other" {
+  pair = plant.parse(samples.pair)
+  var rng = random.new(1), calendar = Calendar(pair.rules), seen = Set<(Int, Int)>()
+  for _ in 0..3000 {
+    calendar = vary(calendar, edit rng)
+    for cleaning in calendar.cleanings { seen.add((cleaning.unit, cleaning.span.start)) }
+  }
+
+  for day in 0..60 {
+    expect seen.has((0, day)) == (30 <= day <= 31)
+    expect seen.has((1, day)) == (day <= 58)
+  }
+}
+
+test "respacing spreads a unit's cleanings evenly" {
+  bunched = samples.booked(plant.parse(samples.pair), [(1, 1), (1, 3)])
+  var rng = random.new(1), seen = Set<List<Int>>()
+  for _ in 0..100 {
+    var calendar = copy bunched
+    respace(edit calendar, 1, edit rng)
+    seen.add(starts_of(calendar, 1))
+  }
+
+  expect seen.has([30]) and seen.has([20, 40]) and seen.has([15, 30, 45])
+}
+
+test "the moves cope with plants that leave little or no room" (seed: u16) {
+  edit_made = each(
+    (`"crews": 1`, `"crews": 0`),
+    ("2027-04-29", "2027-03-01"),
+    ("2027-04-29", "2027-03-02"),
+    ("2027-03-31", "2020-01-01"),
+    (`"cleaning_days": 2`, `"cleaning_days": 9000000000000000000`),
+  )
+  rules = samples.pair_with([edit_made]).rules
+  var rng = random.new(seed), calendar = Calendar(rules)
+  for _ in 0..10 { calendar = vary(calendar, edit rng) }
+  expect calendar.rules == rules
+}
