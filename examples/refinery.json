@@ -2,7 +2,7 @@
   "period": {"first": "2027-02-01", "last": "2030-01-31"},
   "crews": 1,
   "shutdowns": [{"first": "2028-09-04", "last": "2028-09-19"}],
-  "furnace": {"outlet_c": 360, "capacity_mw": 29, "efficiency": 0.88, "fuel_price_per_mwh": 32},
+  "furnace": {"outlet_c": 360, "capacity_mw": 25, "efficiency": 0.88, "fuel_price_per_mwh": 32},
   "margin_per_tonne": 28,
   "crude": {
     "flow_kg_s": 125, "heat_capacity_kj_kg_k": 2.3, "inlet_c": 30,

@@ -56,6 +56,8 @@ pub type Forecast {
 }
 
 pub fn Forecast.new(train: Train, take calendar: Calendar) -> Forecast {
+  claim if succeeds { result.calendar == old calendar }
+
   clean_c = clean_outlet_c(train)
   var state = first_state(train.plant)
   for day in 0..calendar.rules.days { _ = state.advance(train, calendar, clean_c, day) }

@@ -9,23 +9,33 @@ import ./furnace
 import ./intervals { Baseline }
 import ./plant
 import ./report
+import ./search
 import ./train { Train }
 
 // Plans the cleaning of a refinery's crude preheat train.
 type Command =
+  | plan(plant: cli.File, Planning)  // find a cheap cleaning calendar
   | assess(plant: cli.File, calendar: cli.File, Comparing)  // check and price your own calendar
   | balance(plant: cli.File)  // show the temperatures with today's deposits
+
+data Planning {
+  interval: Length?,      // the fixed interval to compare with, in place of the cheapest
+  trials: Size = 10_000,  // how many calendars to try
+  seed: Int = 1,          // another seed tries other calendars
+}
 
 data Comparing {
   interval: Length?,  // the fixed interval to compare with, in place of the cheapest
 }
 
 Command is cli.Cli
+Planning is cli.Cli { interval as "--interval DAYS" }
 Comparing is cli.Cli { interval as "--interval DAYS" }
 
 // Returns the report.
 fn run(command: Command) -> Text {
   match command {
+    :plan(file, options) => plan(read_train(file), options)
     :assess(file, calendar, options) => assess(read_train(file), calendar, options)
     :balance(file) => balance(read_train(file))
   }
@@ -38,6 +48,11 @@ fn read_train(file: cli.File) -> Train {
 
 fn found_in(file: cli.File, problem: plant.Invalid) -> plant.Invalid {
   plant.Invalid { message: "{file.text()}: {problem.message}" }
+}
+
+fn plan(preheat: Train, options: Planning) -> Text {
+  found = search.plan(preheat, options.interval, options.trials, options.seed)
+  compare(preheat, found.chosen, found.fixed)
 }
 
 fn assess(preheat: Train, file: cli.File, options: Comparing) -> Text {

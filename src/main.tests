@@ -85,3 +85,23 @@ test "assess refuses a calendar that breaks a rule" with scenarios {
     expect run_command("assess pair.json mine.csv --interval 0").exit_code == 2
   })
 }
+
+test "plan names the next cleaning, and what the calendar saves" with scenarios {
+  with_tool(() => {
+    planned = run_command("plan pair.json --trials 200 --interval 25")
+    expect planned.exit_code == 0 and planned.stdout.starts_with("""
+      Next: clean A, starting 2027-03-31.
+
+      Unit  First day   Last day     Cost  Plant
+      A     2027-03-31  2027-04-02  4,000  shut down
+      B     2027-04-03  2027-04-04  3,000  partly shut down
+      """)
+    expect planned.stdout.contains(
+      "This calendar saves 24,093 (3.1%) against cleaning every 25 days."
+    )
+
+    write_file("idle.json", samples.edited(samples.pair, [(`"crews": 1`, `"crews": 0`)]))
+    expect run_command("plan idle.json --trials 10").stdout.starts_with("Next: nothing.")
+    expect run_command("plan pair.json --trials -1").exit_code == 2
+  })
+}

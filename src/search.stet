@@ -1,0 +1,68 @@
+// Improves a calendar by trial. Each trial changes the calendar a little and runs the whole period.
+import parallel
+import random
+import ./calendar { Calendar, Length }
+import ./forecast { Forecast }
+import ./intervals { Baseline }
+import ./moves
+import ./train { Train }
+
+// A round's trials run side by side. Its size is fixed so that the answer doesn't depend on the
+// cores.
+const round_size = 8
+
+// At first the search may step to a calendar that's dearer by this fraction, to get out of a dead
+// end. The allowance fades to nothing as the trials run out.
+const first_allowance = 0.001
+
+pub data Plan { chosen: Forecast, fixed: Baseline }
+
+// Finds a calendar, and the fixed intervals to compare it with. The same seed gives the same
+// answer.
+pub fn plan(train: Train, interval: Length?, trials: Size, seed: Int) -> Plan {
+  // The plan keeps this plant's rules, and never costs more than the fixed intervals.
+  claim if succeeds { result.chosen.calendar.rules == train.plant.rules }
+  claim if succeeds {
+    result.chosen.costs.total() <= result.fixed.forecast.costs.total()
+  }
+
+  // A poor interval from the user mustn't give the search a poor start.
+  cheapest = intervals.baseline(train, none)
+  fixed = if interval is none { cheapest } else { intervals.baseline(train, interval) }
+  is_cheaper = fixed.forecast.costs.total() < cheapest.forecast.costs.total()
+  start = if is_cheaper { fixed.forecast } else { cheapest.forecast }
+  Plan { chosen: improve(train, start, trials, seed), fixed }
+}
+
+// Returns the cheapest calendar that it comes across.
+fn improve(train: Train, start: Forecast, trials: Size, seed: Int) -> Forecast {
+  claim if succeeds { result.costs.total() <= start.costs.total() }
+  claim if succeeds { result.calendar.rules == start.calendar.rules }
+
+  spec rules = start.calendar.rules
+  var rng = random.new(seed), current = copy start, best = copy start
+  for done in 0..trials by round_size {
+    invariant best.calendar.rules == rules and current.calendar.rules == rules
+
+    var calendars = List<Calendar>()
+    for _ in 0..min(round_size, trials - done) {
+      invariant every calendar in calendars { calendar.rules == rules }
+
+      varied = moves.vary(current.calendar, edit rng)
+      if varied.in_order() != current.calendar.in_order() { calendars.push(varied) }
+    }
+
+    left = 1.0 - F64(done) / F64(trials)
+    allowance = first_allowance * left * left * F64(best.costs.total())
+    var bar = F64(current.costs.total())
+    for trial in parallel.map(calendars, calendar => Forecast(train, calendar)) {
+      invariant best.calendar.rules == rules and current.calendar.rules == rules
+
+      if trial.costs.total() < best.costs.total() { best = trial }
+      score = F64(trial.costs.total()) - allowance * rng.float()
+      if score < bar { (current, bar) = (trial, score) }
+    }
+  }
+
+  best
+}

@@ -1,0 +1,53 @@
+import ./plant
+import ./samples
+
+// Returns the least cost of all the calendars that add cleanings to this one, from `day` on.
+fn least_cost(train: Train, calendar: Calendar, day: Int) -> Int {
+  var least = Forecast(train, calendar).costs.total()
+  for start in day..calendar.rules.days {
+    for unit in 0..2 {
+      var fuller = copy calendar
+      if fuller.book(unit, start) is none {
+        least = min(least, least_cost(train, fuller, start + 1))
+      }
+    }
+  }
+
+  least
+}
+
+test "over two weeks, the search finds the cheapest of all calendars" {
+  // With one crew, no two cleanings start on the same day, so `least_cost` misses none.
+  train = Train(samples.pair_with([
+    ("2027-03-01", "2027-03-25"),
+    ("2027-04-29", "2027-04-07"),
+    (`"deposition_m2k_w_day": 40`, `"deposition_m2k_w_day": 2000`),
+    (
+      `"deposition_m2k_w_day": 30`,
+      each(`"deposition_m2k_w_day": 30`, `"deposition_m2k_w_day": 900`),
+    ),
+  ]))
+
+  found = plan(train, none, 400, 1)
+  expect found.chosen.costs.total() == least_cost(train, Calendar(train.plant.rules), 0)
+  expect not found.chosen.calendar.cleanings.is_empty()
+}
+
+test "a plan beats fixed intervals, repeats, and has its own calendar's figures" {
+  train = Train(plant.parse(samples.pair))
+  found = plan(train, 25, 200, 7)
+  expect found.fixed.interval == 25
+  expect found.chosen.costs.total() < found.fixed.forecast.costs.total()
+  expect found.chosen == plan(train, 25, 200, 7).chosen
+  expect found.chosen == Forecast(train, found.chosen.calendar)
+}
+
+test "with no trials, the plan is the cheapest fixed interval" {
+  train = Train(plant.parse(samples.pair))
+  expect plan(train, 1, 0, 1).chosen == intervals.baseline(train, none).forecast
+}
+
+test "nothing is cleaned when it can't pay, or when there's no crew" {
+  edit_made = each((`"cleaning_cost": `, `"cleaning_cost": 900`), (`"crews": 1`, `"crews": 0`))
+  expect plan(Train(samples.pair_with([edit_made])), 10, 100, 1).chosen.calendar.cleanings == []
+}
