@@ -46,9 +46,6 @@ pub data Day {
   totals: Totals,
 }
 
-// All that one day hands on to the next.
-data State { deposits: List<F64>, totals: Totals }
-
 pub type Forecast {
   pub readonly calendar: Calendar,
   pub readonly totals: Totals,
@@ -58,15 +55,22 @@ pub type Forecast {
 pub fn Forecast.new(train: Train, take calendar: Calendar) -> Forecast {
   claim if succeeds { result.calendar == old calendar }
 
-  clean_c = clean_outlet_c(train)
-  var state = first_state(train.plant)
-  for day in 0..calendar.rules.days { _ = state.advance(train, calendar, clean_c, day) }
-  costs = price(train.plant, calendar, state.totals)
-  Forecast { calendar, totals: state.totals, costs }
+  totals = run(train, calendar, _ => {})
+  costs = price(train.plant, calendar, totals)
+  Forecast { calendar, totals, costs }
 }
 
-fn first_state(plant: Plant) -> State {
-  State { deposits: plant.units.map(unit => unit.first_deposit), totals: Totals {} }
+// Shows each day to `watch`, and returns the totals of them all.
+pub fn run(train: Train, calendar: Calendar, watch: fn(Day)) -> Totals {
+  clean_c = clean_outlet_c(train)
+  var deposits = train.plant.units.map(unit => unit.first_deposit), totals = Totals {}
+  for number in 0..calendar.rules.days {
+    day = advance(edit deposits, train, calendar, clean_c, number)
+    totals.add(day.totals)
+    watch(day)
+  }
+
+  totals
 }
 
 // Returns the temperature at which the crude would reach the furnace from a clean train.
@@ -75,29 +79,33 @@ fn clean_outlet_c(train: Train) -> F64 {
   furnace.operate(train, List.filled(size, 0.0), List.filled(size, false)).balance.crude_out_c
 }
 
-fn State.advance(edit self, train: Train, calendar: Calendar, clean_c: F64, number: Int) -> Day {
-  // A cleaning always runs to its end, and the unit is out until then, so its deposit can go at
-  // once.
+// Runs one day, and leaves the deposits as the next day finds them.
+fn advance(
+  edit deposits: [F64],
+  train: Train,
+  calendar: Calendar,
+  clean_c: F64,
+  number: Int,
+) -> Day {
+  // A cleaning always runs to its end, with the unit out until then, so its deposit can go at once.
   is_out = calendar.units_out(number)
   for at, out in is_out {
-    if out { @deposits[at] = 0.0 }
+    if out { deposits[at] = 0.0 }
   }
 
-  deposits = copy @deposits
-  if calendar.rules.is_shut_down(number) {
-    return Day { number, deposits, is_out, operation: none, totals: Totals {} }
-  }
+  var day = Day { number, deposits: copy deposits, is_out, operation: none, totals: Totals {} }
+  if calendar.rules.is_shut_down(number) { return day }
 
-  operation = furnace.operate(train, deposits, is_out)
+  operation = furnace.operate(train, deposits, day.is_out)
   for at, unit in train.plant.units {
-    if is_out[at] { continue }
+    if day.is_out[at] { continue }
     wall_c = operation.balance.units[at].wall_c
-    @deposits[at] += unit.exchanger.daily_growth(operation.balance.flow, wall_c)
+    deposits[at] += unit.exchanger.daily_growth(operation.balance.flow, wall_c)
   }
 
-  totals = one_day_of(operation, train.plant, clean_c)
-  @totals.add(totals)
-  Day { number, deposits, is_out, operation, totals }
+  day.totals = one_day_of(operation, train.plant, clean_c)
+  day.operation = operation
+  day
 }
 
 fn one_day_of(operation: Operation, plant: Plant, clean_c: F64) -> Totals {

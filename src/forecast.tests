@@ -7,12 +7,8 @@ const no_fouling = [
 ]
 
 fn days_of(train: Train, cleanings: [(Size, Int)]) -> List<Day> {
-  calendar = samples.booked(train.plant, cleanings)
-  var state = first_state(train.plant), days = List<Day>()
-  for day in 0..60 {
-    days.push(state.advance(train, calendar, clean_outlet_c(train), day))
-  }
-
+  var days = List<Day>()
+  _ = run(train, samples.booked(train.plant, cleanings), day => days.push(day))
   days
 }
 
