@@ -4,6 +4,7 @@ import io
 import system
 import ./calendar { Calendar, Length }
 import ./calendar_file
+import ./daily_file
 import ./forecast { Forecast }
 import ./furnace
 import ./intervals { Baseline }
@@ -15,28 +16,33 @@ import ./train { Train }
 // Plans the cleaning of a refinery's crude preheat train.
 type Command =
   | plan(plant: cli.File, Planning)  // find a cheap cleaning calendar
-  | assess(plant: cli.File, calendar: cli.File, Comparing)  // check and price your own calendar
+  | assess(plant: cli.File, calendar: cli.File, Assessing)  // check and price your own calendar
   | balance(plant: cli.File)  // show the temperatures with today's deposits
 
 data Planning {
   interval: Length?,      // the fixed interval to compare with, in place of the cheapest
   trials: Size = 10_000,  // how many calendars to try
   seed: Int = 1,          // another seed tries other calendars
+  save: cli.File?,        // write the calendar as CSV, which assess reads
+  daily: cli.File?,       // write each day's results as CSV
 }
 
-data Comparing {
+data Assessing {
   interval: Length?,  // the fixed interval to compare with, in place of the cheapest
+  daily: cli.File?,   // write each day's results as CSV
 }
 
 Command is cli.Cli
 Planning is cli.Cli { interval as "--interval DAYS" }
-Comparing is cli.Cli { interval as "--interval DAYS" }
+Assessing is cli.Cli { interval as "--interval DAYS" }
+
+data WouldOverwrite { name: Text }
 
 // Returns the report.
 fn run(command: Command) -> Text {
   match command {
-    :plan(file, options) => plan(read_train(file), options)
-    :assess(file, calendar, options) => assess(read_train(file), calendar, options)
+    :plan(file, options) => plan(file, options)
+    :assess(file, calendar, options) => assess(file, calendar, options)
     :balance(file) => balance(read_train(file))
   }
 }
@@ -50,15 +56,41 @@ fn found_in(file: cli.File, problem: plant.Invalid) -> plant.Invalid {
   plant.Invalid { message: "{file.text()}: {problem.message}" }
 }
 
-fn plan(preheat: Train, options: Planning) -> Text {
+fn plan(plant_file: cli.File, options: Planning) -> Text {
+  preheat = read_train(plant_file)
   found = search.plan(preheat, options.interval, options.trials, options.seed)
+
+  var in_use: List<cli.File> = [plant_file]
+  if options.save is some(file) {
+    save(file, calendar_file.write(preheat.plant, found.chosen.calendar), in_use)
+    in_use.push(file)
+  }
+
+  if options.daily is some(file) {
+    save(file, daily_file.write(preheat, found.chosen.calendar), in_use)
+  }
+
   compare(preheat, found.chosen, found.fixed)
 }
 
-fn assess(preheat: Train, file: cli.File, options: Comparing) -> Text {
-  text = io.read_text(file.path())
-  given = calendar_file.parse(preheat.plant, text) catch e { fail found_in(file, e) }
-  compare(preheat, Forecast(preheat, given), intervals.baseline(preheat, options.interval))
+fn assess(plant_file: cli.File, own_file: cli.File, options: Assessing) -> Text {
+  preheat = read_train(plant_file)
+  text = io.read_text(own_file.path())
+  given = calendar_file.parse(preheat.plant, text) catch e { fail found_in(own_file, e) }
+  output = compare(preheat, Forecast(preheat, given), intervals.baseline(preheat, options.interval))
+  if options.daily is some(file) {
+    save(file, daily_file.write(preheat, given), [plant_file, own_file])
+  }
+
+  output
+}
+
+fn save(file: cli.File, text: Str, in_use: [cli.File]) {
+  for other in in_use {
+    if io.is_same_file(file.path(), other.path()) { fail WouldOverwrite { name: file.text() } }
+  }
+
+  io.save(file.path(), text)
 }
 
 fn compare(preheat: Train, chosen: Forecast, fixed: Baseline) -> Text {
@@ -83,6 +115,8 @@ fn main() -> u8 {
       plant.Invalid(problem) => complain(1, problem.message)
       train.Unbalanced(_) => complain(1, "the heat can't be balanced with numbers this extreme")
       forecast.CostTooLarge(_) => complain(1, "the costs are too large to count")
+      WouldOverwrite(file) =>
+        complain(2, "won't overwrite {file.name}, which this command also uses")
       io.Error(problem) => complain(2, "{problem}")
     }
   }

@@ -1,5 +1,6 @@
 // These tests run the real main on a simulated machine.
-import server/scenarios { CommandResult, run_command, write_file }
+import csv
+import server/scenarios { CommandResult, read_file, run_command, write_file }
 import ./samples
 
 fn with_tool(scene: fn()) {
@@ -103,5 +104,35 @@ test "plan names the next cleaning, and what the calendar saves" with scenarios 
     write_file("idle.json", samples.edited(samples.pair, [(`"crews": 1`, `"crews": 0`)]))
     expect run_command("plan idle.json --trials 10").stdout.starts_with("Next: nothing.")
     expect run_command("plan pair.json --trials -1").exit_code == 2
+  })
+}
+
+test "a saved plan is assessed just as it was planned" with scenarios {
+  with_tool(() => {
+    planned = run_command("plan pair.json --trials 50 --save plan.csv --daily planned.csv")
+    expect planned.exit_code == 0
+    expect run_command("assess pair.json plan.csv --daily assessed.csv") == planned
+
+    daily = read_file("planned.csv") else panic("plan writes it")
+    expect read_file("assessed.csv") == daily
+    expect csv.rows(daily, ',').size == 61
+  })
+}
+
+test "an output never replaces an input or the other output" with scenarios {
+  with_tool(() => {
+    write_file("mine.csv", "unit,first_day\n")
+    for (command, name) in [
+      ("plan pair.json --trials 0 --save ./pair.json", "./pair.json"),
+      ("plan pair.json --trials 0 --daily pair.json", "pair.json"),
+      ("plan pair.json --trials 0 --save new.csv --daily new.csv", "new.csv"),
+      ("assess pair.json mine.csv --daily mine.csv", "mine.csv"),
+    ] {
+      expect run_command(command)
+        == failure(2, "won't overwrite {name}, which this command also uses")
+    }
+
+    expect read_file("pair.json") == samples.pair.utf8_lossy()
+    expect read_file("mine.csv") == "unit,first_day\n"
   })
 }
