@@ -5,3 +5,20 @@ refinery="$(dirname "$0")/../examples/refinery.json"
 
 "$PROGRAM" balance "$refinery" > report
 grep -q '^Throughput (%) *100.0$' report
+
+"$PROGRAM" plan "$refinery" --save calendar.csv --daily daily.csv > planned
+"$PROGRAM" assess "$refinery" calendar.csv > assessed
+cmp planned assessed
+grep -q '^This calendar saves [0-9,]* (2\.[0-9]%) against cleaning every 161 days' planned
+
+# The rules, as a user would check them in the daily file. There's one crew, E3 and E6 have no
+# bypass, and the furnace can give 25 MW.
+awk -F, '
+  function complain(problem) { print $1 ": " problem; failed = 1 }
+  NR == 1 { next }
+  $2 ~ /\+/ { complain("two cleanings at once") }
+  $2 ~ /E3|E6/ && ($1 < "2028-09-04" || $1 > "2028-09-19") { complain("cleaned with no bypass") }
+  $8 > 25 { complain("the furnace is over its capacity") }
+  $9 - $10 > 0.0001 || $10 - $9 > 0.0001 { complain("the heat does not balance") }
+  END { exit failed || NR != 1097 }
+' daily.csv
