@@ -18,3 +18,23 @@
 5. The furnace is never asked for more than its capacity.
 6. The plan never costs more than the fixed intervals that it's compared with, and its figures are
    those of the calendar that's printed.
+
+## Other rules
+- At fixed intervals, every unit first falls due one interval into the period, whatever its deposit.
+  It's cleaned on the nearest day that the rules allow, at least half an interval after its last
+  cleaning began, and misses its turn if there's none within half an interval. Units without a bypass
+  choose first, and go to the front of the shutdown.
+- The intervals that are tried are each whole number of weeks up to a year, then steps of about 4%.
+  The cheapest may be one so long that nothing is cleaned.
+- Shutdowns that touch or overlap count as one, and the days of one outside the period are ignored.
+- A unit with a bypass may be cleaned during a shutdown, or across its edge, and then takes a crew.
+- A cleaning removes the whole deposit. The daily file shows 0 from its first day.
+- A unit that's being cleaned is bypassed on both sides, and the splits don't change.
+- A hot stream that arrives colder than the crude takes heat from it. Crude that leaves the train
+  above the furnace's outlet temperature needs no fuel.
+- A split's shares must add up to within 0.005 of 1, and are then scaled to exactly 1.
+- An unknown field in the plant file is refused, and `has_bypass` has no default.
+- Each of the three costs is rounded to a whole unit of money before they're added.
+- The same plant, options and seed give the same plan, on any number of cores.
+- An output never replaces an input or the other output. The calendar is written first, and stays if
+  the daily file then fails.
