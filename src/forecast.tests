@@ -1,4 +1,3 @@
-import arrays
 import ./samples
 
 const no_fouling = [
@@ -62,7 +61,7 @@ test "a cost that can't be counted fails" {
 // program. It settles the temperatures by going round the loop, and finds the throughput by
 // halving.
 
-data ModelDay { furnace_w: F64, outlet_c: F64, walls_c: [F64; 2] }
+data ModelDay { furnace_w: F64, outlet_c: F64, walls_c: List<F64> }
 
 fn model_day(deposits: [F64; 2], is_out: [Bool; 2], throughput: F64) -> ModelDay {
   rate = 1e5 * throughput
@@ -79,7 +78,7 @@ fn model_day(deposits: [F64; 2], is_out: [Bool; 2], throughput: F64) -> ModelDay
   }
 
   outlet_c = crude_between + (320.0 - hot_between)
-  walls_c = arrays.map([(50.0, crude_between), (crude_between, outlet_c)], ((from, to)) => {
+  walls_c = [(50.0, crude_between), (crude_between, outlet_c)].map(((from, to)) => {
     (from + to) / 2.0 + rate * (to - from) / 200.0 / film
   })
 
