@@ -15,13 +15,25 @@ type Efficiency = F64 where 0.0 < it <= 1.0, "must be above 0 and at most 1"
 // Both dates are included.
 pub data Period { first: Date, last: Date } where first <= last, "can't end before it begins"
 
-pub fn Period.day_of(self, date: Date) -> Int { time.days_between(@first, date) }
+// How many days after the period's first the date is.
+pub spec fn Period.number_of(self, date: Date) -> Int { date.day_number() - @first.day_number() }
+
+pub fn Period.day_of(self, date: Date) -> Int {
+  claim result == @number_of(date)
+
+  time.days_between(@first, date)
+}
 
 pub fn Period.date_of(self, day: Int) -> Date {
+  claim @number_of(result) == day
+
+  proof time.date_round_trip_from_day(@first.day_number() + day)
   @first.plus_days(day) else panic("only the days of the period are shown")
 }
 
 pub fn Period.dates_of(self, span: Span) -> Period {
+  claim @number_of(result.first) == span.start and @number_of(result.last) == span.end - 1
+
   Period { first: @date_of(span.start), last: @date_of(span.end - 1) }
 }
 
@@ -88,14 +100,20 @@ pub type Plant {
   pub readonly hot_streams: List<Stream>,
   pub readonly units: List<Unit>,
 }
+  claim @rules.jobs.size == @units.size
+  // A name picks out one unit.
+  claim every i, a in @units {
+    every j, b in @units { i == j or a.name != b.name }
+  }
+  claim @rules.days == @period.number_of(@period.last) + 1
 
 pub data Invalid { message: Text }
 
 pub fn parse(source: [u8]) -> Plant {
-  written = json.decode_strict<WrittenPlant>(source, accepts_non_finite: false) catch e {
-    fail Invalid { message: "{e}" }
-  }
+  claim if succeeds { has_rules_of(result, decode(source)) }
+  claim if succeeds { has_figures_of(result, decode(source)) }
 
+  written = decode(source)
   names = unit_names(written.units)
   crude = connect(written.crude, "crude", names)
   var hot_streams = List<Stream>()
@@ -103,6 +121,9 @@ pub fn parse(source: [u8]) -> Plant {
 
   var units = List<Unit>()
   for at, unit in written.units {
+    invariant units.size == at
+    invariant every i, done in units { is_unit_of(done, written.units[i]) }
+
     (_, crude_rate) = only_visit([copy crude], at, unit.name, "the crude's route")
     (hot_stream, hot_rate) = only_visit(hot_streams, at, unit.name, "the hot streams' routes")
     units.push(Unit {
@@ -128,13 +149,62 @@ pub fn parse(source: [u8]) -> Plant {
   }
 }
 
+// The period, the crews, each unit's bypass and days, and the dates shut down are the file's.
+spec fn has_rules_of(plant: Plant, written: WrittenPlant) -> Bool {
+  plant.period == written.period
+    and plant.rules.crews == written.crews
+    and plant.rules.jobs.size == written.units.size
+    and every at, unit in written.units {
+      plant.rules.jobs[at].days == unit.cleaning_days
+        and plant.rules.jobs[at].has_bypass == unit.has_bypass
+    }
+    and plant.rules.shutdowns.size == written.shutdowns.size
+    and every at, listed in written.shutdowns {
+      plant.rules.shutdowns[at].start == written.period.number_of(listed.first)
+        and plant.rules.shutdowns[at].end == written.period.number_of(listed.last) + 1
+    }
+}
+
+// The furnace, the prices and the units are the file's. This says nothing about the streams.
+spec fn has_figures_of(plant: Plant, written: WrittenPlant) -> Bool {
+  identical(plant.furnace, written.furnace)
+    and plant.margin_per_tonne == written.margin_per_tonne
+    and plant.crude_kg_s == written.crude.flow_kg_s
+    and plant.units.size == written.units.size
+    and every at, unit in plant.units { is_unit_of(unit, written.units[at]) }
+}
+
+spec fn is_unit_of(unit: Unit, written: WrittenUnit) -> Bool {
+  unit.name == written.name
+    and identical(unit.exchanger, written.exchanger.value)
+    and unit.first_deposit == written.deposit_m2k_w
+    and unit.cleaning_cost == written.cleaning_cost
+}
+
+fn decode(source: [u8]) -> WrittenPlant {
+  json.decode_strict<WrittenPlant>(source, accepts_non_finite: false) catch e {
+    fail Invalid { message: "{e}" }
+  }
+}
+
 fn unit_names(units: [WrittenUnit]) -> List<Text> {
+  claim if succeeds {
+    every i, a in units {
+      every j, b in units { i == j or a.name != b.name }
+    }
+  }
+
   if units.is_empty() {
     fail Invalid { message: "units: there must be at least one" }
   }
 
   var names = List<Text>()
-  for unit in units {
+  for at, unit in units {
+    invariant names.size == at and every i in 0..at { names[i] == units[i].name }
+    invariant every i in 0..at {
+      every j in 0..at { i == j or units[i].name != units[j].name }
+    }
+
     if names.has(unit.name) { fail Invalid { message: "units: two are named {unit.name}" } }
     names.push(unit.name)
   }

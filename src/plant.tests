@@ -51,3 +51,20 @@ test "a bypass is never assumed, and a misspelled field is never skipped" {
   expect complaint(`"area_m2": 200`, `"area_m2": 200, "layuot": "counterflow"`)
     == `"units[0]": line 13: layuot isn't allowed here. Did you mean layout?`
 }
+
+test "every crew and shutdown counts, even one that begins before the period or ends after it" {
+  shutdowns = `"shutdowns": [{"first": "2027-04-28", "last": "2028-03-01"}, `
+    + `{"first": "2027-02-27", "last": "2027-03-03"}, `
+  edits = [(`"crews": 1`, `"crews": 12`), (`"shutdowns": [`, shutdowns[..])]
+  rules = samples.pair_with(edits).rules
+  expect rules.crews == 12
+  for day in 0..60 {
+    expect rules.is_shut_down(day) == (day <= 2 or 30 <= day <= 33 or day >= 58)
+  }
+}
+
+test "a leap day is a day of the period" {
+  leap = samples.pair_with([("2027-03-01", "2028-02-28"), ("2027-04-29", "2028-03-01")])
+  expect leap.rules.days == 3
+  expect "{leap.period.date_of(1)}" == "2028-02-29"
+}
