@@ -67,14 +67,13 @@ spec fn clash(a: Cleaning, b: Cleaning) -> Bool {
   a.unit == b.unit and a.span.start < b.span.end and b.span.start < a.span.end
 }
 
-spec fn has_room(calendar: Calendar, unit: Size, start: Int) -> Bool {
-  job = calendar.rules.jobs.get(unit) else return false
+pub spec fn Calendar.has_room(self, unit: Int, start: Int) -> Bool {
+  job = @rules.jobs.get(unit) else return false
   end = start + job.days
-  0 <= start and end <= calendar.rules.days and every day in start..end {
-    (job.has_bypass
-        or any shutdown in calendar.rules.shutdowns { shutdown.start <= day < shutdown.end })
-      and crews_at_work(calendar.cleanings, day) < calendar.rules.crews
-      and not is_being_cleaned(calendar.cleanings, unit, day)
+  0 <= start and end <= @rules.days and every day in start..end {
+    (job.has_bypass or any shutdown in @rules.shutdowns { shutdown.start <= day < shutdown.end })
+      and crews_at_work(@cleanings, day) < @rules.crews
+      and not is_being_cleaned(@cleanings, unit, day)
   }
 }
 
@@ -118,7 +117,7 @@ pub fn Calendar.book(edit self, unit: Size, start: Int) -> Refusal? {
   require unit < @rules.jobs.size
 
   // A cleaning is refused only if it would break a rule.
-  claim (result is none) == has_room(old self, unit, start)
+  claim (result is none) == (old self).has_room(unit, start)
   claim @rules == old @rules
   claim if result is none {
     @cleanings.size == (old @cleanings).size + 1

@@ -1,7 +1,7 @@
 // A calendar as a CSV file, with a row for each cleaning.
 import csv
 import time { Date }
-import ./calendar { Calendar }
+import ./calendar { Calendar, Cleaning }
 import ./plant { Invalid, Plant }
 
 // The last day follows from the first, so it may be left out.
@@ -15,9 +15,15 @@ const reading = csv.RecordOptions {
 }
 
 pub fn parse(plant: Plant, text: Str) -> Calendar {
-  rows = csv.decode<Row>(text, ',', reading) catch e { fail Invalid { message: "{e}" } }
+  // The calendar is the file's rows, no more and no fewer, under this plant's rules.
+  claim if succeeds { result.rules == plant.rules }
+  claim if succeeds { are_rows(result.cleanings, plant, decode(text)) }
+
+  rows = decode(text)
   var calendar = Calendar(plant.rules)
-  for row in rows {
+  for at, row in rows {
+    invariant calendar.rules == plant.rules and are_rows(calendar.cleanings, plant, rows[..at])
+
     if book_row(edit calendar, plant, row) is some(problem) {
       fail Invalid { message: "can't clean {row.unit} from {row.first_day}: {problem}" }
     }
@@ -26,8 +32,46 @@ pub fn parse(plant: Plant, text: Str) -> Calendar {
   calendar
 }
 
+spec fn are_rows(cleanings: [Cleaning], plant: Plant, rows: [Row]) -> Bool {
+  cleanings.size == rows.size and every at, row in rows { is_row(cleanings[at], plant, row) }
+}
+
+spec fn is_row(cleaning: Cleaning, plant: Plant, row: Row) -> Bool {
+  cleaning.unit < plant.units.size
+    and plant.units[cleaning.unit].name == row.unit
+    and cleaning.span.start == plant.period.number_of(row.first_day)
+    and if row.last_day is some(last) { cleaning.span.end == plant.period.number_of(last) + 1 }
+}
+
+// Whether the row names a unit, gives it the right last day if any, and breaks no rule.
+spec fn can_book(calendar: Calendar, plant: Plant, row: Row) -> Bool {
+  start = plant.period.number_of(row.first_day)
+  any at, unit in plant.units {
+    unit.name == row.unit
+      and calendar.has_room(at, start)
+      and if row.last_day is some(last) {
+        plant.period.number_of(last) == start + plant.rules.jobs[at].days - 1
+      }
+  }
+}
+
+fn decode(text: Str) -> List<Row> {
+  csv.decode<Row>(text, ',', reading) catch e { fail Invalid { message: "{e}" } }
+}
+
 // Returns what's wrong with the row, if it can't be booked.
 fn book_row(edit calendar: Calendar, plant: Plant, row: Row) -> Text? {
+  proved require calendar.rules == plant.rules
+
+  // A row is refused only if something is wrong with it.
+  claim (result is none) == can_book(old calendar, plant, row)
+  claim calendar.rules == plant.rules
+  claim if result is none {
+    calendar.cleanings.last() is some(added)
+      and is_row(added, plant, row)
+      and calendar.cleanings == old calendar.cleanings + [added]
+  }
+
   unit = plant.units.find_where(each => each.name == row.unit) else return "there's no such unit"
   days = plant.rules.jobs[unit].days
   if row.last_day is some(last_day) and time.days_between(row.first_day, last_day) + 1 != days {

@@ -28,6 +28,15 @@ test "the last day may be left out" {
   expect parse(pair, text).cleanings == samples.booked(pair, [(1, 1)]).cleanings
 }
 
+test "every row is booked, in any order, and a third crew is used if there is one" {
+  refinery = samples.refinery_with([(`"crews": 1`, `"crews": 3`)])
+  text = "unit,first_day\nE7,2027-02-03\nE3,2028-09-04\nE1,2027-02-01\nE4B,2027-02-02\n"
+  expect parse(refinery, text) == samples.booked(refinery, [(7, 2), (2, 581), (0, 0), (4, 1)])
+  expect parse(refinery, "{text}E2,2027-02-03\n") fails Invalid {
+    message: "can't clean E2 from 2027-02-03: no crew is free on every day of it",
+  }
+}
+
 test "a row that breaks a rule is refused, with the rule" {
   expect complaint("A,2027-04-02,")
     == "can't clean A from 2027-04-02: the unit has no bypass, so every day of it must be in a listed shutdown"
@@ -37,6 +46,8 @@ test "a row that breaks a rule is refused, with the rule" {
     == "can't clean B from 2027-03-05: it takes 2 days, so it doesn't end on 2027-03-05"
   expect complaint("B,2027-04-29,")
     == "can't clean B from 2027-04-29: it doesn't fit inside the planning period"
+  expect complaint("B,2027-03-05,\nB,2027-03-05,")
+    == "can't clean B from 2027-03-05: the unit is already being cleaned then"
   expect complaint("C,2027-03-05,") == "can't clean C from 2027-03-05: there's no such unit"
   expect complaint("B,soon,").contains("line 2")
 }

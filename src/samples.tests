@@ -21,6 +21,8 @@ pub fn edited(source: [u8], edits: [(Str, Str)]) -> List<u8> {
 
 pub fn pair_with(edits: [(Str, Str)]) -> Plant { plant.parse(edited(pair, edits)) }
 
+pub fn refinery_with(edits: [(Str, Str)]) -> Plant { plant.parse(edited(refinery, edits)) }
+
 // Returns a calendar with these cleanings, each a unit and its first day.
 pub fn booked(site: Plant, cleanings: [(Size, Int)]) -> Calendar {
   var result = Calendar(site.rules)
