@@ -1,4 +1,5 @@
 // The furnace makes up the heat that the train didn't recover. When it can't, throughput is cut.
+import ./plant { Plant }
 import ./train { Balance, Train, Unbalanced }
 
 // A limited furnace is run to within this fraction of its capacity.
@@ -9,6 +10,15 @@ const max_attempts = 1100
 const max_secant_attempts = 12
 
 pub data Operation { balance: Balance, furnace_w: F64 }
+
+// Whether the train is balanced, and the furnace heats its crude the rest of the way within its
+// capacity.
+pub spec fn Operation.fits(self, plant: Plant, deposits: [F64], is_out: [Bool]) -> Bool {
+  shortfall_c = max(plant.furnace.outlet_c - @balance.crude_out_c, 0.0)
+  @balance.fits(plant, deposits, is_out)
+    and @furnace_w == plant.crude.heat_rate * @balance.flow.throughput * shortfall_c
+    and @furnace_w <= plant.furnace.capacity_mw * 1e6
+}
 
 fn operate_at(train: Train, deposits: [F64], is_out: [Bool], throughput: F64) -> Operation {
   balance = train.balance(deposits, is_out, throughput)
@@ -21,6 +31,12 @@ fn operate_at(train: Train, deposits: [F64], is_out: [Bool], throughput: F64) ->
 pub fn operate(train: Train, deposits: [F64], is_out: [Bool]) -> Operation {
   // The furnace is never asked for more than its capacity.
   claim if succeeds { result.furnace_w <= train.plant.furnace.capacity_mw * 1e6 }
+  claim if succeeds { result.fits(train.plant, deposits, is_out) }
+
+  // No crude is turned away unless the furnace is full.
+  claim if succeeds and result.balance.flow.throughput != 1.0 {
+    result.furnace_w >= train.plant.furnace.capacity_mw * 1e6 * (1.0 - 1e-7)
+  }
 
   capacity_w = train.plant.furnace.capacity_mw * 1e6
   full = operate_at(train, deposits, is_out, 1.0)

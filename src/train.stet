@@ -59,11 +59,40 @@ pub type Balance {
   // Heat given up by the hot streams matches heat gained by the crude.
   claim (@given_w - @gained_w).abs() <= 1e-6 * @gained_w.abs() + 1.0
 
+// Whether this is a balance of the plant with these deposits, and with these units out.
+pub spec fn Balance.fits(self, plant: Plant, deposits: [F64], is_out: [Bool]) -> Bool {
+  rise_c = @crude_out_c - plant.crude.inlet_c
+  @gained_w == plant.crude.heat_rate * @flow.throughput * rise_c
+    and @units.size == plant.units.size
+    and deposits.size == @units.size
+    and is_out.size == @units.size
+    and every at, state in @units {
+      if is_out[at] {
+        state.duty_w == 0.0
+      } else {
+        passes_its_duty(plant.units[at], deposits[at], @flow, state)
+      }
+    }
+}
+
+// Heat given up and heat gained come from the same duties, so they'd match for wrong ones too. This
+// pins the duty: it's what the unit passes, with this deposit, between its two inlet temperatures.
+spec fn passes_its_duty(unit: Unit, deposit: F64, flow: Flow, state: UnitState) -> Bool {
+  conductance = unit.exchanger.conductance(deposit, flow, unit.crude_rate, unit.hot_rate)
+  passed_w = conductance * (state.hot_in_c - state.crude_in_c)
+  (passed_w - state.duty_w).abs() <= 1e-6 * state.duty_w.abs() + 1.0
+}
+
 // The plant's numbers are too extreme for floating point to balance.
 pub data Unbalanced {}
 
 // A unit that's out is bypassed on both sides, so the streams keep their splits.
 pub fn Train.balance(self, deposits: [F64], is_out: [Bool], throughput: F64) -> Balance {
+  require deposits.size == @plant.units.size, is_out.size == @plant.units.size
+
+  claim if succeeds { result.fits(@plant, deposits, is_out) }
+  claim if succeeds { identical(result.flow, Flow(throughput)) }
+
   flow = Flow(throughput)
   conductances = List.filled_by(@plant.units.size, at => {
     unit = @plant.units[at]
@@ -82,13 +111,14 @@ pub fn Train.balance(self, deposits: [F64], is_out: [Bool], throughput: F64) -> 
 
   for at, unit in units {
     passed_w = conductances[at] * (unit.hot_in_c - unit.crude_in_c)
-    if not matches(passed_w, unit.duty_w) { fail Unbalanced {} }
+    is_right = if is_out[at] { unit.duty_w == 0.0 } else { matches(passed_w, unit.duty_w) }
+    if not is_right { fail Unbalanced {} }
   }
 
-  gained_w = @plant.crude.heat_rate * throughput * rises.crude_outlet
+  crude_out_c = @plant.crude.inlet_c + rises.crude_outlet
+  gained_w = @plant.crude.heat_rate * throughput * (crude_out_c - @plant.crude.inlet_c)
   if not matches(rises.given_w, gained_w) { fail Unbalanced {} }
 
-  crude_out_c = @plant.crude.inlet_c + rises.crude_outlet
   Balance { flow, units, crude_out_c, given_w: rises.given_w, gained_w }
 }
 
@@ -107,6 +137,8 @@ fn unit_state(unit: Unit, flow: Flow, duty_w: F64, crude_in_c: F64, hot_in_c: F6
 // Each unit's duty is its conductance times the gap between its inlets, and that gap is the one
 // between the streams' sources, less what the other units have closed.
 fn Train.solve_duties(self, conductances: [F64], throughput: F64) -> List<F64> {
+  claim result.size == conductances.size
+
   size = conductances.size
   var matrix = List.filled(size * size, 0.0)
   for j, column in @coupling {

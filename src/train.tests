@@ -27,6 +27,21 @@ test "numbers that overflow fail, and give no answer" {
   expect train.balance([0.0, 0.0], [false, false], 1.0) fails Unbalanced {}
 }
 
+test "duties that conserve heat but don't fit the temperatures are refused" {
+  // Without the coupling, each unit acts as if it met both streams at their sources.
+  train = Train { plant: plant.parse(samples.pair), coupling: [[0.0, 0.0], [0.0, 0.0]] }
+  rises = follow_streams(train.plant, 1.0, train.solve_duties([5e4, 5e4], 1.0))
+  expect rises.given_w.is_near(1e5 * rises.crude_outlet, 1e-3)
+  expect train.balance([0.0, 0.0], [false, false], 1.0) fails Unbalanced {}
+}
+
+test "heat matches to one part in a million plus a watt, and never if it isn't a number" {
+  expect matches(1e7 + 10.9, 1e7) and matches(-1e7 - 10.9, -1e7) and matches(-1.0, 0.0)
+  expect not matches(1e7 + each(11.1, -11.1), 1e7)
+  odd = each(F64.infinity(), F64.infinity() * 0.0)
+  expect not matches(odd, 1e7) and not matches(1e7, odd) and not matches(odd, odd)
+}
+
 test "the example's temperatures follow its pipes and conserve heat" (
   fouling: [u8; 8],
   is_out: [Bool; 8],
