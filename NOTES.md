@@ -31,7 +31,8 @@
 - A cleaning removes the whole deposit. The daily file shows 0 from its first day.
 - A unit that's being cleaned is bypassed on both sides, and the splits don't change.
 - A hot stream that arrives colder than the crude takes heat from it. Crude that leaves the train
-  above the furnace's outlet temperature needs no fuel.
+  above the furnace's outlet temperature needs no fuel, and the extra degrees never count as lost heat.
+- Lost heat is measured against a train with no deposits at all, at the throughput that it could run.
 - A split's shares must add up to within 0.005 of 1, and are then scaled to exactly 1.
 - An unknown field in the plant file is refused, and `has_bypass` has no default.
 - Each of the three costs is rounded to a whole unit of money before they're added.

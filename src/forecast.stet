@@ -111,7 +111,11 @@ fn advance(
 fn one_day_of(operation: Operation, plant: Plant, clean_c: F64) -> Totals {
   balance = operation.balance
   throughput = balance.flow.throughput
-  lost_w = plant.crude.heat_rate * throughput * (clean_c - balance.crude_out_c)
+
+  // Degrees above the furnace's outlet temperature save no fuel, so losing them loses nothing.
+  outlet_c = plant.furnace.outlet_c
+  lost_c = min(clean_c, outlet_c) - min(balance.crude_out_c, outlet_c)
+  lost_w = plant.crude.heat_rate * throughput * lost_c
   Totals {
     fuel_mwh: operation.furnace_w / plant.furnace.efficiency * megawatt_hours_per_watt_day,
     lost_heat_mwh: lost_w * megawatt_hours_per_watt_day,

@@ -52,6 +52,16 @@ test "cleaning one unit changes how the other fouls" {
   expect growth_of_a[1] < 0.8 * growth_of_a[0]
 }
 
+test "heat isn't lost while the crude still needs no fuel" {
+  // A clean train gives 230 degrees, and one without B gives 185. The furnace adds only the
+  // last 15.
+  train =
+    Train(samples.pair_with([no_fouling[0], no_fouling[1], (`"outlet_c": 350`, `"outlet_c": 200`)]))
+  totals = Forecast(train, samples.booked(train.plant, [(1, 5)])).totals
+  expect totals.lost_heat_mwh.is_near(2.0 * 24.0 * 1.5, 1e-6)
+  expect totals.fuel_mwh.is_near(totals.lost_heat_mwh / 0.8, 1e-6)
+}
+
 test "a cost that can't be counted fails" {
   train = Train(samples.pair_with([(`"fuel_price_per_mwh": 30`, `"fuel_price_per_mwh": 1e300`)]))
   expect Forecast(train, samples.booked(train.plant, [])) fails CostTooLarge {}
