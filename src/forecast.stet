@@ -2,7 +2,7 @@
 import ./calendar { Calendar }
 import ./furnace { Operation }
 import ./plant { Plant }
-import ./train { Train }
+import ./train { Train, Unbalanced }
 
 const megawatt_hours_per_watt_day = 24.0 / 1e6
 const tonnes_per_day_at_one_kg_s = 86.4
@@ -101,6 +101,7 @@ fn advance(
     if day.is_out[at] { continue }
     wall_c = operation.balance.units[at].wall_c
     deposits[at] += unit.exchanger.daily_growth(operation.balance.flow, wall_c)
+    if not deposits[at].is_finite() { fail Unbalanced {} }
   }
 
   day.totals = one_day_of(operation, train.plant, clean_c)

@@ -62,6 +62,12 @@ test "heat isn't lost while the crude still needs no fuel" {
   expect totals.fuel_mwh.is_near(totals.lost_heat_mwh / 0.8, 1e-6)
 }
 
+test "a deposit that overflows fails, and isn't reported as infinite" {
+  law = `"deposition_m2k_w_day": 1e308, "activation_kj_mol": 0`
+  train = Train(samples.pair_with([(`"deposition_m2k_w_day": 40, "activation_kj_mol": 48`, law)]))
+  expect Forecast(train, samples.booked(train.plant, [])) fails Unbalanced {}
+}
+
 test "a cost that can't be counted fails" {
   train = Train(samples.pair_with([(`"fuel_price_per_mwh": 30`, `"fuel_price_per_mwh": 1e300`)]))
   expect Forecast(train, samples.booked(train.plant, [])) fails CostTooLarge {}
