@@ -77,7 +77,7 @@ pub spec fn Calendar.has_room(self, unit: Int, start: Int) -> Bool {
   }
 }
 
-spec fn is_being_cleaned(cleanings: [Cleaning], unit: Int, day: Int) -> Bool {
+pub spec fn is_being_cleaned(cleanings: [Cleaning], unit: Int, day: Int) -> Bool {
   any cleaning in cleanings {
     cleaning.unit == unit and cleaning.span.start <= day < cleaning.span.end
   }

@@ -1,5 +1,5 @@
 // Runs the plant through the planning period under a calendar, a day at a time, and prices it.
-import ./calendar { Calendar }
+import ./calendar { Calendar, is_being_cleaned }
 import ./furnace { Operation }
 import ./plant { Plant }
 import ./train { Train, Unbalanced }
@@ -18,6 +18,10 @@ pub data Totals {
 }
 
 fn Totals.add(edit self, other: Totals) {
+  claim if old @worst_imbalance_w >= 0.0 and other.worst_imbalance_w >= 0.0 {
+    @worst_imbalance_w >= old @worst_imbalance_w and @worst_imbalance_w >= other.worst_imbalance_w
+  }
+
   @fuel_mwh += other.fuel_mwh
   @lost_heat_mwh += other.lost_heat_mwh
   @lost_tonnes += other.lost_tonnes
@@ -62,15 +66,42 @@ pub fn Forecast.new(train: Train, take calendar: Calendar) -> Forecast {
 
 // Shows each day to `watch`, and returns the totals of them all.
 pub fn run(train: Train, calendar: Calendar, watch: fn(Day)) -> Totals {
+  // Each day of the period is run once, in order, under this calendar and from today's deposits.
+  claim if succeeds { advance.calls.size == calendar.rules.days }
+  claim before advance(found, on, under, _, day_number) {
+    identical(on, train)
+      and under == calendar
+      and day_number == advance.calls.size
+      and if day_number == 0 {
+        identical(found, train.plant.units.map(unit => unit.first_deposit))
+      }
+  }
+
+  // No day's imbalance is worse than the one that's reported.
+  claim if succeeds {
+    every advance returned day { is_within(day, result.worst_imbalance_w) }
+  }
+
   clean_c = clean_outlet_c(train)
   var deposits = train.plant.units.map(unit => unit.first_deposit), totals = Totals {}
   for number in 0..calendar.rules.days {
+    invariant totals.worst_imbalance_w >= 0.0
+    invariant every advance returned earlier { is_within(earlier, totals.worst_imbalance_w) }
+
     day = advance(edit deposits, train, calendar, clean_c, number)
     totals.add(day.totals)
     watch(day)
   }
 
   totals
+}
+
+spec fn is_within(day: Day, imbalance_w: F64) -> Bool {
+  if day.operation is some(operation) {
+    (operation.balance.given_w - operation.balance.gained_w).abs() <= imbalance_w
+  } else {
+    true
+  }
 }
 
 // Returns the temperature at which the crude would reach the furnace from a clean train.
@@ -87,6 +118,40 @@ fn advance(
   clean_c: F64,
   number: Int,
 ) -> Day {
+  require deposits.size == calendar.rules.jobs.size
+
+  // The plant stops in a listed shutdown, and is balanced within the furnace's capacity otherwise.
+  claim if succeeds {
+    (result.operation is none) == calendar.rules.is_shut_down(number)
+  }
+
+  claim if succeeds and result.operation is some(operation) {
+    operation.fits(train.plant, result.deposits, result.is_out)
+  }
+
+  claim if succeeds {
+    every at, out in result.is_out { out == is_being_cleaned(calendar.cleanings, at, number) }
+  }
+
+  claim if succeeds { result.totals.worst_imbalance_w >= 0.0 }
+  claim if succeeds { is_within(result, result.totals.worst_imbalance_w) }
+
+  // A unit passes no heat on any day of its cleaning.
+  claim if succeeds and result.operation is some(operation) {
+    every cleaning in calendar.cleanings {
+      if cleaning.span.start <= number < cleaning.span.end {
+        operation.balance.units[cleaning.unit].duty_w == 0.0
+      }
+    }
+  }
+
+  // A cleaning removes the whole deposit, and nothing else removes any.
+  claim if succeeds {
+    every at, out in result.is_out {
+      if out { deposits[at] == 0.0 } else { not (deposits[at] < old deposits[at]) }
+    }
+  }
+
   // A cleaning always runs to its end, with the unit out until then, so its deposit can go at once.
   is_out = calendar.units_out(number)
   for at, out in is_out {

@@ -62,6 +62,17 @@ test "heat isn't lost while the crude still needs no fuel" {
   expect totals.fuel_mwh.is_near(totals.lost_heat_mwh / 0.8, 1e-6)
 }
 
+test "the worst imbalance is that of the worst day" {
+  // With a train this large, rounding alone leaves an imbalance that the report can show.
+  train = Train(plant.parse(samples.huge_pair()))
+  gaps = days_of(train, [])
+    .filter_map(day => day.operation)
+    .map(operation => (operation.balance.given_w - operation.balance.gained_w).abs())
+  worst = Forecast(train, samples.booked(train.plant, [])).totals.worst_imbalance_w
+  expect worst > 0.001 and gaps.has(worst) and gaps.all(gap => gap <= worst)
+  expect gaps.first() != worst and gaps.last() != worst
+}
+
 test "a deposit that overflows fails, and isn't reported as infinite" {
   law = `"deposition_m2k_w_day": 1e308, "activation_kj_mol": 0`
   train = Train(samples.pair_with([(`"deposition_m2k_w_day": 40, "activation_kj_mol": 48`, law)]))

@@ -19,6 +19,14 @@ pub fn edited(source: [u8], edits: [(Str, Str)]) -> List<u8> {
   text
 }
 
+// The pair, with a billion times the flows, areas and furnace.
+pub fn huge_pair() -> List<u8> {
+  fields = [`"flow_kg_s": 50`, `"flow_kg_s": 40`, `"area_m2": 200`, `"capacity_mw": 17`]
+  var text = copy pair
+  for field in fields { text = edited(text, [(field, "{field}e9")]) }
+  text
+}
+
 pub fn pair_with(edits: [(Str, Str)]) -> Plant { plant.parse(edited(pair, edits)) }
 
 pub fn refinery_with(edits: [(Str, Str)]) -> Plant { plant.parse(edited(refinery, edits)) }
