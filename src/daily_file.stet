@@ -19,6 +19,8 @@ const columns: List<Text> = [
 ]
 
 pub fn write(train: Train, calendar: Calendar) -> Text {
+  proved require calendar.rules == train.plant.rules
+
   var writer = csv.Writer.for_people(',', line_ending: :lf)
   writer.write_row(columns + train.plant.units.map(unit => "deposit_{unit.name}"))
   _ = forecast.run(train, calendar, day => writer.write_row(row(train.plant, day)))

@@ -36,7 +36,11 @@ pub type Costs {
   pub readonly cleaning: Size,
 }
 
-pub fn Costs.total(self) -> Int { @fuel + @lost_production + @cleaning }
+pub fn Costs.total(self) -> Int {
+  claim result == @fuel + @lost_production + @cleaning
+
+  @fuel + @lost_production + @cleaning
+}
 
 pub data CostTooLarge {}
 
@@ -57,15 +61,36 @@ pub type Forecast {
 }
 
 pub fn Forecast.new(train: Train, take calendar: Calendar) -> Forecast {
+  proved require calendar.rules == train.plant.rules
+
   claim if succeeds { result.calendar == old calendar }
+
+  // The totals are those of running this calendar on this train, and the costs are their prices.
+  claim if succeeds {
+    any run(on, under, _) returned totals {
+      identical(on, train) and under == old calendar and identical(totals, result.totals)
+    }
+  }
+
+  claim if succeeds { result.is_priced_for(train.plant) }
 
   totals = run(train, calendar, _ => {})
   costs = price(train.plant, calendar, totals)
   Forecast { calendar, totals, costs }
 }
 
+spec fn Forecast.is_priced_for(self, plant: Plant) -> Bool {
+  (@totals.fuel_mwh * plant.furnace.fuel_price_per_mwh).round().to_int() == Int(@costs.fuel)
+    and (@totals.lost_tonnes * plant.margin_per_tonne).round().to_int()
+      == Int(@costs.lost_production)
+    and @costs.cleaning
+      == @calendar.cleanings.sum(each => plant.units.get(each.unit)?.cleaning_cost else 0)
+}
+
 // Shows each day to `watch`, and returns the totals of them all.
 pub fn run(train: Train, calendar: Calendar, watch: fn(Day)) -> Totals {
+  proved require calendar.rules == train.plant.rules
+
   // Each day of the period is run once, in order, under this calendar and from today's deposits.
   claim if succeeds { advance.calls.size == calendar.rules.days }
   claim before advance(found, on, under, _, day_number) {
@@ -192,12 +217,11 @@ fn one_day_of(operation: Operation, plant: Plant, clean_c: F64) -> Totals {
 }
 
 fn price(plant: Plant, calendar: Calendar, totals: Totals) -> Costs {
+  cleaning = calendar.cleanings.sum(each => i128(plant.units[each.unit].cleaning_cost))
   Costs {
     fuel: whole_money(totals.fuel_mwh * plant.furnace.fuel_price_per_mwh),
     lost_production: whole_money(totals.lost_tonnes * plant.margin_per_tonne),
-    cleaning: whole_money(
-      calendar.cleanings.sum(each => F64(plant.units[each.unit].cleaning_cost))
-    ),
+    cleaning: Size.of(cleaning) else fail CostTooLarge {},
   }
 }
 

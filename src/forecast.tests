@@ -79,6 +79,18 @@ test "a deposit that overflows fails, and isn't reported as infinite" {
   expect Forecast(train, samples.booked(train.plant, [])) fails Unbalanced {}
 }
 
+test "cleaning costs add up exactly, or fail" {
+  train =
+    Train(samples.pair_with([(`"cleaning_cost": 3000`, `"cleaning_cost": 30000000000000001`)]))
+  twice = Forecast(train, samples.booked(train.plant, [(1, 0), (1, 2)]))
+  expect twice.costs.cleaning == 60_000_000_000_000_002
+  expect Forecast(train, samples.booked(train.plant, [
+    (1, 0),
+    (1, 2),
+    (1, 4),
+  ])) fails CostTooLarge {}
+}
+
 test "a cost that can't be counted fails" {
   train = Train(samples.pair_with([(`"fuel_price_per_mwh": 30`, `"fuel_price_per_mwh": 1e300`)]))
   expect Forecast(train, samples.booked(train.plant, [])) fails CostTooLarge {}

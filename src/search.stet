@@ -36,6 +36,8 @@ pub fn plan(train: Train, interval: Length?, trials: Size, seed: Int) -> Plan {
 
 // Returns the cheapest calendar that it comes across.
 fn improve(train: Train, start: Forecast, trials: Size, seed: Int) -> Forecast {
+  proved require start.calendar.rules == train.plant.rules
+
   claim if succeeds { result.costs.total() <= start.costs.total() }
   claim if succeeds { result.calendar.rules == start.calendar.rules }
 
