@@ -8,6 +8,16 @@ pub data Baseline { interval: Length, forecast: Forecast }
 
 // Forecasts the interval that's given, or else the cheapest of those that are tried.
 pub fn baseline(train: Train, given: Length?) -> Baseline {
+  claim if succeeds and given is some(asked) { result.interval == asked }
+  claim if succeeds { result.forecast.calendar.rules == train.plant.rules }
+  claim if succeeds {
+    result.forecast.calendar == calendar_for(train.plant.rules, result.interval)
+  }
+
+  claim if succeeds {
+    identical(result.forecast, Forecast(train, result.forecast.calendar))
+  }
+
   rules = train.plant.rules
   intervals: List<Length> = if given is some(interval) { [interval] } else { ladder(rules.days) }
   costs = parallel.map(intervals, interval => Forecast(train, calendar_for(rules, interval)).costs)

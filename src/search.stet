@@ -26,6 +26,13 @@ pub fn plan(train: Train, interval: Length?, trials: Size, seed: Int) -> Plan {
     result.chosen.costs.total() <= result.fixed.forecast.costs.total()
   }
 
+  // Its figures are those of its own calendar, and the fixed intervals are the ones asked for.
+  claim if succeeds {
+    identical(result.chosen, Forecast(train, result.chosen.calendar))
+  }
+
+  claim if succeeds { identical(result.fixed, intervals.baseline(train, interval)) }
+
   // A poor interval from the user mustn't give the search a poor start.
   cheapest = intervals.baseline(train, none)
   fixed = if interval is none { cheapest } else { intervals.baseline(train, interval) }
@@ -40,11 +47,15 @@ fn improve(train: Train, start: Forecast, trials: Size, seed: Int) -> Forecast {
 
   claim if succeeds { result.costs.total() <= start.costs.total() }
   claim if succeeds { result.calendar.rules == start.calendar.rules }
+  claim if succeeds {
+    identical(result, start) or identical(result, Forecast(train, result.calendar))
+  }
 
   spec rules = start.calendar.rules
   var rng = random.new(seed), current = copy start, best = copy start
   for done in 0..trials by round_size {
     invariant best.calendar.rules == rules and current.calendar.rules == rules
+    invariant identical(best, start) or identical(best, Forecast(train, best.calendar))
 
     var calendars = List<Calendar>()
     for _ in 0..min(round_size, trials - done) {
@@ -59,6 +70,7 @@ fn improve(train: Train, start: Forecast, trials: Size, seed: Int) -> Forecast {
     var bar = F64(current.costs.total())
     for trial in parallel.map(calendars, calendar => Forecast(train, calendar)) {
       invariant best.calendar.rules == rules and current.calendar.rules == rules
+      invariant identical(best, start) or identical(best, Forecast(train, best.calendar))
 
       if trial.costs.total() < best.costs.total() { best = trial }
       score = F64(trial.costs.total()) - allowance * rng.float()
