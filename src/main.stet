@@ -48,6 +48,12 @@ fn run(command: Command) -> Text {
 }
 
 fn read_train(file: cli.File) -> Train {
+  claim if succeeds {
+    any io.read(path, _) returned contents {
+      path == file.path() and identical(result.plant, plant.parse(contents))
+    }
+  }
+
   source = io.read(file.path())
   Train(plant.parse(source) catch e { fail found_in(file, e) })
 }
@@ -57,6 +63,28 @@ fn found_in(file: cli.File, problem: plant.Invalid) -> plant.Invalid {
 }
 
 fn plan(plant_file: cli.File, options: Planning) -> Text {
+  // The search is given this plant and these options.
+  claim before search.plan(on, interval, trials, seed) {
+    any read_train(file) returned read { file == plant_file and identical(on, read) }
+      and (interval, trials, seed) == (options.interval, options.trials, options.seed)
+  }
+
+  // The report and both files are of the one plan that it found.
+  claim search.plan.calls.size <= 1
+  claim if succeeds {
+    any search.plan(on, _, _, _) returned planned {
+      identical(result, compare(on, planned.chosen, planned.fixed))
+    }
+  }
+
+  claim before calendar_file.write(_, saved) {
+    any search.plan returned planned { saved == planned.chosen.calendar }
+  }
+
+  claim before daily_file.write(_, charted) {
+    any search.plan returned planned { charted == planned.chosen.calendar }
+  }
+
   preheat = read_train(plant_file)
   found = search.plan(preheat, options.interval, options.trials, options.seed)
 
@@ -74,6 +102,27 @@ fn plan(plant_file: cli.File, options: Planning) -> Text {
 }
 
 fn assess(plant_file: cli.File, own_file: cli.File, options: Assessing) -> Text {
+  // The calendar that's priced is the file's rows, read under the rules of the plant's file.
+  claim before calendar_file.parse(site, rows) {
+    any read_train(file) returned read { file == plant_file and identical(site, read.plant) }
+      and any io.read_text(path, _) returned contents {
+        path == own_file.path() and rows == contents
+      }
+  }
+
+  claim read_train.calls.size <= 1 and calendar_file.parse.calls.size <= 1
+  claim if succeeds {
+    any read_train returned on {
+      any calendar_file.parse returned own {
+        result == compare(on, Forecast(on, own), intervals.baseline(on, options.interval))
+      }
+    }
+  }
+
+  claim before daily_file.write(_, charted) {
+    any calendar_file.parse returned own { charted == own }
+  }
+
   preheat = read_train(plant_file)
   text = io.read_text(own_file.path())
   given = calendar_file.parse(preheat.plant, text) catch e { fail found_in(own_file, e) }
@@ -94,11 +143,24 @@ fn save(file: cli.File, text: Str, in_use: [cli.File]) {
 }
 
 fn compare(preheat: Train, chosen: Forecast, fixed: Baseline) -> Text {
+  claim before report.comparison(site, first, second, third) {
+    identical(site, preheat.plant)
+      and identical(first, chosen)
+      and identical(second, fixed)
+      and third.calendar.cleanings.is_empty()
+  }
+
   idle = Forecast(preheat, Calendar(preheat.plant.rules))
   report.comparison(preheat.plant, chosen, fixed, idle)
 }
 
 fn balance(preheat: Train) -> Text {
+  // What's shown is a balance with today's deposits, and with every unit in service.
+  claim before report.temperatures(site, shown) {
+    identical(site, preheat.plant)
+      and shown.fits(site, site.units.map(unit => unit.first_deposit), site.units.map(_ => false))
+  }
+
   deposits = preheat.plant.units.map(unit => unit.first_deposit)
   operation = furnace.operate(preheat, deposits, List.filled(deposits.size, false))
   report.temperatures(preheat.plant, operation)

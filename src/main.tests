@@ -35,6 +35,18 @@ test "balance shows every unit's temperatures" with scenarios {
   })
 }
 
+test "balance uses today's deposits" with scenarios {
+  // A's deposit halves its transfer units. The two then close 1.5 / 2.5 of the 270 degree gap.
+  fouled = samples.edited(samples.pair, [(`"name": "A",`, `"name": "A", "deposit_m2k_w": 0.002,`)])
+  with_tool(() => {
+    write_file("fouled.json", fouled)
+    expect run_command("balance fouled.json").stdout.lines()[1..3] == [
+      "A        5.40         50.0         104.0      212.0       158.0    104.0",
+      "B       10.80        104.0         212.0      320.0       212.0    212.0",
+    ]
+  })
+}
+
 test "a plant that's missing, wrong or too extreme gets a message and no report" with scenarios {
   with_tool(() => {
     expect run_command("balance x") == failure(2, `"x": no such file or folder`)
@@ -107,6 +119,39 @@ test "plan names the next cleaning, and what the calendar saves" with scenarios 
   })
 }
 
+test "plan searches by the seed and for the trials that it's given" with scenarios {
+  with_tool(() => {
+    usual = run_command("plan pair.json --trials 16")
+    expect usual.exit_code == 0
+    expect run_command("plan pair.json --trials 16 --seed 1") == usual
+    for options in ["--trials 16 --seed 2", "--trials 0"] {
+      other = run_command("plan pair.json {options}")
+      expect other.exit_code == 0 and other.stdout != usual.stdout
+    }
+  })
+}
+
+test "the report gives the worst imbalance of the calendar that it prints" with scenarios {
+  source = samples.edited(samples.huge_pair(), [
+    (`"crews": 1`, `"crews": 2`),
+    (`false, "cleaning_days": 3`, `true, "cleaning_days": 60`),
+    (`"cleaning_days": 2`, `"cleaning_days": 60`),
+  ])
+  huge = Train(plant.parse(source))
+  worst = Forecast(huge, samples.booked(huge.plant, [])).totals.worst_imbalance_w
+  expect worst > 0.001
+
+  // With both units out all the time there's no heat to round, unlike in the other two columns.
+  with_tool(() => {
+    write_file("huge.json", source)
+    for (rows, gap) in [("", worst), ("A,2027-03-01\nB,2027-03-01\n", 0.0)] {
+      write_file("mine.csv", "unit,first_day\n{rows}")
+      assessed = run_command("assess huge.json mine.csv --interval 60")
+      expect assessed.stdout.ends_with("differ by {gap.to_fixed(3)} W.\n")
+    }
+  })
+}
+
 test "a saved plan is assessed just as it was planned" with scenarios {
   with_tool(() => {
     planned = run_command("plan pair.json --trials 50 --save plan.csv --daily planned.csv")
@@ -127,6 +172,7 @@ test "an output never replaces an input or the other output" with scenarios {
       ("plan pair.json --trials 0 --daily pair.json", "pair.json"),
       ("plan pair.json --trials 0 --save new.csv --daily new.csv", "new.csv"),
       ("assess pair.json mine.csv --daily mine.csv", "mine.csv"),
+      ("assess pair.json mine.csv --daily pair.json", "pair.json"),
     ] {
       expect run_command(command)
         == failure(2, "won't overwrite {name}, which this command also uses")
@@ -134,5 +180,6 @@ test "an output never replaces an input or the other output" with scenarios {
 
     expect read_file("pair.json") == samples.pair.utf8_lossy()
     expect read_file("mine.csv") == "unit,first_day\n"
+    expect read_file("new.csv") is some(saved) and saved.starts_with("unit,first_day,last_day\n")
   })
 }
