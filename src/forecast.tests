@@ -1,3 +1,5 @@
+import json
+import ./model
 import ./samples
 
 const no_fouling = [
@@ -178,3 +180,59 @@ test "the forecast agrees with a slow model" (wanted: List<(Unit, Start)>, clean
 }
 
 test "the model's plant reaches its furnace's limit" { expect model_totals([]).limited_days > 10 }
+
+// Compares each day with src/model.tests, which handles any plant. Returns the model's days.
+fn check_against_model(source: [u8], wanted: [(Size, Int)]) -> List<model.Day> {
+  train = Train(plant.parse(source))
+  site = json.decode<model.Site>(source)
+  var calendar = Calendar(train.plant.rules), bookings = List<model.Booking>()
+  for (unit, start) in wanted {
+    if calendar.book(unit, start) is not none { continue }
+    first_day = site.period.first.plus_days(start) else panic("it's in the period")
+    bookings.push(model.Booking { unit: site.units[unit].name, first_day })
+  }
+
+  expected = site.run(bookings)
+  var days = List<Day>()
+  totals = run(train, calendar, day => days.push(day))
+  expect days.size == expected.size
+  for at, day in days { check_day(day, expected[at], site) }
+
+  expect totals.fuel_mwh.is_near(expected.sum(day => day.fuel_mwh), 0.01)
+  expect totals.lost_heat_mwh.is_near(expected.sum(day => day.lost_heat_mwh), 0.01)
+  expect totals.lost_tonnes.is_near(expected.sum(day => day.lost_tonnes), 0.1)
+  expect totals.limited_days == expected.count(day => day.is_limited())
+  expected
+}
+
+fn check_day(day: Day, expected: model.Day, site: model.Site) {
+  expect day.is_out == expected.is_out
+  expect (day.operation is none) == (expected.heat is none)
+  for at, deposit in day.deposits { expect deposit.is_near(expected.deposits[at], 1e-8) }
+
+  operation = day.operation else return
+  heat = expected.heat else return
+  expect operation.balance.flow.throughput.is_near(heat.throughput, 1e-6)
+  expect operation.balance.crude_out_c.is_near(heat.outlet_c, 1e-3)
+  expect operation.balance.given_w.is_near(heat.given_w, 50.0)
+  expect operation.balance.gained_w.is_near(heat.gained_w, 50.0)
+  expect operation.furnace_w.is_near(heat.furnace_w, 50.0)
+  for at, unit in operation.balance.units {
+    expect unit.crude_in_c.is_near(heat.crude[at].in_c, 1e-3)
+    expect unit.crude_out_c.is_near(heat.crude[at].out_c, 1e-3)
+    expect unit.hot_in_c.is_near(heat.hot[at].in_c, 1e-3)
+    expect unit.hot_out_c.is_near(heat.hot[at].out_c, 1e-3)
+    expect unit.wall_c.is_near(site.units[at].wall_c(heat.crude[at], heat.throughput), 1e-3)
+  }
+}
+
+test "a month of the example refinery agrees with the model, with its furnace full on some days" {
+  source = samples.edited(samples.refinery, [
+    ("2027-02-01", "2028-08-25"),
+    ("2030-01-31", "2028-09-25"),
+    (`"capacity_mw": 25`, `"capacity_mw": 22`),
+  ])
+  days = check_against_model(source, [(7, 2), (6, 10), (2, 17), (4, 24)])
+  expect days.count(day => day.is_out.has(true)) == 6 + 7 + 5 + 4
+  expect days.any(day => day.is_limited()) and not days[0].is_limited()
+}
