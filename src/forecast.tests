@@ -1,4 +1,6 @@
 import json
+import random
+import ./drawn
 import ./model
 import ./samples
 
@@ -235,4 +237,26 @@ test "a month of the example refinery agrees with the model, with its furnace fu
   days = check_against_model(source, [(7, 2), (6, 10), (2, 17), (4, 24)])
   expect days.count(day => day.is_out.has(true)) == 6 + 7 + 5 + 4
   expect days.any(day => day.is_limited()) and not days[0].is_limited()
+}
+
+fn check_drawn_plant(seed: Int) -> List<model.Day> {
+  var rng = random.new(seed)
+  site = drawn.site(edit rng)
+  wanted =
+    List.filled_by(rng.below(8), _ => (Size(rng.below(site.units.size)), rng.below(drawn.days)))
+  check_against_model(json.encode_deep(site), wanted)
+}
+
+test "any small plant agrees with the model" (seed: Int) { _ = check_drawn_plant(seed) }
+
+test "thirty drawn plants agree with the model, and between them have every kind of day" {
+  var days = List<model.Day>()
+  for seed in 0..30 { days.append(check_drawn_plant(seed)) }
+
+  expect days.count(day => day.is_limited()) > 30
+  expect days.count(day => day.fuel_mwh > 0.0 and not day.is_limited()) > 30
+  expect days.any(day => day.heat is none and day.is_out.has(true))
+  expect days.any(day => day.heat is not none and day.is_out.count(out => out) > 1)
+  expect days.any(day => day.heat is some(heat) and heat.furnace_w == 0.0)
+  expect days.any(day => day.heat is some(heat) and heat.hot.any(side => side.out_c > side.in_c))
 }

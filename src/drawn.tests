@@ -1,0 +1,96 @@
+// Draws small plants at random, in the model's terms, to compare the program with the model.
+import random { Rng }
+import time { Date }
+import ./model { Branch, Dates, Fouling, Furnace, Site, Split, Step, Stream, Unit }
+
+pub const days = 14
+
+// The period takes in a leap day.
+pub fn date_of(day: Int) -> Date {
+  Date { year: 2028, month: 2, day: 22 }.plus_days(day) else panic("the day is near the period")
+}
+
+// Up to five units, which foul fast enough for cleaning to pay within the period.
+pub fn site(edit rng: Rng) -> Site {
+  units = List.filled_by(rng.between(1, 5), at => unit("U{at}", edit rng))
+  var names = units.map(each => each.name)
+  rng.shuffle(edit names)
+  crude = stream(40.0, 120.0, names, edit rng)
+
+  var hot_streams = List<Stream>()
+  rng.shuffle(edit names)
+  while not names.is_empty() {
+    met = names.split_off(rng.below(names.size))
+    hot_streams.push(stream(90.0, 360.0, met, edit rng))
+  }
+
+  // A shutdown may overlap another, or either end of the period.
+  shutdowns = List.filled_by(rng.below(4), _ => {
+    first = rng.between(-4, days)
+    Dates { first: date_of(first), last: date_of(first + rng.below(5)) }
+  })
+
+  Site {
+    period: Dates { first: date_of(0), last: date_of(days - 1) },
+    crews: rng.between(1, 4),
+    shutdowns,
+    furnace: Furnace {
+      outlet_c: within(150.0, 380.0, edit rng),
+      capacity_mw: within(5.0, 25.0, edit rng),
+      efficiency: within(0.6, 1.0, edit rng),
+      fuel_price_per_mwh: within(20.0, 60.0, edit rng),
+    },
+    margin_per_tonne: within(10.0, 40.0, edit rng),
+    crude,
+    hot_streams,
+    units,
+  }
+}
+
+fn within(low: F64, high: F64, edit rng: Rng) -> F64 { low + (high - low) * rng.float() }
+
+fn unit(take name: Text, edit rng: Rng) -> Unit {
+  Unit {
+    name,
+    layout: if rng.chance(0.5) { "counterflow" } else { "shell_and_tube" },
+    area_m2: within(80.0, 400.0, edit rng),
+    crude_film_w_m2k: within(700.0, 1800.0, edit rng),
+    hot_film_w_m2k: within(700.0, 1800.0, edit rng),
+    crude_speed_m_s: within(0.6, 2.5, edit rng),
+    fouling: Fouling {
+      deposition_m2k_w_day: within(1.0, 20.0, edit rng),
+      activation_kj_mol: within(36.0, 44.0, edit rng),
+      suppression_m2k_w_day: within(0.0, 5e-5, edit rng),
+    },
+    deposit_m2k_w: within(0.0, 0.006, edit rng),
+    has_bypass: rng.chance(0.6),
+    cleaning_days: rng.between(1, 3),
+    cleaning_cost: rng.between(0, 3000),
+  }
+}
+
+fn stream(coldest_c: F64, hottest_c: F64, names: [Text], edit rng: Rng) -> Stream {
+  Stream {
+    flow_kg_s: within(20.0, 70.0, edit rng),
+    heat_capacity_kj_kg_k: within(1.8, 2.8, edit rng),
+    inlet_c: within(coldest_c, hottest_c, edit rng),
+    route: route(names, 2, edit rng),
+  }
+}
+
+// Splits nest up to `depth` deep. A branch may be a bare pipe, and the shares are a little off 1.
+fn route(names: [Text], depth: Int, edit rng: Rng) -> List<Step> {
+  first = names.first() else return []
+  if depth == 0 or rng.chance(0.6) {
+    return [Step.unit(first)] + route(names[1..], depth, edit rng)
+  }
+
+  end = rng.between(1, names.size)
+  middle = rng.between(0, end)
+  share = within(0.25, 0.75, edit rng)
+  split: List<Branch> = [
+    Branch { share, route: route(names[..middle], depth - 1, edit rng) },
+    Branch { share: 0.997 - share, route: route(names[middle..end], depth - 1, edit rng) },
+  ]
+  [Step.split(Split { split })] + route(names[end..], depth, edit rng)
+}
