@@ -1,6 +1,11 @@
 // These tests run the real main on a simulated machine.
 import csv
+import json
+import random
+import time { Date }
 import server/scenarios { CommandResult, read_file, run_command, write_file }
+import ./drawn
+import ./model { Booking, Site }
 import ./samples
 
 fn with_tool(scene: fn()) {
@@ -181,5 +186,143 @@ test "an output never replaces an input or the other output" with scenarios {
     expect read_file("pair.json") == samples.pair.utf8_lossy()
     expect read_file("mine.csv") == "unit,first_day\n"
     expect read_file("new.csv") is some(saved) and saved.starts_with("unit,first_day,last_day\n")
+  })
+}
+
+// The rest of this file reads what the commands print and write for drawn plants, as a user would,
+// and holds it to the model's rules and figures.
+
+fn number(cell: Str) -> F64 {
+  cell.replace(",", "").to_float() else panic("the cell is a number")
+}
+
+// Returns the last three words of the report's line: this calendar, fixed intervals and no
+// cleaning.
+fn figures(output: Str, label: Str) -> List<F64> {
+  line = output.lines().first_where(each => each.starts_with("{label}  "))
+    else panic("the report has that line")
+  line.words().list().last_items(3).map(cell => number(cell))
+}
+
+// Returns the cleanings that the report lists, after checking the rest of each one's line.
+fn printed_bookings(output: Str, site: Site) -> List<Booking> {
+  var bookings = List<Booking>()
+  for line in output.lines() {
+    [name, first, last, cost, ..] = line.words().list() else continue
+    unit = site.units.first_where(each => each.name == name) else continue
+    booking = Booking { unit: name, first_day: Date.parse(first) else panic("it's a date") }
+    dates = site.dates_of(booking)
+    expect last == "{dates.last}" and cost == unit.cleaning_cost.with_commas()
+
+    stopped = dates.first.through(dates.last).map(date => site.is_shut_down(date))
+    expect line.ends_with("  running") == not stopped.has(true)
+    expect line.ends_with("  shut down") == not stopped.has(false)
+    bookings.push(booking)
+  }
+
+  expect bookings.map(each => each.first_day).is_sorted()
+  if bookings.first() is some(next) {
+    names = bookings.filter(each => each.first_day == next.first_day).map(each => each.unit)
+    expect output.starts_with("Next: clean {names.join(" and ")}, starting {next.first_day}.")
+  }
+
+  bookings
+}
+
+fn check_column(output: Str, column: Size, site: Site, bookings: [Booking]) {
+  days = site.run(bookings)
+  fuel_mwh = days.sum(day => day.fuel_mwh)
+  lost_tonnes = days.sum(day => day.lost_tonnes)
+  cleaning = bookings.sum(each => site.units[site.position_of(each.unit)].cleaning_cost)
+  for (label, expected, tolerance) in [
+    ("Cleanings", F64(bookings.size), 0.0),
+    ("Fuel (MWh)", fuel_mwh, 0.51),
+    ("Lost heat (MWh)", days.sum(day => day.lost_heat_mwh), 0.51),
+    ("Lost production (t)", lost_tonnes, 0.51),
+    ("Days at furnace limit", F64(days.count(day => day.is_limited())), 0.0),
+    ("Fuel cost", fuel_mwh * site.furnace.fuel_price_per_mwh, 1.0),
+    ("Lost production cost", lost_tonnes * site.margin_per_tonne, 1.0),
+    ("Cleaning cost", F64(cleaning), 0.0),
+  ] {
+    expect figures(output, label)[column].is_near(expected, tolerance)
+  }
+}
+
+fn check_report(output: Str, site: Site, bookings: [Booking]) {
+  check_column(output, 0, site, bookings)
+  check_column(output, 2, site, [])
+  costs =
+    ["Fuel cost", "Lost production cost", "Cleaning cost"].map(label => figures(output, label))
+  expect figures(output, "Total cost") == [0, 1, 2].map(column => costs.sum(row => row[column]))
+}
+
+fn check_daily_file(site: Site, bookings: [Booking]) {
+  rows = csv.rows(read_file("daily.csv") else panic("the command writes it"), ',')
+  days = site.run(bookings)
+  expect rows.size == days.size + 1
+  for at, day in days {
+    row = rows[at + 1]
+    names = site.units.map(unit => unit.name).filter(name => day.is_out[site.position_of(name)])
+    expect row[0] == "{day.date}" and row[1] == names.join(" + ")
+    for column, amount in [day.fuel_mwh, day.lost_heat_mwh, day.lost_tonnes] {
+      expect number(row[2 + column]).is_near(amount, 0.002)
+    }
+
+    for unit, deposit in day.deposits { expect number(row[10 + unit]).is_near(deposit, 1e-8) }
+    heat = day.heat else continue
+    expect number(row[5]).is_near(heat.throughput, 1e-5)
+    expect number(row[6]).is_near(heat.outlet_c, 0.01)
+    for column, watts in [heat.furnace_w, heat.given_w, heat.gained_w] {
+      expect number(row[7 + column]).is_near(watts / 1e6, 1e-4)
+    }
+  }
+}
+
+test "a plan keeps the file's rules, and has the figures of the calendar that's printed" (seed: Int)
+    with scenarios {
+  var rng = random.new(seed)
+  site = drawn.site(edit rng)
+  options = "--trials 24 --interval {rng.between(2, 9)} --save plan.csv --daily daily.csv"
+  with_tool(() => {
+    write_file("site.json", json.encode_deep(site))
+    planned = run_command("plan site.json {options}")
+    expect planned.exit_code == 0
+
+    bookings = printed_bookings(planned.stdout, site)
+    expect site.allows(bookings)
+    check_report(planned.stdout, site, bookings)
+    check_daily_file(site, bookings)
+
+    totals = figures(planned.stdout, "Total cost")
+    expect totals[0] <= totals[1] and totals[0] <= totals[2]
+    rows = bookings.map(each => "{each.unit},{each.first_day},{site.dates_of(each).last}\n")
+    expect read_file("plan.csv") == "unit,first_day,last_day\n{rows.join("")}"
+  })
+}
+
+test "assess takes just the calendars that keep the file's rules, and prices their rows" (seed: Int)
+    with scenarios {
+  var rng = random.new(seed)
+  site = drawn.site(edit rng)
+  with_tool(() => {
+    write_file("site.json", json.encode_deep(site))
+
+    // Each try adds a row to those that have been taken so far.
+    var taken = List<Booking>()
+    for _ in 0..6 {
+      unit = site.units[rng.below(site.units.size)].name
+      bookings = taken + [Booking { unit, first_day: drawn.date_of(rng.between(-1, drawn.days)) }]
+      rows = bookings.map(each => "{each.unit},{each.first_day}\n")
+      write_file("mine.csv", "unit,first_day\n{rows.join("")}")
+      assessed = run_command("assess site.json mine.csv --daily daily.csv")
+      expect assessed.exit_code == if site.allows(bookings) { 0 } else { 1 }
+      if assessed.exit_code != 0 { continue }
+
+      listed = printed_bookings(assessed.stdout, site)
+      expect listed.size == bookings.size and bookings.all(each => listed.has(each))
+      check_report(assessed.stdout, site, bookings)
+      check_daily_file(site, bookings)
+      taken = bookings
+    }
   })
 }

@@ -218,6 +218,25 @@ pub fn Site.dates_of(self, booking: Booking) -> Dates {
   Dates { first: booking.first_day, last }
 }
 
+// The spec's rules, a date at a time.
+pub fn Site.allows(self, bookings: [Booking]) -> Bool {
+  for booking in bookings {
+    dates = @dates_of(booking)
+    for date in dates.first.through(dates.last) {
+      at_once = bookings.filter(other => @dates_of(other).has(date))
+      can_stop = @units[@position_of(booking.unit)].has_bypass or @is_shut_down(date)
+      is_twice = at_once.count(other => other.unit == booking.unit) > 1
+      if not @period.has(date) or not can_stop or at_once.size > @crews or is_twice { return false }
+    }
+  }
+
+  true
+}
+
+pub fn Site.is_shut_down(self, date: Date) -> Bool {
+  @shutdowns.any(shutdown => shutdown.has(date))
+}
+
 pub fn Site.run(self, bookings: [Booking]) -> List<Day> {
   clean = @operate(@units.map(_ => 0.0), @units.map(_ => false))
   var deposits = @units.map(unit => unit.deposit_m2k_w), days = List<Day>()
@@ -230,7 +249,7 @@ pub fn Site.run(self, bookings: [Booking]) -> List<Day> {
       unit => bookings.any(booking => booking.unit == unit.name and @dates_of(booking).has(date))
     )
     var day = Day { date, is_out, deposits }
-    if not @shutdowns.any(shutdown => shutdown.has(date)) {
+    if not @is_shut_down(date) {
       heat = @operate(deposits, day.is_out)
       needed_w = @crude.rate(heat.throughput) * max(@furnace.outlet_c - clean.outlet_c, 0.0)
       day.heat = heat
