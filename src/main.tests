@@ -196,12 +196,12 @@ fn number(cell: Str) -> F64 {
   cell.replace(",", "").to_float() else panic("the cell is a number")
 }
 
-// Returns the last three words of the report's line: this calendar, fixed intervals and no
-// cleaning.
+// Returns the figures on the line with this label. In a comparison they're those of this calendar,
+// of fixed intervals and of no cleaning.
 fn figures(output: Str, label: Str) -> List<F64> {
   line = output.lines().first_where(each => each.starts_with("{label}  "))
     else panic("the report has that line")
-  line.words().list().last_items(3).map(cell => number(cell))
+  line.trim_prefix(label).words().map(cell => number(cell))
 }
 
 // Returns the cleanings that the report lists, after checking the rest of each one's line.
@@ -260,6 +260,9 @@ fn check_daily_file(site: Site, bookings: [Booking]) {
   rows = csv.rows(read_file("daily.csv") else panic("the command writes it"), ',')
   days = site.run(bookings)
   expect rows.size == days.size + 1
+  expect rows[0][..10].join(",")
+    == "date,cleaning,fuel_mwh,lost_heat_mwh,lost_tonnes,throughput,furnace_inlet_c,furnace_mw,heat_given_mw,heat_gained_mw"
+  expect rows[0][10..] == site.units.map(unit => "deposit_{unit.name}")
   for at, day in days {
     row = rows[at + 1]
     names = site.units.map(unit => unit.name).filter(name => day.is_out[site.position_of(name)])
@@ -276,6 +279,35 @@ fn check_daily_file(site: Site, bookings: [Booking]) {
       expect number(row[7 + column]).is_near(watts / 1e6, 1e-4)
     }
   }
+}
+
+test "balance shows the model's temperatures, even with the furnace full" (seed: Int)
+    with scenarios {
+  var rng = random.new(seed)
+  site = drawn.site(edit rng)
+  heat = site.operate(site.units.map(unit => unit.deposit_m2k_w), site.units.map(_ => false))
+  with_tool(() => {
+    write_file("site.json", json.encode_deep(site))
+    output = run_command("balance site.json").stdout
+    for at, unit in site.units {
+      (crude, hot) = (heat.crude[at], heat.hot[at])
+      shown = figures(output, unit.name)
+      expect shown[0].is_near(crude.rate * (crude.out_c - crude.in_c) / 1e6, 0.0051)
+      degrees = [crude.in_c, crude.out_c, hot.in_c, hot.out_c, unit.wall_c(crude, heat.throughput)]
+      for column, expected in degrees { expect shown[1 + column].is_near(expected, 0.051) }
+    }
+
+    for (label, expected, tolerance) in [
+      ("Heat given up by hot streams (MW)", heat.given_w / 1e6, 0.0051),
+      ("Heat gained by the crude (MW)", heat.gained_w / 1e6, 0.0051),
+      ("Furnace inlet (°C)", heat.outlet_c, 0.051),
+      ("Furnace duty (MW)", heat.furnace_w / 1e6, 0.0051),
+      ("Furnace capacity (MW)", site.furnace.capacity_mw, 0.0051),
+      ("Throughput (%)", heat.throughput * 100.0, 0.051),
+    ] {
+      expect figures(output, label)[0].is_near(expected, tolerance)
+    }
+  })
 }
 
 test "a plan keeps the file's rules, and has the figures of the calendar that's printed" (seed: Int)
