@@ -44,6 +44,8 @@ test "a row that breaks a rule is refused, with the rule" {
     == "can't clean B from 2027-04-02: no crew is free on every day of it"
   expect complaint("B,2027-03-05,2027-03-05")
     == "can't clean B from 2027-03-05: it takes 2 days, so it doesn't end on 2027-03-05"
+  expect complaint("B,2027-03-05,2027-03-07")
+    == "can't clean B from 2027-03-05: it takes 2 days, so it doesn't end on 2027-03-07"
   expect complaint("B,2027-04-29,")
     == "can't clean B from 2027-04-29: it doesn't fit inside the planning period"
   expect complaint("B,2027-03-05,\nB,2027-03-05,")

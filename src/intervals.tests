@@ -21,6 +21,18 @@ test "a shutdown between two turns is used once" {
   expect starts(long_shutdown, 20) == [(1, 20), (0, 26), (1, 40)]
 }
 
+test "a unit misses its turn if no shutdown is within half an interval, before or after" {
+  // A can start on day 5 or 6.
+  early = [("2027-03-31", "2027-03-06"), ("2027-04-03", "2027-03-09")]
+  expect starts(early, 12).filter(start => start.0 == 0) == [(0, 6)]
+  expect starts(early, 14).filter(start => start.0 == 0) == []
+
+  // A can start on day 30 or 31, and the period ends before a second turn.
+  short = [("2027-04-29", "2027-04-07")]
+  expect starts(short, 21) == [(1, 21), (0, 30)]
+  expect starts(short, 19) == [(1, 19)]
+}
+
 test "an interval as long as the period cleans nothing" {
   expect starts([], each(60, Int.max_value())) == []
 }
@@ -29,6 +41,13 @@ test "the ladder is in whole weeks, and reaches past the period" {
   expect ladder(1) == [7]
   expect ladder(30) == [7, 14, 21, 28, 35]
   expect ladder(3650).size < 130 and ladder(3650).any(interval => interval >= 3650)
+}
+
+test "the ladder has every week of the first year, and then steps of at most 4%" {
+  steps = ladder(3650)
+  for at in 0..52 { expect steps[at] == (at + 1) * 7 }
+  expect steps[52] == 54 * 7
+  for at in 52..steps.size { expect steps[at] * 100 <= steps[at - 1] * 104 }
 }
 
 test "the baseline is the cheapest interval, unless one is given" {

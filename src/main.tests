@@ -62,6 +62,9 @@ test "a plant that's missing, wrong or too extreme gets a message and no report"
     write_file("x", samples.edited(samples.pair, [("320", "1e308")]))
     expect run_command("balance x")
       == failure(1, "the heat can't be balanced with numbers this extreme")
+
+    write_file("x", samples.edited(samples.pair, [(`_per_mwh": 30`, `_per_mwh": 1e300`)]))
+    expect run_command("plan x") == failure(1, "the costs are too large to count")
   })
 }
 

@@ -46,6 +46,24 @@ test "a wrong value is refused with its place" {
     == `"units[1].name": must be printable text with no spaces around it`
 }
 
+test "figures that no plant could have are refused" {
+  expect complaint(`"efficiency": 0.8`, each(`"efficiency": 80`, `"efficiency": 0`))
+    == `"furnace.efficiency": must be above 0 and at most 1`
+  expect complaint(`"name": "A",`, `"name": "A", "deposit_m2k_w": -1e-9,`)
+    == `"units[0].deposit_m2k_w": can't be negative`
+  expect complaint(`"inlet_c": 50`, `"inlet_c": -273.15`)
+    == `"crude.inlet_c": must be above absolute zero`
+  expect complaint(`"name": "B"`, `"name": "B\u001b"`)
+    == `"units[1].name": must be printable text with no spaces around it`
+}
+
+test "a plant needs a unit" {
+  (start, _) = samples.pair.cut_bytes(`"units"`)
+  expect parse(concat([start, `"units": []}`])) fails Invalid {
+    message: "units: there must be at least one",
+  }
+}
+
 test "a bypass is never assumed, and a misspelled field is never skipped" {
   expect complaint(`"has_bypass": false,`, "") == `"units[0].has_bypass": is needed`
   expect complaint(`"area_m2": 200`, `"area_m2": 200, "layuot": "counterflow"`)

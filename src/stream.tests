@@ -40,6 +40,16 @@ test "rounded shares lose no heat" {
   expect thirds.visits()[0].heat_rate.is_near(100.0 / 3.0, 1e-12)
 }
 
+test "shares may be within 0.005 of 1, and no further" {
+  (share, is_taken) = each((0.9949, false), (0.9951, true), (1.0049, true), (1.0051, false))
+  route = `[{"split": [{"share": ` + "{share}" + `, "route": ["A"]}]}]`
+  if is_taken {
+    expect stream_along(route).visits()[0].heat_rate == 100.0
+  } else {
+    expect stream_along(route) fails RouteError.uneven_shares(_)
+  }
+}
+
 test "a route with an unknown unit or missing flow is refused" {
   expect stream_along(`["A", "Z"]`) fails RouteError.unknown_unit("Z")
   expect stream_along(
