@@ -170,6 +170,13 @@ fn advance(
     }
   }
 
+  // The day is balanced with the deposits that it found.
+  claim if succeeds {
+    every at, out in result.is_out {
+      identical(result.deposits[at], if out { 0.0 } else { old deposits[at] })
+    }
+  }
+
   // A cleaning removes the whole deposit, and nothing else removes any.
   claim if succeeds {
     every at, out in result.is_out {
