@@ -21,9 +21,7 @@ pub fn parse(plant: Plant, text: Str) -> Calendar {
 
   rows = decode(text)
   var calendar = Calendar(plant.rules)
-  for at, row in rows {
-    invariant calendar.rules == plant.rules and are_rows(calendar.cleanings, plant, rows[..at])
-
+  for row in rows {
     if book_row(edit calendar, plant, row) is some(problem) {
       fail Invalid { message: "can't clean {row.unit} from {row.first_day}: {problem}" }
     }

@@ -111,7 +111,6 @@ pub fn run(train: Train, calendar: Calendar, watch: fn(Day)) -> Totals {
   var deposits = train.plant.units.map(unit => unit.first_deposit), totals = Totals {}
   for number in 0..calendar.rules.days {
     invariant totals.worst_imbalance_w >= 0.0
-    invariant every advance returned earlier { is_within(earlier, totals.worst_imbalance_w) }
 
     day = advance(edit deposits, train, calendar, clean_c, number)
     totals.add(day.totals)

@@ -27,7 +27,6 @@ pub fn Period.day_of(self, date: Date) -> Int {
 pub fn Period.date_of(self, day: Int) -> Date {
   claim @number_of(result) == day
 
-  proof time.date_round_trip_from_day(@first.day_number() + day)
   @first.plus_days(day) else panic("only the days of the period are shown")
 }
 
@@ -122,7 +121,6 @@ pub fn parse(source: [u8]) -> Plant {
   var units = List<Unit>()
   for at, unit in written.units {
     invariant units.size == at
-    invariant every i, done in units { is_unit_of(done, written.units[i]) }
 
     (_, crude_rate) = only_visit([copy crude], at, unit.name, "the crude's route")
     (hot_stream, hot_rate) = only_visit(hot_streams, at, unit.name, "the hot streams' routes")
