@@ -35,6 +35,7 @@
 - Lost heat is measured against a train with no deposits at all, at the throughput that it could run.
 - A split's shares must add up to within 0.005 of 1, and are then scaled to exactly 1.
 - An unknown field in the plant file is refused, and `has_bypass` has no default.
+- A plant whose numbers are so extreme that a deposit or a cost overflows is refused, with exit code 1.
 - Each of the three costs is rounded to a whole unit of money before they're added.
 - The same plant, options and seed give the same plan, on any number of cores.
 - An output never replaces an input or the other output. The calendar is written first, and stays if

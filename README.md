@@ -94,22 +94,55 @@ can nest: `{"split": [{"share": 0.55, "route": ["E4A"]}, {"share": 0.45, "route"
 
 ## What's proved, checked and tested
 
-**Proved,** of every calendar that the program holds, whether it planned it or read it:
+**Proved of calendars,** whether the program planned them or read them:
 - A unit without a bypass is cleaned only on days of a listed shutdown.
 - Cleanings on one day never outnumber the crews, and no unit is cleaned twice at once.
 - Each cleaning takes its full number of days, all within the period.
-- A cleaning on a given day is refused only if it would break one of those rules.
+- A cleaning on a given day is refused only if it would break one of those rules, or if its row names
+  no unit or has the wrong last day.
 
-It's also proved that a plan's total cost is never above that of the fixed intervals beside it.
-Working out those costs is only tested, and so is turning dates into day numbers and back.
+**Proved of the files that are read.** These proofs start from the fields that the JSON and CSV
+readers return. That reading is only tested, and so is that a good file is accepted.
+- Every calendar that's priced is under the plant file's own period, crews, shutdowns, bypasses and
+  cleaning days, with each date turned into the right day.
+- The furnace, the prices, and each unit's figures and starting deposit are the file's. The streams'
+  flows, temperatures and routes are only tested.
+- The calendar that `assess` prices is its file's rows, no more and no fewer.
 
-**Checked on every simulated day** that the plant runs. If either can't be met, the command fails.
-- Heat given up by the hot streams matches heat gained by the crude, to one part in a million plus
-  one watt.
-- The furnace's duty is within its capacity.
+**Proved of a forecast.** Carrying the deposits from one day to the next, and adding up the days'
+fuel, heat and production, are only tested.
+- Each day of the period is run once, in order, starting from today's deposits. The plant stops on
+  just the days of its shutdowns.
+- On each day, a unit that's being cleaned loses its whole deposit, and no other deposit shrinks.
+- The worst imbalance is never below any day's. That it's no higher than the worst is only tested.
+- The costs are the fuel and the lost production at the file's prices, rounded, and the exact sum of
+  the cleanings' costs.
+
+**Proved of the commands.** These proofs stop at the values that are handed to the report and to the
+two files. The text that's printed and saved, and the dates in it, are only tested.
+- `plan` hands its search the plant, `--interval`, `--trials` and `--seed` that it was given.
+- A plan's figures are the forecast of its own calendar, and the report and both files get that one
+  calendar. Its total cost is never above that of the fixed intervals beside it.
+- `balance` uses today's deposits, with every unit in service.
+
+**Checked on every simulated day** that the plant runs. If one of these can't be met, the command
+fails. It's proved that no day gets past them, but only tested that ordinary plants meet them. Heat
+is compared to one part in a million, plus one watt.
+- A unit that's being cleaned passes no heat at all.
+- Each other unit's duty is what it passes, with that day's deposit, between its two inlet
+  temperatures. The formula for what it passes is only tested.
+- Heat given up by the hot streams matches heat gained by the crude on its way to the furnace.
+  Following the temperatures along the routes is only tested.
+- The furnace's duty, which is the heat that the crude still needs, is within its capacity. No crude
+  is turned away unless the furnace is full, to one part in ten million.
 
 **Only tested:**
-- The physics, against textbook values and a separate slow model of a two-unit plant. That includes
-  that a unit passes no heat while it's cleaned. Nothing has been compared with a real refinery.
-- The search, which finds the cheapest of all calendars in a two-week case.
-- The fixed-interval calendar, the reading of files and the reports.
+- The physics, against textbook values and two slow models that share no code with the program. One
+  takes any plant. It's compared day by day with a month of the example refinery, and with random
+  plants of up to five units that have nested splits, both layouts, suppression and starting
+  deposits. Nothing has been compared with a real refinery.
+- The reports and both files. For those random plants, the calendar that's printed is checked against
+  the file's rules, and its figures against the model's.
+- The search, which finds the cheapest of all calendars in a two-week case, and that a plan never
+  costs more than cleaning nothing.
+- The fixed-interval calendar, and that an output never replaces an input.
