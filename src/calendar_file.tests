@@ -53,3 +53,9 @@ test "a row that breaks a rule is refused, with the rule" {
   expect complaint("C,2027-03-05,") == "can't clean C from 2027-03-05: there's no such unit"
   expect complaint("B,soon,").contains("line 2")
 }
+
+test "a misspelled last_day heading doesn't let a wrong last day through" {
+  // The shutdown ends on 3 April, and A has no bypass.
+  text = "unit,first_day,Last day\nA,2027-04-01,2027-04-09\n"
+  expect parse(plant.parse(samples.pair), text) fails Invalid { .. }
+}
