@@ -59,3 +59,23 @@ test "a misspelled last_day heading doesn't let a wrong last day through" {
   text = "unit,first_day,Last day\nA,2027-04-01,2027-04-09\n"
   expect parse(plant.parse(samples.pair), text) fails Invalid { .. }
 }
+
+test "no column of last days goes unchecked, whatever its heading and place" (drawn: Text) {
+  pair = plant.parse(samples.pair)
+  heading: Text = each("last_day", "Last_Day", "end", "", drawn[..])
+  place = each(0..3)
+  last_day = each("2027-03-05", "2027-03-06", "2027-03-07")
+
+  var headings: List<Text> = ["unit", "first_day"], cells: List<Text> = ["B", "2027-03-05"]
+  headings.insert(place, heading)
+  cells.insert(place, last_day)
+  var text = ""
+  for row in [headings, cells] { csv.add_exact_row(edit text, row, ',') }
+
+  calendar = parse(pair, text) catch _ {
+    expect heading != "last_day" or last_day != "2027-03-06"
+    return
+  }
+
+  expect write(pair, calendar) == "unit,first_day,last_day\nB,2027-03-05,{last_day}\n"
+}
