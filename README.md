@@ -16,7 +16,8 @@ against cleaning at fixed intervals.
 - `plan` searches for a calendar. `--trials N` (10,000) sets how long, and `--seed N` tries another
   search. The example takes a few seconds, and 40 units over ten years take a minute on four cores.
 - `assess` checks and prices a calendar of your own: a CSV file with the columns `unit`, `first_day`
-  and, if you like, `last_day`. `plan --save` writes one.
+  and, if you like, `last_day`. `plan --save` writes one. Other columns are skipped, but a file that
+  has any must have `last_day` too, even if its cells are empty.
 
 Both `plan` and `assess` compare with the cheapest fixed interval that they find, or with
 `--interval DAYS`. `--daily` writes each day's fuel, heat, throughput and deposits as CSV. The exit

@@ -8,11 +8,8 @@ import ./plant { Invalid, Plant }
 data Row { unit: Text, first_day: Date, last_day: Date? }
 Row is csv.Csv
 
-const reading = csv.RecordOptions {
-  allow_missing: ["last_day"],
-  trim_cells: true,
-  unescape_formulas: true,
-}
+const with_last_day = csv.RecordOptions { trim_cells: true, unescape_formulas: true }
+const without_last_day = csv.RecordOptions { ..with_last_day, allow_missing: ["last_day"] }
 
 pub fn parse(plant: Plant, text: Str) -> Calendar {
   // The calendar is the file's rows, no more and no fewer, under this plant's rules.
@@ -54,7 +51,14 @@ spec fn can_book(calendar: Calendar, plant: Plant, row: Row) -> Bool {
 }
 
 fn decode(text: Str) -> List<Row> {
-  csv.decode<Row>(text, ',', reading) catch e { fail Invalid { message: "{e}" } }
+  csv.decode<Row>(text, ',', reading_of(text)) catch e { fail Invalid { message: "{e}" } }
+}
+
+// Unknown columns are skipped, so that a calendar can carry notes. But one of them could be a
+// misspelled last_day, so only a file with no third column may leave that out.
+fn reading_of(text: Str) -> csv.RecordOptions {
+  has_third = csv.rows(text, ',').any(cells => cells.count(cell => not cell.is_blank()) > 2)
+  if has_third { with_last_day } else { without_last_day }
 }
 
 // Returns what's wrong with the row, if it can't be booked.

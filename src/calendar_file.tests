@@ -57,7 +57,9 @@ test "a row that breaks a rule is refused, with the rule" {
 test "a misspelled last_day heading doesn't let a wrong last day through" {
   // The shutdown ends on 3 April, and A has no bypass.
   text = "unit,first_day,Last day\nA,2027-04-01,2027-04-09\n"
-  expect parse(plant.parse(samples.pair), text) fails Invalid { .. }
+  expect parse(plant.parse(samples.pair), text) fails Invalid {
+    message: "last_day: there's no column with this name (no field matches 'Last day'), on line 1",
+  }
 }
 
 test "no column of last days goes unchecked, whatever its heading and place" (drawn: Text) {
@@ -78,4 +80,13 @@ test "no column of last days goes unchecked, whatever its heading and place" (dr
   }
 
   expect write(pair, calendar) == "unit,first_day,last_day\nB,2027-03-05,{last_day}\n"
+}
+
+test "notes are skipped beside a last_day column, and so are empty columns" {
+  pair = plant.parse(samples.pair)
+  text = each(
+    "unit,first_day,last_day,note\nB,2027-03-02,,ask Jo\n",
+    "unit,first_day,,\nB,2027-03-02,,\n",
+  )
+  expect parse(pair, text).cleanings == samples.booked(pair, [(1, 1)]).cleanings
 }
