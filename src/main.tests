@@ -192,6 +192,15 @@ test "an output never replaces an input or the other output" with scenarios {
   })
 }
 
+test "a file that the command says it won't overwrite is left alone" with scenarios {
+  with_tool(() => {
+    write_file("old.csv", "last month's")
+    expect run_command("plan pair.json --trials 0 --save old.csv --daily old.csv")
+      == failure(2, "won't overwrite old.csv, which this command also uses")
+    expect read_file("old.csv") == "last month's"
+  })
+}
+
 // The rest of this file reads what the commands print and write for drawn plants, as a user would,
 // and holds it to the model's rules and figures.
 
