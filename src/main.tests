@@ -201,6 +201,28 @@ test "a file that the command says it won't overwrite is left alone" with scenar
   })
 }
 
+test "a command whose files clash changes none of them, and any other runs" with scenarios {
+  names = ["pair.json", "mine.csv", "old.csv"]
+  (first, second) = (each(names), each(names))
+  (command, used) = each(
+    ("plan pair.json --trials 0 --save {first} --daily ./{second}", ["pair.json", first, second]),
+    ("assess pair.json mine.csv --daily ./{second}", ["pair.json", "mine.csv", second]),
+  )
+
+  with_tool(() => {
+    write_file("mine.csv", "unit,first_day\n")
+    write_file("old.csv", "last month's")
+    before = names.map(name => read_file(name))
+    exit_code = run_command(command).exit_code
+    if Set.of(used).size == used.size {
+      expect exit_code == 0
+    } else {
+      expect exit_code == 2
+      expect names.map(name => read_file(name)) == before
+    }
+  })
+}
+
 // The rest of this file reads what the commands print and write for drawn plants, as a user would,
 // and holds it to the model's rules and figures.
 
