@@ -38,5 +38,5 @@
 - A plant whose numbers are so extreme that a deposit or a cost overflows is refused, with exit code 1.
 - Each of the three costs is rounded to a whole unit of money before they're added.
 - The same plant, options and seed give the same plan, on any number of cores.
-- An output never replaces an input or the other output. The calendar is written first, and stays if
-  the daily file then fails.
+- An output never replaces an input or the other output, and a command that asks for that changes no
+  file that was there. The calendar is written first, and stays if the daily file then fails.

@@ -86,16 +86,18 @@ fn plan(plant_file: cli.File, options: Planning) -> Text {
   }
 
   preheat = read_train(plant_file)
+  refuse_clash(options.save, [plant_file])
+  refuse_clash(options.daily, [plant_file, options.save])
   found = search.plan(preheat, options.interval, options.trials, options.seed)
 
-  var in_use: List<cli.File> = [plant_file]
   if options.save is some(file) {
-    save(file, calendar_file.write(preheat.plant, found.chosen.calendar), in_use)
-    in_use.push(file)
+    io.save(file.path(), calendar_file.write(preheat.plant, found.chosen.calendar))
   }
 
   if options.daily is some(file) {
-    save(file, daily_file.write(preheat, found.chosen.calendar), in_use)
+    // A calendar file that's new couldn't be compared until now.
+    refuse_clash(file, [options.save])
+    io.save(file.path(), daily_file.write(preheat, found.chosen.calendar))
   }
 
   compare(preheat, found.chosen, found.fixed)
@@ -127,19 +129,20 @@ fn assess(plant_file: cli.File, own_file: cli.File, options: Assessing) -> Text 
   text = io.read_text(own_file.path())
   given = calendar_file.parse(preheat.plant, text) catch e { fail found_in(own_file, e) }
   output = compare(preheat, Forecast(preheat, given), intervals.baseline(preheat, options.interval))
-  if options.daily is some(file) {
-    save(file, daily_file.write(preheat, given), [plant_file, own_file])
-  }
+  refuse_clash(options.daily, [plant_file, own_file])
+  if options.daily is some(file) { io.save(file.path(), daily_file.write(preheat, given)) }
 
   output
 }
 
-fn save(file: cli.File, text: Str, in_use: [cli.File]) {
-  for other in in_use {
-    if io.is_same_file(file.path(), other.path()) { fail WouldOverwrite { name: file.text() } }
+// Fails if the output exists and is one of the others, under any name.
+fn refuse_clash(output: cli.File?, others: [cli.File?]) {
+  file = output else return
+  for other in others {
+    if other is some(used) and io.is_same_file(file.path(), used.path()) {
+      fail WouldOverwrite { name: file.text() }
+    }
   }
-
-  io.save(file.path(), text)
 }
 
 fn compare(preheat: Train, chosen: Forecast, fixed: Baseline) -> Text {
