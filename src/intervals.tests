@@ -57,3 +57,14 @@ test "the baseline is the cheapest interval, unless one is given" {
   expect given.interval == weeks * 7
   expect baseline(train, none).forecast.costs.total() <= given.forecast.costs.total()
 }
+
+test "a shutdown just half an interval after a turn is used" {
+  // A falls due on day 20 and can start on day 30. The period ends before a second turn.
+  expect starts([("2027-04-29", "2027-04-07")], 20) == [(1, 20), (0, 30)]
+}
+
+test "half of an odd interval isn't rounded down between two cleanings" {
+  // A can start on any day from 10 to 15, and falls due on days 7 and 14.
+  shutdown = [("2027-03-31", "2027-03-11"), ("2027-04-03", "2027-03-18")]
+  expect starts(shutdown, 7).filter(start => start.0 == 0) == [(0, 10), (0, 14)]
+}
