@@ -1,3 +1,6 @@
+import json
+import random
+import ./drawn
 import ./plant
 import ./samples
 
@@ -68,3 +71,31 @@ test "half of an odd interval isn't rounded down between two cleanings" {
   shutdown = [("2027-03-31", "2027-03-11"), ("2027-04-03", "2027-03-18")]
   expect starts(shutdown, 7).filter(start => start.0 == 0) == [(0, 10), (0, 14)]
 }
+
+test "turns are taken within half an interval, that far apart, and missed only for lack of room" (
+  seed: Int,
+) {
+  var rng = random.new(seed)
+  rules = plant.parse(json.encode_deep(drawn.site(edit rng))).rules
+  interval: Length = each(1..=drawn.days)
+  calendar = calendar_for(rules, interval)
+  turns = List.filled_by((rules.days - 1) / interval, at => (at + 1) * interval)
+  for unit in 0..rules.jobs.size {
+    taken = calendar.in_order().filter(each => each.unit == unit).map(each => each.span.start)
+    expect taken.size <= turns.size
+    expect taken.all(start => turns.any(due => is_near(start, due, interval)))
+    for at in 1..taken.size { expect 2 * (taken[at] - taken[at - 1]) >= interval }
+
+    for due in turns {
+      if taken.any(start => is_near(start, due, interval)) { continue }
+      for day in 0..rules.days {
+        is_too_soon = taken.any(start => start < day and 2 * (day - start) < interval)
+        if is_too_soon or not is_near(day, due, interval) { continue }
+        var fuller = copy calendar
+        expect fuller.book(unit, day) is not none
+      }
+    }
+  }
+}
+
+fn is_near(day: Int, due: Int, interval: Int) -> Bool { 2 * (day - due).abs() <= interval }
