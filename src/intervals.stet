@@ -54,11 +54,14 @@ fn calendar_for(rules: Rules, interval: Length) -> Calendar {
 // It misses its turn if there's none within half an interval. Its cleanings also stay that far
 // apart, or two turns could fall in one shutdown.
 fn book_every(edit calendar: Calendar, unit: Size, interval: Length) {
-  half = interval / 2
+  reach = interval / 2
   var due: Int = interval, earliest = 0
   while due < calendar.rules.days {
-    allowed = Span { start: max(due - half, earliest), end: due - half + interval }
-    if calendar.book_near(unit, due, allowed) is some(start) { earliest = start + half }
+    allowed = Span { start: max(due - reach, earliest), end: due + reach + 1 }
+    if calendar.book_near(unit, due, allowed) is some(start) {
+      earliest = start + interval.ceil_div(2)
+    }
+
     due += interval
   }
 }
