@@ -57,3 +57,8 @@ test "a route with an unknown unit or missing flow is refused" {
   ) fails RouteError.uneven_shares(_)
   expect stream_along(`[{"split": []}]`) fails RouteError.uneven_shares(_)
 }
+
+test "shares that add up to just 0.995 are taken" {
+  route = `[{"split": [{"share": 0.5, "route": ["A"]}, {"share": 0.495, "route": ["B"]}]}]`
+  expect stream_along(route).visits().size == 2
+}
