@@ -1,3 +1,5 @@
+import random
+
 fn stream_along(route: Str) -> Stream {
   Stream(20.0, 100.0, json.decode_strict<List<WrittenStep>>(route), ["A", "B", "C", "D"])
 }
@@ -61,4 +63,18 @@ test "a route with an unknown unit or missing flow is refused" {
 test "shares that add up to just 0.995 are taken" {
   route = `[{"split": [{"share": 0.5, "route": ["A"]}, {"share": 0.495, "route": ["B"]}]}]`
   expect stream_along(route).visits().size == 2
+}
+
+test "whether shares are taken depends on their sum as written, however it's divided" (seed: Int) {
+  var rng = random.new(seed)
+  sum = each(994, 995, 1000, 1005, 1006)
+  var thousandths = List.filled_by(rng.between(1, 5), _ => rng.between(1, 190))
+  thousandths.push(sum - thousandths.sum())
+  branches = thousandths.map(part => "\{\"share\": {part}e-3, \"route\": []\}")
+  route = `[{"split": [` + branches.join(", ") + "]}]"
+  if 995 <= sum <= 1005 {
+    expect stream_along(route).visits().is_empty()
+  } else {
+    expect stream_along(route) fails RouteError.uneven_shares(_)
+  }
 }
