@@ -3,7 +3,8 @@ import json { Json }
 import ./exchanger { Positive }
 
 // How far the shares of a split may be from adding up to 1, so that a third can be written 0.333.
-const share_tolerance = 0.005
+// The billionth is for the rounding in their sum, which mustn't decide a case at the limit.
+const share_tolerance = 0.005 + 1e-9
 
 // A route as the plant file gives it: each step is a unit's name, or a split.
 pub type WrittenStep = unit(Text) | split(WrittenSplit)
