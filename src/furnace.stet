@@ -12,12 +12,15 @@ const max_secant_attempts = 12
 pub data Operation { balance: Balance, furnace_w: F64 }
 
 // Whether the train is balanced, and the furnace heats its crude the rest of the way within its
-// capacity.
+// capacity. No crude is turned away unless the furnace is full.
 pub spec fn Operation.fits(self, plant: Plant, deposits: [F64], is_out: [Bool]) -> Bool {
   shortfall_c = max(plant.furnace.outlet_c - @balance.crude_out_c, 0.0)
   @balance.fits(plant, deposits, is_out)
     and @furnace_w == plant.crude.heat_rate * @balance.flow.throughput * shortfall_c
     and @furnace_w <= plant.furnace.capacity_mw * 1e6
+    and if @balance.flow.throughput != 1.0 {
+      @furnace_w >= plant.furnace.capacity_mw * 1e6 * (1.0 - 1e-7)
+    }
 }
 
 fn operate_at(train: Train, deposits: [F64], is_out: [Bool], throughput: F64) -> Operation {
