@@ -139,6 +139,14 @@ test "plan searches by the seed and for the trials that it's given" with scenari
   })
 }
 
+test "plan makes 10,000 trials unless it's told otherwise" with scenarios {
+  with_tool(() => {
+    expect run_command("plan --help").stdout
+      .lines()
+      .any(line => line.contains("--trials N") and line.ends_with("(10000 by default)"))
+  })
+}
+
 test "the report gives the worst imbalance of the calendar that it prints" with scenarios {
   source = samples.edited(samples.huge_pair(), [
     (`"crews": 1`, `"crews": 2`),
