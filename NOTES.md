@@ -6,7 +6,14 @@
 - **What is lost production?** We take it to be the crude that's turned away because the furnace is
   at its capacity. A listed shutdown isn't counted, since no calendar can change it.
 - **Which fixed interval are the savings measured against?** The cheapest that we find, so that they
-  aren't flattered, unless the user names one.
+  aren't flattered, unless the user names one. We try only whole weeks. On the example, every 157 days
+  is 32,258 cheaper than the 161 that's reported, so trying every day would cut the savings by 6%.
+- **Should a fixed interval clean units that fall due as the period ends?** It does, though they have
+  no time to pay that back, and the plan makes no such cleanings. On the example, `--interval 365` has
+  six of them, and shows savings of 14.0% where 366 shows 13.7%. The alternative is to drop that turn.
+- **What if a unit cools the crude?** Taking it out then saves fuel, so the plan may clean it back to
+  back just to keep it bypassed, and lost heat can be negative. Nothing warns of this, but `balance`
+  shows the unit's negative duty. The alternatives are a warning, or a bypass that needs no cleaning.
 - **Are there more crews during a shutdown?** We assume not.
 - **What is the tolerance of the heat balance?** We use one part in a million, plus one watt.
 
@@ -40,3 +47,4 @@
 - The same plant, options and seed give the same plan, on any number of cores.
 - An output never replaces an input or the other output, and a command that asks for that changes no
   file that was there. The calendar is written first, and stays if the daily file then fails.
+- `--save` and `--daily` can write to /dev/stdout, but not to a named pipe or to `>(command)`.

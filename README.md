@@ -14,7 +14,8 @@ against cleaning at fixed intervals.
 
 - `balance` shows each unit's temperatures with today's deposits, to compare with the real plant.
 - `plan` searches for a calendar. `--trials N` (10,000) sets how long, and `--seed N` tries another
-  search. The example takes a few seconds, and 40 units over ten years take a minute on four cores.
+  search. The example takes a few seconds, and 40 units over ten years take a minute or two on four
+  cores.
 - `assess` checks and prices a calendar of your own: a CSV file with the columns `unit`, `first_day`
   and, if you like, `last_day`. `plan --save` writes one. Other columns are skipped, but a file that
   has any must have `last_day` too, even if its cells are empty.
@@ -110,8 +111,8 @@ readers return. That reading is only tested, and so is that a good file is accep
   flows, temperatures and routes are only tested.
 - The calendar that `assess` prices is its file's rows, no more and no fewer.
 
-**Proved of a forecast.** Carrying the deposits from one day to the next, and adding up the days'
-fuel, heat and production, are only tested.
+**Proved of a forecast.** Carrying the deposits from one day to the next is only tested, and so are
+working out and adding up each day's fuel, lost heat and lost production.
 - Each day of the period is run once, in order, starting from today's deposits. The plant stops on
   just the days of its shutdowns.
 - On each day, a unit that's being cleaned loses its whole deposit, and no other deposit shrinks.
@@ -135,7 +136,8 @@ is compared to one part in a million, plus one watt.
 - Heat given up by the hot streams matches heat gained by the crude on its way to the furnace.
   Following the temperatures along the routes is only tested.
 - The furnace's duty, which is the heat that the crude still needs, is within its capacity. No crude
-  is turned away unless the furnace is full, to one part in ten million.
+  is turned away unless the furnace is full, to one part in ten million. That the plant never runs
+  above its full flow is only tested.
 
 **Only tested:**
 - The physics, against textbook values and two slow models that share no code with the program. One
