@@ -99,3 +99,12 @@ test "turns are taken within half an interval, that far apart, and missed only f
 }
 
 fn is_near(day: Int, due: Int, interval: Int) -> Bool { 2 * (day - due).abs() <= interval }
+
+test "the example's fixed intervals cost no more with three crews than with one" {
+  costs = [1, 3].map(crews => {
+    train = Train(samples.refinery_with([(`"crews": 1`, "\"crews\": {crews}")]))
+    baseline(train, none).forecast.costs.total()
+  })
+
+  expect costs[1] <= costs[0]
+}
