@@ -1,6 +1,8 @@
 import json
 import random
+import time
 import ./drawn
+import ./model { Site }
 import ./plant
 import ./samples
 
@@ -107,4 +109,51 @@ test "the example's fixed intervals cost no more with three crews than with one"
   })
 
   expect costs[1] <= costs[0]
+}
+
+fn train_of(site: Site) -> Train { Train(plant.parse(json.encode_deep(site))) }
+
+test "another crew never makes the fixed intervals cost more" (seed: Int) {
+  var rng = random.new(seed)
+  site = drawn.site(edit rng)
+  given = Length.of(each(0..=drawn.days))  // At 0, none is given.
+  costs = List.filled_by(site.units.size + 1, at => {
+    baseline(train_of(Site { ..site, crews: at + 1 }), given).forecast.costs.total()
+  })
+
+  expect costs.reversed().is_sorted()
+}
+
+// Prices each of the model's fixed calendars, in the order that settles a tie.
+fn model_baselines(site: Site, intervals: [Length]) -> List<Baseline> {
+  train = train_of(site)
+  var tried = List<Baseline>()
+  for interval in intervals {
+    for crews in min(site.crews, 1)..=site.crews {
+      cleanings = site.fixed_bookings(interval, crews).map(
+        each => (site.position_of(each.unit), time.days_between(site.period.first, each.first_day))
+      )
+      forecast = Forecast(train, samples.booked(train.plant, cleanings))
+      tried.push(Baseline { interval, forecast })
+    }
+  }
+
+  tried
+}
+
+test "the fixed intervals are the cheapest of the model's, and the first of any that tie" (
+  seed: Int,
+) {
+  var rng = random.new(seed)
+  var site = Site { ..drawn.site(edit rng), crews: rng.between(0, 6) }
+  if rng.chance(0.2) {
+    // When nothing costs anything, every calendar ties.
+    (site.furnace.fuel_price_per_mwh, site.margin_per_tonne) = (0.0, 0.0)
+    for edit unit in site.units { unit.cleaning_cost = 0 }
+  }
+
+  given = Length.of(each(0..=drawn.days))  // At 0, none is given.
+  tried = model_baselines(site, if given is some(interval) { [interval] } else { [7, 14] })
+  expected = tried.min_by(each => each.forecast.costs.total()) else panic("one is tried")
+  expect baseline(train_of(site), given) == expected
 }

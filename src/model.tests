@@ -233,6 +233,33 @@ pub fn Site.allows(self, bookings: [Booking]) -> Bool {
   true
 }
 
+// The cleanings at a fixed interval, as if the plant had this many crews.
+pub fn Site.fixed_bookings(self, interval: Int, crews: Int) -> List<Booking> {
+  staffed = Site { ..self, crews }
+  dates = @period.first.through(@period.last)
+  days = List.filled_by(dates.size, day => Int(day))
+  turns = days.filter(day => day > 0 and day % interval == 0)
+
+  var bookings = List<Booking>()
+  for unit in @units.sorted_by(each => each.has_bypass) {
+    var starts = List<Int>()
+    for due in turns {
+      open = days.filter(day => {
+        2 * (day - due).abs() <= interval
+          and starts.all(start => 2 * (day - start) >= interval)
+          and staffed.allows(bookings + [Booking { unit: unit.name, first_day: dates[day] }])
+      })
+
+      var chosen = open.min_by(day => (day - due).abs()) else continue
+      while not unit.has_bypass and open.has(chosen - 1) { chosen -= 1 }
+      starts.push(chosen)
+      bookings.push(Booking { unit: unit.name, first_day: dates[chosen] })
+    }
+  }
+
+  bookings
+}
+
 pub fn Site.is_shut_down(self, date: Date) -> Bool {
   @shutdowns.any(shutdown => shutdown.has(date))
 }
