@@ -25,6 +25,8 @@
 5. The furnace is never asked for more than its capacity.
 6. The plan never costs more than the fixed intervals that it's compared with, and its figures are
    those of the calendar that's printed.
+7. The fixed intervals keep every rule of a calendar.
+8. Giving a plant that has a crew more crews never makes its fixed intervals cost more.
 
 ## Other rules
 - At fixed intervals, every unit first falls due one interval into the period, whatever its deposit.

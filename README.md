@@ -49,6 +49,12 @@ code is 1 for a wrong plant or calendar, and 2 for a wrong command or a file tha
 The search finds a good calendar, and not always the best. It puts no value on how clean the train
 is when the period ends, so plan well past the dates that you'll act on.
 
+## The fixed intervals
+
+Each interval is tried as if the plant had one crew, then two, and so on up to its own number, or to
+its number of units if that's fewer. The report shows the cheapest of all that were tried, even with
+`--interval`. Ties go to the shorter interval, and then to fewer crews.
+
 ## The plant file
 
 It's JSON. [examples/pair.json](examples/pair.json) is a small one, and

@@ -85,6 +85,16 @@ pub spec fn is_being_cleaned(cleanings: [Cleaning], unit: Int, day: Int) -> Bool
 
 pub fn Calendar.new(take rules: Rules) -> Calendar { Calendar { rules, cleanings: [] } }
 
+// Raises the number of crews, which leaves every cleaning within the rules.
+pub fn Calendar.hire_up_to(edit self, crews: Size) {
+  require crews >= @rules.crews
+
+  claim @rules == Rules { ..old @rules, crews }
+  claim @cleanings == old @cleanings
+
+  @rules.crews = crews
+}
+
 // Returns the reason why the unit's cleaning can't start on that day, if there is one.
 fn Calendar.refusal(self, unit: Size, start: Int) -> Refusal? {
   require unit < @rules.jobs.size

@@ -6,12 +6,18 @@ import ./train { Train }
 
 pub data Baseline { interval: Length, forecast: Forecast }
 
-// Forecasts the interval that's given, or else the cheapest of those that are tried.
+// One way to clean at a fixed interval: as if the plant had just this many crews.
+data Routine { interval: Length, crews: Size }
+
+// Forecasts the cheapest routine, at the interval that's given or else at any on the ladder.
 pub fn baseline(train: Train, given: Length?) -> Baseline {
   claim if succeeds and given is some(asked) { result.interval == asked }
   claim if succeeds { result.forecast.calendar.rules == train.plant.rules }
   claim if succeeds {
-    result.forecast.calendar == calendar_for(train.plant.rules, result.interval)
+    any routine in routines(train.plant.rules, given) {
+      routine.interval == result.interval
+        and result.forecast.calendar == calendar_for(train.plant.rules, routine)
+    }
   }
 
   claim if succeeds {
@@ -19,10 +25,24 @@ pub fn baseline(train: Train, given: Length?) -> Baseline {
   }
 
   rules = train.plant.rules
+  tried = routines(rules, given)
+  costs = parallel.map(tried, routine => Forecast(train, calendar_for(rules, routine)).costs)
+  cheapest = tried[costs.find_min_by(each => each.total()) else panic("there's a routine")]
+  Baseline { interval: cheapest.interval, forecast: Forecast(train, calendar_for(rules, cheapest)) }
+}
+
+// Returns the routines to try. Of two that cost the same, the earlier one wins.
+fn routines(rules: Rules, given: Length?) -> List<Routine> {
   intervals: List<Length> = if given is some(interval) { [interval] } else { ladder(rules.days) }
-  costs = parallel.map(intervals, interval => Forecast(train, calendar_for(rules, interval)).costs)
-  interval = intervals[costs.find_min_by(each => each.total()) else panic("there's an interval")]
-  Baseline { interval, forecast: Forecast(train, calendar_for(rules, interval)) }
+
+  // A unit takes only one crew at a time, so any more would stand idle.
+  most_crews = min(rules.crews, rules.jobs.size)
+  var found = List<Routine>()
+  for interval in intervals {
+    for crews in min(most_crews, 1)..=most_crews { found.push(Routine { interval, crews }) }
+  }
+
+  found
 }
 
 // Returns every whole number of weeks up to a year, and then steps of about 4%, until one is too
@@ -37,16 +57,20 @@ fn ladder(days: Size) -> List<Length> {
   intervals
 }
 
-fn calendar_for(rules: Rules, interval: Length) -> Calendar {
-  var calendar = Calendar(rules)
+fn calendar_for(rules: Rules, routine: Routine) -> Calendar {
+  require routine.crews <= rules.crews
+
+  var calendar = Calendar(Rules { ..rules, crews: routine.crews })
 
   // Units without a bypass have the fewest days to choose from, so they choose first.
   for has_bypass in [false, true] {
     for unit, job in rules.jobs {
-      if job.has_bypass == has_bypass { book_every(edit calendar, unit, interval) }
+      if job.has_bypass == has_bypass { book_every(edit calendar, unit, routine.interval) }
     }
   }
 
+  // The search starts from this calendar, and may use all of the plant's crews.
+  calendar.hire_up_to(rules.crews)
   calendar
 }
 

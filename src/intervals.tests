@@ -6,8 +6,12 @@ import ./model { Site }
 import ./plant
 import ./samples
 
+fn with_all_crews(rules: Rules, interval: Length) -> Calendar {
+  calendar_for(rules, Routine { interval, crews: rules.crews })
+}
+
 fn starts(edits: [(Str, Str)], interval: Length) -> List<(Int, Int)> {
-  calendar = calendar_for(samples.pair_with(edits).rules, interval)
+  calendar = with_all_crews(samples.pair_with(edits).rules, interval)
   calendar.in_order().map(cleaning => (Int(cleaning.unit), cleaning.span.start))
 }
 
@@ -80,7 +84,7 @@ test "turns are taken within half an interval, that far apart, and missed only f
   var rng = random.new(seed)
   rules = plant.parse(json.encode_deep(drawn.site(edit rng))).rules
   interval: Length = each(1..=drawn.days)
-  calendar = calendar_for(rules, interval)
+  calendar = with_all_crews(rules, interval)
   turns = List.filled_by((rules.days - 1) / interval, at => (at + 1) * interval)
   for unit in 0..rules.jobs.size {
     taken = calendar.in_order().filter(each => each.unit == unit).map(each => each.span.start)
@@ -156,4 +160,10 @@ test "the fixed intervals are the cheapest of the model's, and the first of any 
   tried = model_baselines(site, if given is some(interval) { [interval] } else { [7, 14] })
   expected = tried.min_by(each => each.forecast.costs.total()) else panic("one is tried")
   expect baseline(train_of(site), given) == expected
+}
+
+test "crews beyond the number of units add nothing to try" {
+  rules = plant.parse(samples.pair).rules
+  expect routines(Rules { ..rules, crews: each(3, 1 << 56) }, none)
+    == routines(Rules { ..rules, crews: 2 }, none)
 }
