@@ -167,3 +167,7 @@ test "crews beyond the number of units add nothing to try" {
   expect routines(Rules { ..rules, crews: each(3, 1 << 56) }, none)
     == routines(Rules { ..rules, crews: 2 }, none)
 }
+
+test "the example isn't charged for a round of cleanings in its last month" {
+  expect baseline(Train(plant.parse(samples.refinery)), 182).forecast.costs.total() == 22_702_002
+}
