@@ -2,7 +2,7 @@ import json
 import random
 import time
 import ./drawn
-import ./model { Site }
+import ./model { Booking, Site }
 import ./plant
 import ./samples
 
@@ -128,17 +128,23 @@ test "another crew never makes the fixed intervals cost more" (seed: Int) {
   expect costs.reversed().is_sorted()
 }
 
+fn price(site: Site, train: Train, bookings: [Booking]) -> Forecast {
+  cleanings = bookings.map(
+    each => (site.position_of(each.unit), time.days_between(site.period.first, each.first_day))
+  )
+  Forecast(train, samples.booked(train.plant, cleanings))
+}
+
 // Prices each of the model's fixed calendars, in the order that settles a tie.
 fn model_baselines(site: Site, intervals: [Length]) -> List<Baseline> {
   train = train_of(site)
   var tried = List<Baseline>()
   for interval in intervals {
     for crews in min(site.crews, 1)..=site.crews {
-      cleanings = site.fixed_bookings(interval, crews).map(
-        each => (site.position_of(each.unit), time.days_between(site.period.first, each.first_day))
-      )
-      forecast = Forecast(train, samples.booked(train.plant, cleanings))
-      tried.push(Baseline { interval, forecast })
+      for keeps_late in [true, false] {
+        forecast = price(site, train, site.fixed_bookings(interval, crews, keeps_late))
+        tried.push(Baseline { interval, forecast })
+      }
     }
   }
 

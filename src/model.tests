@@ -233,12 +233,16 @@ pub fn Site.allows(self, bookings: [Booking]) -> Bool {
   true
 }
 
-// The cleanings at a fixed interval, as if the plant had this many crews.
-pub fn Site.fixed_bookings(self, interval: Int, crews: Int) -> List<Booking> {
+// The cleanings at a fixed interval, as if the plant had this many crews. A turn is late if the
+// days from its due day to the period's last day, counting both, are fewer than half the interval.
+pub fn Site.fixed_bookings(self, interval: Int, crews: Int, keeps_late: Bool) -> List<Booking> {
   staffed = Site { ..self, crews }
   dates = @period.first.through(@period.last)
   days = List.filled_by(dates.size, day => Int(day))
-  turns = days.filter(day => day > 0 and day % interval == 0)
+  var turns = days.filter(day => day > 0 and day % interval == 0)
+  if not keeps_late {
+    turns.retain(due => F64(dates[due].through(@period.last).size) >= F64(interval) / 2.0)
+  }
 
   var bookings = List<Booking>()
   for unit in @units.sorted_by(each => each.has_bypass) {
