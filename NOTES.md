@@ -5,12 +5,6 @@
   threshold law in Polley's form, and never let a deposit shrink without a cleaning.
 - **What is lost production?** We take it to be the crude that's turned away because the furnace is
   at its capacity. A listed shutdown isn't counted, since no calendar can change it.
-- **Which fixed interval are the savings measured against?** The cheapest that we find, so that they
-  aren't flattered, unless the user names one. We try only whole weeks. On the example, every 157 days
-  is 32,258 cheaper than the 161 that's reported, so trying every day would cut the savings by 6%.
-- **Should a fixed interval clean units that fall due as the period ends?** It does, though they have
-  no time to pay that back, and the plan makes no such cleanings. On the example, `--interval 365` has
-  six of them, and shows savings of 14.0% where 366 shows 13.7%. The alternative is to drop that turn.
 - **What if a unit cools the crude?** Taking it out then saves fuel, so the plan may clean it back to
   back just to keep it bypassed, and lost heat can be negative. Nothing warns of this, but `balance`
   shows the unit's negative duty. The alternatives are a warning, or a bypass that needs no cleaning.
@@ -33,8 +27,8 @@
   It's cleaned on the nearest day that the rules allow, at least half an interval after its last
   cleaning began, and misses its turn if there's none within half an interval. Units without a bypass
   choose first, and go to the front of the shutdown.
-- The intervals that are tried are each whole number of weeks up to a year, then steps of about 4%.
-  The cheapest may be one so long that nothing is cleaned.
+- The cheapest fixed interval may be one so long that nothing is cleaned. So may one that's named, if
+  its only turn is late.
 - Shutdowns that touch or overlap count as one, and the days of one outside the period are ignored.
 - A unit with a bypass may be cleaned during a shutdown, or across its edge, and then takes a crew.
 - A cleaning removes the whole deposit. The daily file shows 0 from its first day.

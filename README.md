@@ -24,26 +24,26 @@ Both `plan` and `assess` compare with the cheapest fixed interval that they find
 `--interval DAYS`. `--daily` writes each day's fuel, heat, throughput and deposits as CSV. The exit
 code is 1 for a wrong plant or calendar, and 2 for a wrong command or a file that can't be used.
 
-    Next: clean E7, starting 2027-03-23.
+    Next: clean E7, starting 2027-03-08.
 
     Unit  First day   Last day      Cost  Plant
-    E7    2027-03-23  2027-03-28  55,000  running
-    E5    2027-04-14  2027-04-19  45,000  running
-    E4B   2027-07-17  2027-07-20  30,000  running
+    E7    2027-03-08  2027-03-13  55,000  running
+    E5    2027-04-02  2027-04-07  45,000  running
+    E2    2027-06-25  2027-06-27  25,000  running
     ...
 
-    2027-02-01 to 2030-01-31  This calendar  Every 161 days  No cleaning
-    Cleanings                            25              38            0
-    Fuel (MWh)                      654,466         653,051      725,710
-    Lost heat (MWh)                  87,941          87,040      207,451
-    Lost production (t)               6,133          14,383    1,363,428
-    Days at furnace limit                29              30          880
-    Fuel cost                    20,942,913      20,897,619   23,222,718
-    Lost production cost            171,731         402,722   38,175,988
-    Cleaning cost                 1,040,000       1,355,000            0
-    Total cost                   22,154,644      22,655,341   61,398,706
+    2027-02-01 to 2030-01-31  This calendar  Every 154 days  No cleaning
+    Cleanings                            26              38            0
+    Fuel (MWh)                      655,689         653,334      725,710
+    Lost heat (MWh)                  88,967          87,209      207,451
+    Lost production (t)               4,937          12,453    1,363,428
+    Days at furnace limit                18              24          880
+    Fuel cost                    20,982,056      20,906,691   23,222,718
+    Lost production cost            138,238         348,692   38,175,988
+    Cleaning cost                 1,055,000       1,355,000            0
+    Total cost                   22,175,294      22,610,383   61,398,706
 
-    This calendar saves 500,697 (2.2%) against cleaning every 161 days.
+    This calendar saves 435,089 (1.9%) against cleaning every 154 days.
     On its worst day, heat given up and heat gained differ by 0.000 W.
 
 The search finds a good calendar, and not always the best. It puts no value on how clean the train
@@ -51,9 +51,17 @@ is when the period ends, so plan well past the dates that you'll act on.
 
 ## The fixed intervals
 
-Each interval is tried as if the plant had one crew, then two, and so on up to its own number, or to
-its number of units if that's fewer. The report shows the cheapest of all that were tried, even with
-`--interval`. Ties go to the shorter interval, and then to fewer crews.
+The savings are measured against the cheapest of these ways to clean at a fixed interval:
+
+- The intervals are whole weeks, since plants schedule by the week: every one up to a year, and then
+  steps of about 4%. `--interval` names a single one, of any number of days.
+- Each is tried as if the plant had one crew, then two, and so on up to its own number, or to its
+  number of units if that's fewer.
+- A turn is late if the days from its due day to the period's last day, counting both, are fewer than
+  half the interval. For each number of crews, an interval is tried both with its late turn and as if
+  that turn never fell due, for all the units together.
+
+Ties go to the shorter interval, then to fewer crews, and then to keeping the late turn.
 
 ## The plant file
 

@@ -6,8 +6,9 @@ import ./train { Train }
 
 pub data Baseline { interval: Length, forecast: Forecast }
 
-// One way to clean at a fixed interval: as if the plant had just this many crews.
-data Routine { interval: Length, crews: Size }
+// One way to clean at a fixed interval: as if the plant had just this many crews, and as if each
+// unit fell due just this many times.
+data Routine { interval: Length, crews: Size, turns: Int }
 
 // Forecasts the cheapest routine, at the interval that's given or else at any on the ladder.
 pub fn baseline(train: Train, given: Length?) -> Baseline {
@@ -39,7 +40,14 @@ fn routines(rules: Rules, given: Length?) -> List<Routine> {
   most_crews = min(rules.crews, rules.jobs.size)
   var found = List<Routine>()
   for interval in intervals {
-    for crews in min(most_crews, 1)..=most_crews { found.push(Routine { interval, crews }) }
+    turns = (rules.days - 1) / interval
+    is_last_late = turns > 0 and 2 * (rules.days - turns * interval) < interval
+    for crews in min(most_crews, 1)..=most_crews {
+      found.push(Routine { interval, crews, turns })
+
+      // A turn with less than half an interval left to run may not pay for itself.
+      if is_last_late { found.push(Routine { interval, crews, turns: turns - 1 }) }
+    }
   }
 
   found
@@ -65,7 +73,7 @@ fn calendar_for(rules: Rules, routine: Routine) -> Calendar {
   // Units without a bypass have the fewest days to choose from, so they choose first.
   for has_bypass in [false, true] {
     for unit, job in rules.jobs {
-      if job.has_bypass == has_bypass { book_every(edit calendar, unit, routine.interval) }
+      if job.has_bypass == has_bypass { book_every(edit calendar, unit, routine) }
     }
   }
 
@@ -77,15 +85,14 @@ fn calendar_for(rules: Rules, routine: Routine) -> Calendar {
 // The unit falls due after each interval, and is cleaned on the nearest day that the rules allow.
 // It misses its turn if there's none within half an interval. Its cleanings also stay that far
 // apart, or two turns could fall in one shutdown.
-fn book_every(edit calendar: Calendar, unit: Size, interval: Length) {
-  reach = interval / 2
-  var due: Int = interval, earliest = 0
-  while due < calendar.rules.days {
+fn book_every(edit calendar: Calendar, unit: Size, routine: Routine) {
+  reach = routine.interval / 2
+  var earliest = 0
+  for turn in 1..=routine.turns {
+    due = turn * routine.interval
     allowed = Span { start: max(due - reach, earliest), end: due + reach + 1 }
     if calendar.book_near(unit, due, allowed) is some(start) {
-      earliest = start + interval.ceil_div(2)
+      earliest = start + routine.interval.ceil_div(2)
     }
-
-    due += interval
   }
 }

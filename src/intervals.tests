@@ -6,12 +6,13 @@ import ./model { Booking, Site }
 import ./plant
 import ./samples
 
-fn with_all_crews(rules: Rules, interval: Length) -> Calendar {
-  calendar_for(rules, Routine { interval, crews: rules.crews })
+// The calendar that has all the crews to draw on, and every turn.
+fn in_full(rules: Rules, interval: Length) -> Calendar {
+  calendar_for(rules, Routine { interval, crews: rules.crews, turns: (rules.days - 1) / interval })
 }
 
 fn starts(edits: [(Str, Str)], interval: Length) -> List<(Int, Int)> {
-  calendar = with_all_crews(samples.pair_with(edits).rules, interval)
+  calendar = in_full(samples.pair_with(edits).rules, interval)
   calendar.in_order().map(cleaning => (Int(cleaning.unit), cleaning.span.start))
 }
 
@@ -84,7 +85,7 @@ test "turns are taken within half an interval, that far apart, and missed only f
   var rng = random.new(seed)
   rules = plant.parse(json.encode_deep(drawn.site(edit rng))).rules
   interval: Length = each(1..=drawn.days)
-  calendar = with_all_crews(rules, interval)
+  calendar = in_full(rules, interval)
   turns = List.filled_by((rules.days - 1) / interval, at => (at + 1) * interval)
   for unit in 0..rules.jobs.size {
     taken = calendar.in_order().filter(each => each.unit == unit).map(each => each.span.start)
@@ -176,4 +177,18 @@ test "crews beyond the number of units add nothing to try" {
 
 test "the example isn't charged for a round of cleanings in its last month" {
   expect baseline(Train(plant.parse(samples.refinery)), 182).forecast.costs.total() == 22_702_002
+}
+
+test "over 60 days, the turn of a 41-day interval is late, and that of a 40-day one isn't" {
+  rules = plant.parse(samples.pair).rules
+  expect routines(rules, 40).map(routine => routine.turns) == [1]
+  expect routines(rules, 41).map(routine => routine.turns) == [1, 0]
+  expect routines(rules, each(60, Int.max_value())).map(routine => routine.turns) == [0]
+}
+
+test "the example's cheapest interval is 154 days, with one, two or three crews" {
+  train = Train(samples.refinery_with([(`"crews": 1`, "\"crews\": {each(1..=3)}")]))
+  found = baseline(train, none)
+  expect (found.interval, found.forecast.calendar.cleanings.size) == (154, 38)
+  expect found.forecast.costs.total() == 22_610_383
 }

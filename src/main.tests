@@ -77,17 +77,17 @@ test "assess prices a calendar beside fixed intervals" with scenarios {
     A     2027-04-01  2027-04-03  4,000  shut down
 
     2027-03-01 to 2027-04-29  This calendar  Every 25 days  No cleaning
-    Cleanings                             2              3            0
-    Fuel (MWh)                       25,356         24,718       26,874
-    Lost heat (MWh)                   4,199          3,749        5,626
-    Lost production (t)                 636          1,530        3,825
-    Days at furnace limit                 5              4           25
-    Fuel cost                       760,679        741,550      806,214
-    Lost production cost             15,895         38,256       95,636
-    Cleaning cost                     7,000         10,000            0
-    Total cost                      783,574        789,806      901,850
+    Cleanings                             2              2            0
+    Fuel (MWh)                       25,356         25,196       26,874
+    Lost heat (MWh)                   4,199          4,087        5,626
+    Lost production (t)                 636            876        3,825
+    Days at furnace limit                 5              2           25
+    Fuel cost                       760,679        755,879      806,214
+    Lost production cost             15,895         21,890       95,636
+    Cleaning cost                     7,000          7,000            0
+    Total cost                      783,574        784,769      901,850
 
-    This calendar saves 6,232 (0.8%) against cleaning every 25 days.
+    This calendar saves 1,195 (0.2%) against cleaning every 25 days.
     On its worst day, heat given up and heat gained differ by 0.000 W.
 
     """
@@ -118,7 +118,7 @@ test "plan names the next cleaning, and what the calendar saves" with scenarios 
       B     2027-04-03  2027-04-04  3,000  partly shut down
       """)
     expect planned.stdout.contains(
-      "This calendar saves 24,093 (3.1%) against cleaning every 25 days."
+      "This calendar saves 19,056 (2.4%) against cleaning every 25 days."
     )
 
     write_file("idle.json", samples.edited(samples.pair, [(`"crews": 1`, `"crews": 0`)]))

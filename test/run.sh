@@ -9,7 +9,7 @@ grep -q '^Throughput (%) *100.0$' report
 "$PROGRAM" plan "$refinery" --save calendar.csv --daily daily.csv > planned
 "$PROGRAM" assess "$refinery" calendar.csv > assessed
 cmp planned assessed
-grep -q '^This calendar saves [0-9,]* (2\.[0-9]%) against cleaning every 161 days' planned
+grep -q '^This calendar saves [0-9,]* (1\.9%) against cleaning every 154 days' planned
 
 # The rules, as a user would check them in the daily file. There's one crew, E3 and E6 have no
 # bypass, and the furnace can give 25 MW.
