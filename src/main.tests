@@ -231,6 +231,214 @@ test "a command whose files clash changes none of them, and any other runs" with
   })
 }
 
+// Runs a command on the pair, with a furnace that's never full, a bypass on both units and no
+// shutdown. `edits` change that plant, and `rows` are those of mine.csv.
+fn check_case(command: Str, edits: [(Str, Str)], rows: Str, expected: Str) {
+  roomy = samples.edited(samples.pair, [
+    (`"capacity_mw": 17`, `"capacity_mw": 35`),
+    ("false", "true"),
+    (`{"first": "2027-03-31", "last": "2027-04-03"}`, ""),
+  ])
+
+  with_tool(() => {
+    write_file("plant.json", samples.edited(roomy, edits))
+    write_file("mine.csv", "unit,first_day\n{rows}")
+    expect run_command(command) == CommandResult { stdout: expected }
+  })
+}
+
+const three_rows = "B,2027-03-13\nA,2027-03-26\nB,2027-04-05\n"
+
+test "fixed intervals leave a second crew idle when that's cheaper" with scenarios {
+  expected = """
+    Next: clean B, starting 2027-03-13.
+
+    Unit  First day   Last day     Cost  Plant
+    B     2027-03-13  2027-03-14  3,000  running
+    A     2027-03-26  2027-03-28  4,000  running
+    B     2027-04-05  2027-04-06  3,000  running
+
+    2027-03-01 to 2027-04-29  This calendar  Every 20 days  No cleaning
+    Cleanings                             3              4            0
+    Fuel (MWh)                       27,176         26,675       29,670
+    Lost heat (MWh)                   4,461          4,060        6,456
+    Lost production (t)                   0              0            0
+    Days at furnace limit                 0              0            0
+    Fuel cost                       815,279        800,243      890,111
+    Lost production cost                  0              0            0
+    Cleaning cost                    10,000         14,000            0
+    Total cost                      825,279        814,243      890,111
+
+    This calendar loses 11,036 (1.4%) against cleaning every 20 days.
+    On its worst day, heat given up and heat gained differ by 0.000 W.
+
+    """
+  edits = [(`"crews": 1`, `"crews": 2`)]
+  check_case("assess plant.json mine.csv --interval 20", edits, three_rows, expected)
+}
+
+test "with no trials and a thousand crews, the plan is the cheapest fixed calendar" with scenarios {
+  expected = """
+    Next: clean B, starting 2027-03-13.
+
+    Unit  First day   Last day     Cost  Plant
+    B     2027-03-13  2027-03-14  3,000  running
+    A     2027-03-15  2027-03-17  4,000  running
+    B     2027-03-27  2027-03-28  3,000  running
+    A     2027-03-29  2027-03-31  4,000  running
+    B     2027-04-10  2027-04-11  3,000  running
+    A     2027-04-12  2027-04-14  4,000  running
+
+    2027-03-01 to 2027-04-29  This calendar  Every 14 days  No cleaning
+    Cleanings                             6              6            0
+    Fuel (MWh)                       26,423         26,423       29,670
+    Lost heat (MWh)                   3,859          3,859        6,456
+    Lost production (t)                   0              0            0
+    Days at furnace limit                 0              0            0
+    Fuel cost                       792,698        792,698      890,111
+    Lost production cost                  0              0            0
+    Cleaning cost                    21,000         21,000            0
+    Total cost                      813,698        813,698      890,111
+
+    This calendar saves 0 (0.0%) against cleaning every 14 days.
+    On its worst day, heat given up and heat gained differ by 0.000 W.
+
+    """
+  edits = [(`"crews": 1`, `"crews": 1000`)]
+  check_case("plan plant.json --trials 0", edits, "", expected)
+}
+
+test "fixed intervals use a second crew when that's cheaper" with scenarios {
+  expected = """
+    Next: clean B, starting 2027-03-31.
+
+    Unit  First day   Last day     Cost  Plant
+    B     2027-03-31  2027-04-01  3,000  shut down
+
+    2027-03-01 to 2027-04-29  This calendar  Every 30 days  No cleaning
+    Cleanings                             1              2            0
+    Fuel (MWh)                       25,862         25,217       27,452
+    Lost heat (MWh)                   4,562          4,046        5,834
+    Lost production (t)                   0              0            0
+    Days at furnace limit                 0              0            0
+    Fuel cost                       775,866        756,508      823,561
+    Lost production cost                  0              0            0
+    Cleaning cost                     3,000          7,000            0
+    Total cost                      778,866        763,508      823,561
+
+    This calendar loses 15,358 (2.0%) against cleaning every 30 days.
+    On its worst day, heat given up and heat gained differ by 0.000 W.
+
+    """
+  edits = [
+    (`"crews": 1`, `"crews": 2`),
+    ("true", "false"),
+    ("[]", `[{"first": "2027-03-31", "last": "2027-04-03"}]`),
+  ]
+  check_case("assess plant.json mine.csv --interval 30", edits, "B,2027-03-31\n", expected)
+}
+
+test "a late turn is dropped when it doesn't pay" with scenarios {
+  expected = """
+    Next: clean B, starting 2027-03-13.
+
+    Unit  First day   Last day     Cost  Plant
+    B     2027-03-13  2027-03-14  3,000  running
+    A     2027-03-26  2027-03-28  4,000  running
+    B     2027-04-05  2027-04-06  3,000  running
+
+    2027-03-01 to 2027-04-29  This calendar  Every 29 days  No cleaning
+    Cleanings                             3              2            0
+    Fuel (MWh)                       27,176         27,495       29,670
+    Lost heat (MWh)                   4,461          4,716        6,456
+    Lost production (t)                   0              0            0
+    Days at furnace limit                 0              0            0
+    Fuel cost                       815,279        824,839      890,111
+    Lost production cost                  0              0            0
+    Cleaning cost                    10,000          7,000            0
+    Total cost                      825,279        831,839      890,111
+
+    This calendar saves 6,560 (0.8%) against cleaning every 29 days.
+    On its worst day, heat given up and heat gained differ by 0.000 W.
+
+    """
+  check_case("assess plant.json mine.csv --interval 29", [], three_rows, expected)
+}
+
+test "a late turn is kept when it pays" with scenarios {
+  expected = """
+    Next: clean B, starting 2027-03-13.
+
+    Unit  First day   Last day    Cost  Plant
+    B     2027-03-13  2027-03-14   500  running
+    A     2027-03-26  2027-03-28   500  running
+    B     2027-04-05  2027-04-06   500  running
+
+    2027-03-01 to 2027-05-19  This calendar  Every 55 days  No cleaning
+    Cleanings                             3              2            0
+    Fuel (MWh)                       37,530         38,289       41,024
+    Lost heat (MWh)                   6,984          7,592        9,779
+    Lost production (t)                   0              0            0
+    Days at furnace limit                 0              0            0
+    Fuel cost                     1,125,914      1,148,683    1,230,730
+    Lost production cost                  0              0            0
+    Cleaning cost                     1,500          1,000            0
+    Total cost                    1,127,414      1,149,683    1,230,730
+
+    This calendar saves 22,269 (1.9%) against cleaning every 55 days.
+    On its worst day, heat given up and heat gained differ by 0.000 W.
+
+    """
+  edits = [("2027-04-29", "2027-05-19"), ("4000", "500"), ("3000", "500")]
+  check_case("assess plant.json mine.csv --interval 55", edits, three_rows, expected)
+}
+
+test "a turn with just half an interval left is kept, though it doesn't pay" with scenarios {
+  expected = """
+    Next: nothing. No unit is cleaned in this period.
+
+    2027-03-01 to 2027-04-29  This calendar  Every 40 days  No cleaning
+    Cleanings                             0              2            0
+    Fuel (MWh)                       29,670         27,788       29,670
+    Lost heat (MWh)                   6,456          4,950        6,456
+    Lost production (t)                   0              0            0
+    Days at furnace limit                 0              0            0
+    Fuel cost                       890,111        833,625      890,111
+    Lost production cost                  0              0            0
+    Cleaning cost                         0         80,000            0
+    Total cost                      890,111        913,625      890,111
+
+    This calendar saves 23,514 (2.6%) against cleaning every 40 days.
+    On its worst day, heat given up and heat gained differ by 0.000 W.
+
+    """
+  edits = [("4000", "40000"), ("3000", "40000")]
+  check_case("assess plant.json mine.csv --interval 40", edits, "", expected)
+}
+
+test "an interval whose only turn is late may clean nothing" with scenarios {
+  expected = """
+    Next: nothing. No unit is cleaned in this period.
+
+    2027-03-01 to 2027-04-29  This calendar  Every 41 days  No cleaning
+    Cleanings                             0              0            0
+    Fuel (MWh)                       29,670         29,670       29,670
+    Lost heat (MWh)                   6,456          6,456        6,456
+    Lost production (t)                   0              0            0
+    Days at furnace limit                 0              0            0
+    Fuel cost                       890,111        890,111      890,111
+    Lost production cost                  0              0            0
+    Cleaning cost                         0              0            0
+    Total cost                      890,111        890,111      890,111
+
+    This calendar saves 0 (0.0%) against cleaning every 41 days.
+    On its worst day, heat given up and heat gained differ by 0.000 W.
+
+    """
+  edits = [("4000", "40000"), ("3000", "40000")]
+  check_case("assess plant.json mine.csv --interval 41", edits, "", expected)
+}
+
 // The rest of this file reads what the commands print and write for drawn plants, as a user would,
 // and holds it to the model's rules and figures.
 
