@@ -1,28 +1,30 @@
 # Notes
 
 ## Open questions about the spec
-- **Which law grows the deposits?** The spec names only wall temperature and flow speed. We use a
-  threshold law in Polley's form, and never let a deposit shrink without a cleaning.
-- **What is lost production?** We take it to be the crude that's turned away because the furnace is
-  at its capacity. A listed shutdown isn't counted, since no calendar can change it.
-- **What if a unit cools the crude?** Taking it out then saves fuel, so the plan may clean it back to
-  back just to keep it bypassed, and lost heat can be negative. Nothing warns of this, but `balance`
-  shows the unit's negative duty. The alternatives are a warning, or a bypass that needs no cleaning.
-- **Are there more crews during a shutdown?** We assume not.
-- **What is the tolerance of the heat balance?** We use one part in a million, plus one watt.
+None.
 
 ## Rules that must always hold
 1. A unit without a bypass is cleaned only while the plant is in a listed shutdown.
-2. There are never more cleanings on one day than there are crews.
+2. There are never more cleanings on one day than there are crews. A shutdown brings no more crews.
 3. Every cleaning takes its full number of days, and its unit passes no heat on any of them.
-4. Each day, the heat that the hot streams give up matches the heat that the crude gains.
+4. Each day, the heat that the hot streams give up matches the heat that the crude gains, to one part
+   in a million, plus one watt.
 5. The furnace is never asked for more than its capacity.
 6. The plan never costs more than the fixed intervals that it's compared with, and its figures are
    those of the calendar that's printed.
 7. The fixed intervals keep every rule of a calendar.
 8. Giving a plant that has a crew more crews never makes its fixed intervals cost more.
+9. A unit that cools the crude is named even if the calendar keeps it out of service all the time.
 
 ## Other rules
+- Deposits grow by a threshold law in Polley's form, and never shrink without a cleaning.
+- Lost production is only the crude that a full furnace turns away. A listed shutdown isn't counted.
+- Only whole weeks are tried as fixed intervals, even where a day between two would be cheaper.
+- The reports of `plan` and `assess` end with a warning for each unit that takes more than 1 kW from
+  the crude on any day, under the printed calendar or with no cleaning, in the order of `units`. It
+  changes no calendar, figure or exit code.
+- There's no bypass without a cleaning. So a plan may clean a unit that cools the crude back to back,
+  just to keep it out, and lost heat can be negative.
 - At fixed intervals, every unit first falls due one interval into the period, whatever its deposit.
   It's cleaned on the nearest day that the rules allow, at least half an interval after its last
   cleaning began, and misses its turn if there's none within half an interval. Units without a bypass
