@@ -20,9 +20,6 @@ None.
 - Deposits grow by a threshold law in Polley's form, and never shrink without a cleaning.
 - Lost production is only the crude that a full furnace turns away. A listed shutdown isn't counted.
 - Only whole weeks are tried as fixed intervals, even where a day between two would be cheaper.
-- The reports of `plan` and `assess` end with a warning for each unit that takes more than 1 kW from
-  the crude on any day, under the printed calendar or with no cleaning, in the order of `units`. It
-  changes no calendar, figure or exit code.
 - There's no bypass without a cleaning. So a plan may clean a unit that cools the crude back to back,
   just to keep it out, and lost heat can be negative.
 - At fixed intervals, every unit first falls due one interval into the period, whatever its deposit.

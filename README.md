@@ -49,6 +49,12 @@ code is 1 for a wrong plant or calendar, and 2 for a wrong command or a file tha
 The search finds a good calendar, and not always the best. It puts no value on how clean the train
 is when the period ends, so plan well past the dates that you'll act on.
 
+Both reports end with a line for each unit that takes more than 1 kW from the crude on any day,
+either under the printed calendar or with no cleaning. The lines are in the order of `units`, and
+change no calendar, figure or exit code. One wrong stream can also chill a unit on another.
+
+    Warning: E5 cools the crude. Check its hot stream.
+
 ## The fixed intervals
 
 The savings are measured against the cheapest of these ways to clean at a fixed interval:

@@ -4,6 +4,7 @@ import io
 import system
 import ./calendar { Calendar, Length }
 import ./calendar_file
+import ./cooling
 import ./daily_file
 import ./forecast { Forecast }
 import ./furnace
@@ -146,6 +147,8 @@ fn refuse_clash(output: cli.File?, others: [cli.File?]) {
 }
 
 fn compare(preheat: Train, chosen: Forecast, fixed: Baseline) -> Text {
+  proved require chosen.calendar.rules == preheat.plant.rules
+
   claim before report.comparison(site, first, second, third) {
     identical(site, preheat.plant)
       and identical(first, chosen)
@@ -155,6 +158,7 @@ fn compare(preheat: Train, chosen: Forecast, fixed: Baseline) -> Text {
 
   idle = Forecast(preheat, Calendar(preheat.plant.rules))
   report.comparison(preheat.plant, chosen, fixed, idle)
+    + report.warnings(preheat.plant, cooling.find(preheat, chosen.calendar))
 }
 
 fn balance(preheat: Train) -> Text {

@@ -297,3 +297,12 @@ pub fn Site.run(self, bookings: [Booking]) -> List<Day> {
 
   days
 }
+
+// The units that take more than 1 kW from the crude on any day, with these cleanings or with none.
+pub fn Site.cooling_units(self, bookings: [Booking]) -> List<Text> {
+  heats = (@run(bookings) + @run([])).filter_map(day => day.heat)
+  @units.map(unit => unit.name).filter(name => heats.any(heat => {
+    crude = heat.crude[@position_of(name)]
+    crude.rate * (crude.in_c - crude.out_c) > 1000.0
+  }))
+}

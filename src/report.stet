@@ -65,6 +65,18 @@ pub fn comparison(plant: Plant, chosen: Forecast, fixed: Baseline, idle: Forecas
     """
 }
 
+// Has a line for each unit that cools the crude.
+pub fn warnings(plant: Plant, cools: [Bool]) -> Text {
+  var lines = ""
+  for at, unit in plant.units {
+    if cools[at] {
+      lines.add("Warning: {unit.name} cools the crude. Check its hot stream.\n")
+    }
+  }
+
+  lines
+}
+
 fn schedule(plant: Plant, calendar: Calendar) -> Text {
   cleanings = calendar.in_order()
   next = cleanings.first() else return "Next: nothing. No unit is cleaned in this period.\n"
