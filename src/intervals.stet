@@ -25,6 +25,14 @@ pub fn baseline(train: Train, given: Length?) -> Baseline {
     identical(result.forecast, Forecast(train, result.forecast.calendar))
   }
 
+  // No routine that's tried would make the savings look smaller.
+  claim if succeeds {
+    every routine in routines(train.plant.rules, given) {
+      result.forecast.costs.total()
+        <= Forecast(train, calendar_for(train.plant.rules, routine)).costs.total()
+    }
+  }
+
   rules = train.plant.rules
   tried = routines(rules, given)
   costs = parallel.map(tried, routine => Forecast(train, calendar_for(rules, routine)).costs)
@@ -34,6 +42,9 @@ pub fn baseline(train: Train, given: Length?) -> Baseline {
 
 // Returns the routines to try. Of two that cost the same, the earlier one wins.
 fn routines(rules: Rules, given: Length?) -> List<Routine> {
+  claim every routine in result { routine.crews <= rules.crews }
+  claim if given is some(asked) { every routine in result { routine.interval == asked } }
+
   intervals: List<Length> = if given is some(interval) { [interval] } else { ladder(rules.days) }
 
   // A unit takes only one crew at a time, so any more would stand idle.
@@ -67,6 +78,8 @@ fn ladder(days: Size) -> List<Length> {
 
 fn calendar_for(rules: Rules, routine: Routine) -> Calendar {
   require routine.crews <= rules.crews
+
+  claim result.rules == rules
 
   var calendar = Calendar(Rules { ..rules, crews: routine.crews })
 
