@@ -15,7 +15,8 @@ against cleaning at fixed intervals.
 - `balance` shows each unit's temperatures with today's deposits, to compare with the real plant.
 - `plan` searches for a calendar. `--trials N` (10,000) sets how long, and `--seed N` tries another
   search. The example takes a few seconds, and 40 units over ten years take a minute or two on four
-  cores.
+  cores, plus about four seconds for each crew up to the number of units. `assess` takes those
+  seconds too, unless it's given `--interval`.
 - `assess` checks and prices a calendar of your own: a CSV file with the columns `unit`, `first_day`
   and, if you like, `last_day`. `plan --save` writes one. Other columns are skipped, but a file that
   has any must have `last_day` too, even if its cells are empty.
@@ -49,9 +50,10 @@ code is 1 for a wrong plant or calendar, and 2 for a wrong command or a file tha
 The search finds a good calendar, and not always the best. It puts no value on how clean the train
 is when the period ends, so plan well past the dates that you'll act on.
 
-Both reports end with a line for each unit that takes more than 1 kW from the crude on any day,
-either under the printed calendar or with no cleaning. The lines are in the order of `units`, and
-change no calendar, figure or exit code. One wrong stream can also chill a unit on another.
+The reports of `plan` and `assess` end with a line for each unit that takes more than 1 kW from the
+crude on any day, either under the printed calendar or with no cleaning. The lines are in the order
+of `units`, and change no calendar, figure or exit code. One wrong stream can also make a unit on
+another stream cool the crude.
 
     Warning: E5 cools the crude. Check its hot stream.
 
@@ -145,6 +147,8 @@ two files. The text that's printed and saved, and the dates in it, are only test
 - `plan` hands its search the plant, `--interval`, `--trials` and `--seed` that it was given.
 - A plan's figures are the forecast of its own calendar, and the report and both files get that one
   calendar. Its total cost is never above that of the fixed intervals beside it.
+- The fixed intervals keep the plant's own rules, and cost no more than any other fixed calendar that
+  was tried. Which ones are tried, and how ties are settled, is only tested.
 - `balance` uses today's deposits, with every unit in service.
 
 **Checked on every simulated day** that the plant runs. If one of these can't be met, the command
@@ -168,4 +172,7 @@ is compared to one part in a million, plus one watt.
   the file's rules, and its figures against the model's.
 - The search, which finds the cheapest of all calendars in a two-week case, and that a plan never
   costs more than cleaning nothing.
-- The fixed-interval calendar, and that an output never replaces an input.
+- The fixed intervals. For the random plants they're the cheapest of the calendars that the model
+  places, and another crew never makes them cost more.
+- The warnings, which for those plants name just the units that cool the crude in the model.
+- That an output never replaces an input.
