@@ -43,7 +43,9 @@ pub fn baseline(train: Train, given: Length?) -> Baseline {
 // Returns the routines to try. Of two that cost the same, the earlier one wins.
 fn routines(rules: Rules, given: Length?) -> List<Routine> {
   claim every routine in result { routine.crews <= rules.crews }
-  claim if given is some(asked) { every routine in result { routine.interval == asked } }
+  claim if given is some(asked) {
+    every routine in result { routine.interval == asked }
+  }
 
   intervals: List<Length> = if given is some(interval) { [interval] } else { ladder(rules.days) }
 
