@@ -14,7 +14,14 @@ None.
    those of the calendar that's printed.
 7. The fixed intervals keep every rule of a calendar.
 8. Giving a plant that has a crew more crews never makes its fixed intervals cost more.
-9. A unit that cools the crude is named even if the calendar keeps it out of service all the time.
+9. A unit that cools the crude is named even if the calendar or its bookings keep it out of service
+   all the time.
+10. Every booking that isn't skipped is in the plan, in the assessed calendar and in the fixed
+    intervals, once and on its own days, even if it loses money.
+11. No cleaning has a day in a blackout, even during a shutdown, and no new one starts within the notice.
+
+These are rules about the days of the period. A booking that's under way needs no shutdown, and breaks
+no blackout, on its days before the period.
 
 ## Other rules
 - Deposits grow by a threshold law in Polley's form, and never shrink without a cleaning.
@@ -26,8 +33,19 @@ None.
   It's cleaned on the nearest day that the rules allow, at least half an interval after its last
   cleaning began, and misses its turn if there's none within half an interval. Units without a bypass
   choose first, and go to the front of the shutdown.
-- The cheapest fixed interval may be one so long that nothing is cleaned. So may one that's named, if
-  its only turn is late.
+- The bookings are placed before any fixed cleaning. A unit skips a turn that's less than half an
+  interval from the first day of one of its bookings, and starts no fixed cleaning that near to one.
+  Just half an interval away is far enough.
+- When fewer crews are tried, every booking stays, and a fixed cleaning uses only days on which fewer
+  than that many crews are already at work.
+- The cheapest fixed interval may be one so long that nothing new is cleaned. So may one that's named,
+  if its only turn is late.
+- A booked row that ends before the period is skipped, and one that ends after it is refused. A booking
+  that starts on the period's first day is `booked`, and not `under way`.
+- A calendar's row repeats a booked row if it has the same unit and first day, even if that row is
+  skipped or only one of the two gives a last day. A wrong last day is still refused.
+- The `Plant` column of a cleaning that's under way describes only its days in the period.
+- A refused row is given one reason, except that one in both a blackout and the notice is given both.
 - Shutdowns that touch or overlap count as one, and the days of one outside the period are ignored.
 - A unit with a bypass may be cleaned during a shutdown, or across its edge, and then takes a crew.
 - A cleaning removes the whole deposit. The daily file shows 0 from its first day.
@@ -40,6 +58,7 @@ None.
 - A plant whose numbers are so extreme that a deposit or a cost overflows is refused, with exit code 1.
 - Each of the three costs is rounded to a whole unit of money before they're added.
 - The same plant, options and seed give the same plan, on any number of cores.
-- An output never replaces an input or the other output, and a command that asks for that changes no
-  file that was there. The calendar is written first, and stays if the daily file then fails.
+- An output never replaces an input, such as the booked file, or the other output, and a command that
+  asks for that changes no file that was there. The calendar is written first, and stays if the daily
+  file then fails.
 - `--save` and `--daily` can write to /dev/stdout, but not to a named pipe or to `>(command)`.
