@@ -12,8 +12,15 @@ pub fn Span.covers(self, day: Int) -> Bool { @start <= day < @end }
 // What it takes to clean one unit.
 pub data Job { days: Length, has_bypass: Bool }
 
-// There's one job for each unit. Shutdowns may touch or overlap, and be in any order.
-pub data Rules { days: Size, crews: Size, jobs: List<Job>, shutdowns: List<Span> }
+// There's one job for each unit. Shutdowns and blackouts may touch or overlap, and be in any order.
+pub data Rules {
+  days: Size,
+  crews: Size,
+  jobs: List<Job>,
+  shutdowns: List<Span>,
+  blackouts: List<Span> = [],
+  notice_days: Size = 0,
+}
 
 pub fn Rules.is_shut_down(self, day: Int) -> Bool {
   claim result == any shutdown in @shutdowns { shutdown.start <= day < shutdown.end }
@@ -23,11 +30,14 @@ pub fn Rules.is_shut_down(self, day: Int) -> Bool {
 
 pub data Cleaning { unit: Size, span: Span }
 
-pub table Refusal | message: Str {
-  outside_period  | "it doesn't fit inside the planning period"
-  needs_shutdown  | "the unit has no bypass, so every day of it must be in a listed shutdown"
-  already_out     | "the unit is already being cleaned then"
-  no_crew         | "no crew is free on every day of it"
+pub table Refusal     | message: Str {
+  outside_period      | "it doesn't fit inside the planning period"
+  blackout            | "it has a day in a blackout"
+  notice              | "it starts within the notice"
+  notice_and_blackout | "it starts within the notice, and has a day in a blackout"
+  needs_shutdown      | "the unit has no bypass, so every day of it must be in a listed shutdown"
+  already_out         | "the unit is already being cleaned then"
+  no_crew             | "no crew is free on every day of it"
 }
 
 // The cleanings are in no particular order.
@@ -36,6 +46,10 @@ pub type Calendar { pub readonly rules: Rules, pub readonly cleanings: List<Clea
   claim every cleaning in @cleanings { is_complete(@rules, cleaning) }
   // A unit without a bypass is cleaned only during a listed shutdown.
   claim every cleaning in @cleanings { spares_production(@rules, cleaning) }
+  // No cleaning has a day in a blackout.
+  claim every cleaning in @cleanings { avoids_blackouts(@rules, cleaning) }
+  // No cleaning starts within the notice.
+  claim every cleaning in @cleanings { cleaning.span.start >= @rules.notice_days }
   // Simultaneous cleanings never outnumber the crews.
   claim every day: Int { crews_at_work(@cleanings, day) <= @rules.crews }
   // No unit is cleaned twice at once.
@@ -59,6 +73,14 @@ spec fn spares_production(rules: Rules, cleaning: Cleaning) -> Bool {
     }
 }
 
+spec fn avoids_blackouts(rules: Rules, cleaning: Cleaning) -> Bool {
+  every day in cleaning.span.start..cleaning.span.end { not is_blacked_out(rules, day) }
+}
+
+spec fn is_blacked_out(rules: Rules, day: Int) -> Bool {
+  any blackout in rules.blackouts { blackout.start <= day < blackout.end }
+}
+
 spec fn crews_at_work(cleanings: [Cleaning], day: Int) -> Int {
   cleanings.count(cleaning => cleaning.span.start <= day < cleaning.span.end)
 }
@@ -70,8 +92,9 @@ spec fn clash(a: Cleaning, b: Cleaning) -> Bool {
 pub spec fn Calendar.has_room(self, unit: Int, start: Int) -> Bool {
   job = @rules.jobs.get(unit) else return false
   end = start + job.days
-  0 <= start and end <= @rules.days and every day in start..end {
+  @rules.notice_days <= start and end <= @rules.days and every day in start..end {
     (job.has_bypass or any shutdown in @rules.shutdowns { shutdown.start <= day < shutdown.end })
+      and not is_blacked_out(@rules, day)
       and crews_at_work(@cleanings, day) < @rules.crews
       and not is_being_cleaned(@cleanings, unit, day)
   }
@@ -99,10 +122,24 @@ pub fn Calendar.hire_up_to(edit self, crews: Size) {
 fn Calendar.refusal(self, unit: Size, start: Int) -> Refusal? {
   require unit < @rules.jobs.size
 
+  if start < 0 { return :outside_period }
+  reason = @obstacle(unit, start)
+  if start >= @rules.notice_days { return reason }
+  if reason == :blackout { :notice_and_blackout } else { :notice }
+}
+
+// Returns what's in the way on the cleaning's days, however much notice was given.
+fn Calendar.obstacle(self, unit: Size, start: Int) -> Refusal? {
+  require unit < @rules.jobs.size
+
   job = @rules.jobs[unit]
-  if start < 0 or start > @rules.days - job.days { return :outside_period }
+  if start > @rules.days - job.days { return :outside_period }
 
   end = start + job.days
+  for day in start..end {
+    if @rules.blackouts.any(blackout => blackout.covers(day)) { return :blackout }
+  }
+
   if not job.has_bypass {
     for day in start..end {
       if not @rules.is_shut_down(day) { return :needs_shutdown }

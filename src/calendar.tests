@@ -65,3 +65,22 @@ test "a cleaning goes to the nearest day with room, or to the front of a shutdow
   expect calendar.book_near(1, 9, Span { start: 6, end: 17 }) is none
   expect calendar.book_near(1, 9, month) == 5
 }
+
+fn month_with(take blackouts: List<Span>, notice_days: Size) -> Calendar {
+  Calendar(Rules { ..empty_month(1).rules, blackouts, notice_days })
+}
+
+test "no day of a cleaning is in a blackout, even during a shutdown" {
+  var calendar = month_with([Span { start: 20, end: 21 }, Span { start: 8, end: 11 }], 0)
+  start = each(0..=27)
+  expect (calendar.refusal(0, start) == :blackout) == (6 <= start <= 10 or 18 <= start <= 20)
+  expect calendar.book(2, 10) == :blackout
+  expect calendar.book_near(2, 0, Span { start: 0, end: 30 }) == 11
+}
+
+test "a cleaning may start on the day after the notice, and no sooner" {
+  var calendar = month_with([Span { start: 0, end: 1 }], 12)
+  expect calendar.book(0, 0) == :notice_and_blackout
+  expect calendar.book(each(0, 2), each(1, 11)) == :notice
+  expect calendar.book_near(2, 0, Span { start: 0, end: 30 }) == 12
+}

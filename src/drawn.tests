@@ -24,12 +24,7 @@ pub fn site(edit rng: Rng) -> Site {
     hot_streams.push(stream(90.0, 360.0, met, edit rng))
   }
 
-  // A shutdown may overlap another, or either end of the period.
-  shutdowns = List.filled_by(rng.below(4), _ => {
-    first = rng.between(-4, days)
-    Dates { first: date_of(first), last: date_of(first + rng.below(5)) }
-  })
-
+  shutdowns = List.filled_by(rng.below(4), _ => few_days(edit rng))
   Site {
     period: Dates { first: date_of(0), last: date_of(days - 1) },
     crews: rng.between(1, 4),
@@ -45,6 +40,23 @@ pub fn site(edit rng: Rng) -> Site {
     hot_streams,
     units,
   }
+}
+
+// The same, but it may also have blackouts or need notice.
+pub fn restricted_site(edit rng: Rng) -> Site {
+  var drawn = site(edit rng)
+  if rng.chance(0.4) {
+    drawn.blackouts = List.filled_by(rng.between(1, 2), _ => few_days(edit rng))
+  }
+
+  if rng.chance(0.4) { drawn.notice_days = rng.between(1, 8) }
+  drawn
+}
+
+// They may overlap others, or either end of the period.
+fn few_days(edit rng: Rng) -> Dates {
+  first = rng.between(-4, days)
+  Dates { first: date_of(first), last: date_of(first + rng.below(5)) }
 }
 
 fn within(low: F64, high: F64, edit rng: Rng) -> F64 { low + (high - low) * rng.float() }

@@ -83,7 +83,7 @@ test "turns are taken within half an interval, that far apart, and missed only f
   seed: Int,
 ) {
   var rng = random.new(seed)
-  rules = plant.parse(json.encode_deep(drawn.site(edit rng))).rules
+  rules = plant.parse(json.encode_deep(drawn.restricted_site(edit rng))).rules
   interval: Length = each(1..=drawn.days)
   calendar = in_full(rules, interval)
   turns = List.filled_by((rules.days - 1) / interval, at => (at + 1) * interval)
@@ -120,7 +120,7 @@ fn train_of(site: Site) -> Train { Train(plant.parse(json.encode_deep(site))) }
 
 test "another crew never makes the fixed intervals cost more" (seed: Int) {
   var rng = random.new(seed)
-  site = drawn.site(edit rng)
+  site = drawn.restricted_site(edit rng)
   given = Length.of(each(0..=drawn.days))  // At 0, none is given.
   costs = List.filled_by(site.units.size + 1, at => {
     baseline(train_of(Site { ..site, crews: at + 1 }), given).forecast.costs.total()
@@ -156,7 +156,7 @@ test "the fixed intervals are the cheapest of the model's, and the first of any 
   seed: Int,
 ) {
   var rng = random.new(seed)
-  var site = Site { ..drawn.site(edit rng), crews: rng.between(0, 6) }
+  var site = Site { ..drawn.restricted_site(edit rng), crews: rng.between(0, 6) }
   if rng.chance(0.2) {
     // When nothing costs anything, every calendar ties.
     (site.furnace.fuel_price_per_mwh, site.margin_per_tonne) = (0.0, 0.0)

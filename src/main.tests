@@ -496,6 +496,65 @@ test "a plan for the example with a cold pumparound ends by naming each unit tha
   })
 }
 
+// Writes plant.json, which is the pair with a furnace that's never full, and with these fields too.
+fn write_pair(fields: Str, edits: [(Str, Str)] = []) {
+  roomy = samples.edited(samples.pair, [
+    (`"capacity_mw": 17`, `"capacity_mw": 35`),
+    (`"crews"`, "{fields} \"crews\""),
+  ])
+  write_file("plant.json", samples.edited(roomy, edits))
+}
+
+// Returns the plant file's field, given each blackout's first and last day in 2027.
+fn blackouts(spans: [(Str, Str)]) -> Text {
+  listed = spans.map(((first, last)) => "\{\"first\": \"2027-{first}\", \"last\": \"2027-{last}\"}")
+  "\"blackouts\": [{listed.join(", ")}],"
+}
+
+test "the fixed intervals keep to the blackouts and the notice" with scenarios {
+  expected = """
+    Next: clean B, starting 2027-03-24.
+
+    Unit  First day   Last day     Cost  Plant
+    B     2027-03-24  2027-03-25  3,000  running
+    A     2027-04-01  2027-04-03  4,000  shut down
+    B     2027-04-15  2027-04-16  3,000  running
+
+    2027-03-01 to 2027-04-29  This calendar  Every 21 days  No cleaning
+    Cleanings                             3              3            0
+    Fuel (MWh)                       24,799         24,799       27,452
+    Lost heat (MWh)                   3,711          3,711        5,834
+    Lost production (t)                   0              0            0
+    Days at furnace limit                 0              0            0
+    Fuel cost                       743,962        743,962      823,561
+    Lost production cost                  0              0            0
+    Cleaning cost                    10,000         10,000            0
+    Total cost                      753,962        753,962      823,561
+
+    This calendar saves 0 (0.0%) against cleaning every 21 days.
+    On its worst day, heat given up and heat gained differ by 0.000 W.
+
+    """
+  with_tool(() => {
+    write_pair(`"notice_days": 23, ` + blackouts([("03-29", "03-31"), ("04-10", "04-14")]))
+    expect run_command("plan plant.json --trials 0") == CommandResult { stdout: expected }
+  })
+}
+
+test "assess names the blackout or the notice that a row breaks" with scenarios {
+  (date, reason) = each(
+    ("2027-03-09", "it starts within the notice"),
+    ("2027-03-14", "it starts within the notice, and has a day in a blackout"),
+    ("2027-03-15", "it has a day in a blackout"),
+  )
+  with_tool(() => {
+    write_pair(`"notice_days": 14, ` + blackouts([("03-15", "03-15")]))
+    write_file("mine.csv", "unit,first_day\nB,{date}\n")
+    expect run_command("assess plant.json mine.csv")
+      == failure(1, "mine.csv: can't clean B from {date}: {reason}")
+  })
+}
+
 // The rest of this file reads what the commands print and write for drawn plants, as a user would,
 // and holds it to the model's rules and figures.
 
@@ -596,7 +655,7 @@ fn check_daily_file(site: Site, bookings: [Booking]) {
 test "balance shows the model's temperatures, even with the furnace full" (seed: Int)
     with scenarios {
   var rng = random.new(seed)
-  site = drawn.site(edit rng)
+  site = drawn.restricted_site(edit rng)
   heat = site.operate(site.units.map(unit => unit.deposit_m2k_w), site.units.map(_ => false))
   with_tool(() => {
     write_file("site.json", json.encode_deep(site))
@@ -625,7 +684,7 @@ test "balance shows the model's temperatures, even with the furnace full" (seed:
 test "a plan keeps the file's rules, and has the figures of the calendar that's printed" (seed: Int)
     with scenarios {
   var rng = random.new(seed)
-  site = drawn.site(edit rng)
+  site = drawn.restricted_site(edit rng)
   options = "--trials 24 --interval {rng.between(2, 9)} --save plan.csv --daily daily.csv"
   with_tool(() => {
     write_file("site.json", json.encode_deep(site))
@@ -647,7 +706,7 @@ test "a plan keeps the file's rules, and has the figures of the calendar that's 
 test "assess takes just the calendars that keep the file's rules, and prices their rows" (seed: Int)
     with scenarios {
   var rng = random.new(seed)
-  site = drawn.site(edit rng)
+  site = drawn.restricted_site(edit rng)
   with_tool(() => {
     write_file("site.json", json.encode_deep(site))
 

@@ -38,6 +38,8 @@ pub data Site is Json {
   period: Dates,
   crews: Int,
   shutdowns: List<Dates> = [],
+  blackouts: List<Dates> = [],
+  notice_days: Int = 0,
   furnace: Furnace,
   margin_per_tonne: F64,
   crude: Stream,
@@ -221,8 +223,10 @@ pub fn Site.dates_of(self, booking: Booking) -> Dates {
 // The spec's rules, a date at a time.
 pub fn Site.allows(self, bookings: [Booking]) -> Bool {
   for booking in bookings {
+    if @period.first.through(booking.first_day).size <= @notice_days { return false }
     dates = @dates_of(booking)
     for date in dates.first.through(dates.last) {
+      if @blackouts.any(blackout => blackout.has(date)) { return false }
       at_once = bookings.filter(other => @dates_of(other).has(date))
       can_stop = @units[@position_of(booking.unit)].has_bypass or @is_shut_down(date)
       is_twice = at_once.count(other => other.unit == booking.unit) > 1

@@ -33,6 +33,8 @@ test "the moves cope with plants that leave little or no room" (seed: u16) {
     ("2027-04-29", "2027-03-01"),
     ("2027-04-29", "2027-03-02"),
     ("2027-03-31", "2020-01-01"),
+    (`"crews"`, `"notice_days": 1000000000000000, "crews"`),
+    (`"crews"`, `"blackouts": [{"first": "0001-01-01", "last": "9999-12-31"}], "crews"`),
     (`"cleaning_days": 2`, `"cleaning_days": 9000000000000000000`),
   )
   rules = samples.pair_with([edit_made]).rules

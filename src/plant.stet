@@ -69,6 +69,8 @@ data WrittenPlant is Json {
   period: Period,
   crews: Size,
   shutdowns: List<Period> = [],
+  blackouts: List<Period> = [],
+  notice_days: Size = 0,
   furnace: Furnace,
   margin_per_tonne: NonNegative,
   crude: WrittenStream,
@@ -147,20 +149,26 @@ pub fn parse(source: [u8]) -> Plant {
   }
 }
 
-// The period, the crews, each unit's bypass and days, and the dates shut down are the file's.
+// The period, the crews, the notice, each unit's bypass and days, and the dates that are shut down
+// or blacked out are the file's.
 spec fn has_rules_of(plant: Plant, written: WrittenPlant) -> Bool {
   plant.period == written.period
     and plant.rules.crews == written.crews
+    and plant.rules.notice_days == written.notice_days
     and plant.rules.jobs.size == written.units.size
     and every at, unit in written.units {
       plant.rules.jobs[at].days == unit.cleaning_days
         and plant.rules.jobs[at].has_bypass == unit.has_bypass
     }
-    and plant.rules.shutdowns.size == written.shutdowns.size
-    and every at, listed in written.shutdowns {
-      plant.rules.shutdowns[at].start == written.period.number_of(listed.first)
-        and plant.rules.shutdowns[at].end == written.period.number_of(listed.last) + 1
-    }
+    and are_days_of(plant.rules.shutdowns, written.shutdowns, written.period)
+    and are_days_of(plant.rules.blackouts, written.blackouts, written.period)
+}
+
+spec fn are_days_of(spans: [Span], listed: [Period], period: Period) -> Bool {
+  spans.size == listed.size and every at, dates in listed {
+    spans[at].start == period.number_of(dates.first)
+      and spans[at].end == period.number_of(dates.last) + 1
+  }
 }
 
 // The furnace, the prices and the units are the file's. This says nothing about the streams.
@@ -244,5 +252,7 @@ fn cleaning_rules(written: WrittenPlant) -> Rules {
     crews: written.crews,
     jobs: written.units.map(unit => Job { days: unit.cleaning_days, has_bypass: unit.has_bypass }),
     shutdowns: written.shutdowns.map(shutdown => written.period.span_of(shutdown)),
+    blackouts: written.blackouts.map(blackout => written.period.span_of(blackout)),
+    notice_days: written.notice_days,
   }
 }

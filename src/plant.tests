@@ -86,3 +86,16 @@ test "a leap day is a day of the period" {
   expect leap.rules.days == 3
   expect "{leap.period.date_of(1)}" == "2028-02-29"
 }
+
+test "blackouts and the notice are read, and refused if they make no sense" {
+  fields = `"notice_days": 9, "blackouts": [{"first": "2027-02-27", "last": "2027-03-02"}], "crews"`
+  rules = samples.pair_with([(`"crews"`, fields)]).rules
+  expect rules.notice_days == 9 and rules.blackouts == [Span { start: -2, end: 2 }]
+  expect not rules.is_shut_down(0)
+
+  expect complaint(`"crews"`, fields.replace("03-02", "02-26"))
+    == `"blackouts[0]": can't end before it begins`
+  expect complaint(`"crews"`, fields.replace("9", "-1"))
+    == `"notice_days": must be at least 0, and not too large`
+  expect complaint(`"crews"`, fields.replace("9", "1.5")).starts_with(`"notice_days": `)
+}
