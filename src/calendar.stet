@@ -108,28 +108,19 @@ pub spec fn is_being_cleaned(cleanings: [Cleaning], unit: Int, day: Int) -> Bool
 
 pub fn Calendar.new(take rules: Rules) -> Calendar { Calendar { rules, cleanings: [] } }
 
-// Raises the number of crews, which leaves every cleaning within the rules.
-pub fn Calendar.hire_up_to(edit self, crews: Size) {
-  require crews >= @rules.crews
-
-  claim @rules == Rules { ..old @rules, crews }
-  claim @cleanings == old @cleanings
-
-  @rules.crews = crews
-}
-
-// Returns the reason why the unit's cleaning can't start on that day, if there is one.
-fn Calendar.refusal(self, unit: Size, start: Int) -> Refusal? {
+// Returns the reason why the unit's cleaning can't start on that day, if there is one. It can't use
+// a day on which `crews` are already at work.
+fn Calendar.refusal(self, unit: Size, start: Int, crews: Size) -> Refusal? {
   require unit < @rules.jobs.size
 
   if start < 0 { return :outside_period }
-  reason = @obstacle(unit, start)
+  reason = @obstacle(unit, start, crews)
   if start >= @rules.notice_days { return reason }
   if reason == :blackout { :notice_and_blackout } else { :notice }
 }
 
 // Returns what's in the way on the cleaning's days, however much notice was given.
-fn Calendar.obstacle(self, unit: Size, start: Int) -> Refusal? {
+fn Calendar.obstacle(self, unit: Size, start: Int, crews: Size) -> Refusal? {
   require unit < @rules.jobs.size
 
   job = @rules.jobs[unit]
@@ -153,7 +144,7 @@ fn Calendar.obstacle(self, unit: Size, start: Int) -> Refusal? {
   }
 
   for day in start..end {
-    if @cleanings.count(other => other.span.covers(day)) >= @rules.crews { return :no_crew }
+    if @cleanings.count(other => other.span.covers(day)) >= crews { return :no_crew }
   }
 
   none
@@ -176,30 +167,31 @@ pub fn Calendar.book(edit self, unit: Size, start: Int) -> Refusal? {
     @cleanings == old @cleanings
   }
 
-  if @refusal(unit, start) is some(reason) { return reason }
+  if @refusal(unit, start, @rules.crews) is some(reason) { return reason }
   @cleanings.push(Cleaning { unit, span: Span { start, end: start + @rules.jobs[unit].days } })
   none
 }
 
-// Books the unit to start as near to `wanted` as the rules allow, on one of the days in `allowed`.
-// Returns that day, or none if there's no room. A unit without a bypass goes to the front of the
-// free part of its shutdown, so that the rest stays in one piece for other units.
-pub fn Calendar.book_near(edit self, unit: Size, wanted: Int, allowed: Span) -> Int? {
-  require unit < @rules.jobs.size
+// Books the unit to start as near to `wanted` as the rules allow, on one of the days in `allowed`,
+// and as if there were just this many crews. Returns that day, or none if there's no room. A unit
+// without a bypass goes to the front of the free part of its shutdown, so that the rest stays in
+// one piece for other units.
+pub fn Calendar.book_near(edit self, unit: Size, wanted: Int, allowed: Span, crews: Size) -> Int? {
+  require unit < @rules.jobs.size and crews <= @rules.crews
 
-  var start = try @nearest_room(unit, wanted, allowed)
+  var start = try @nearest_room(unit, wanted, allowed, crews)
   if not @rules.jobs[unit].has_bypass {
-    while allowed.covers(start - 1) and @refusal(unit, start - 1) is none { start -= 1 }
+    while allowed.covers(start - 1) and @refusal(unit, start - 1, crews) is none { start -= 1 }
   }
 
   if @book(unit, start) is not none { panic("that day was just found to have room") }
   start
 }
 
-fn Calendar.nearest_room(self, unit: Size, wanted: Int, allowed: Span) -> Int? {
+fn Calendar.nearest_room(self, unit: Size, wanted: Int, allowed: Span, crews: Size) -> Int? {
   for distance in 0..=max(wanted - allowed.start, allowed.end - wanted) {
     for start in [wanted - distance, wanted + distance] {
-      if allowed.covers(start) and @refusal(unit, start) is none { return start }
+      if allowed.covers(start) and @refusal(unit, start, crews) is none { return start }
     }
   }
 

@@ -60,10 +60,17 @@ test "a unit is out on each day of its cleaning, and on no other" {
 test "a cleaning goes to the nearest day with room, or to the front of a shutdown" {
   var calendar = empty_month(1)
   month = Span { start: 0, end: 30 }
-  expect calendar.book_near(2, 29, month) == 10
-  expect calendar.book_near(0, 12, month) == 14
-  expect calendar.book_near(1, 9, Span { start: 6, end: 17 }) is none
-  expect calendar.book_near(1, 9, month) == 5
+  expect calendar.book_near(2, 29, month, 1) == 10
+  expect calendar.book_near(0, 12, month, 1) == 14
+  expect calendar.book_near(1, 9, Span { start: 6, end: 17 }, 1) is none
+  expect calendar.book_near(1, 9, month, 1) == 5
+}
+
+test "a cleaning that's placed as if there were fewer crews waits for one of those" {
+  var calendar = empty_month(2)
+  expect calendar.book(1, 4) is none
+  (crews, start) = each((1, 9), (2, 6))
+  expect calendar.book_near(0, 6, Span { start: 0, end: 30 }, crews) == start
 }
 
 fn month_with(take blackouts: List<Span>, notice_days: Size) -> Calendar {
@@ -73,14 +80,14 @@ fn month_with(take blackouts: List<Span>, notice_days: Size) -> Calendar {
 test "no day of a cleaning is in a blackout, even during a shutdown" {
   var calendar = month_with([Span { start: 20, end: 21 }, Span { start: 8, end: 11 }], 0)
   start = each(0..=27)
-  expect (calendar.refusal(0, start) == :blackout) == (6 <= start <= 10 or 18 <= start <= 20)
+  expect (calendar.refusal(0, start, 1) == :blackout) == (6 <= start <= 10 or 18 <= start <= 20)
   expect calendar.book(2, 10) == :blackout
-  expect calendar.book_near(2, 0, Span { start: 0, end: 30 }) == 11
+  expect calendar.book_near(2, 0, Span { start: 0, end: 30 }, 1) == 11
 }
 
 test "a cleaning may start on the day after the notice, and no sooner" {
   var calendar = month_with([Span { start: 0, end: 1 }], 12)
   expect calendar.book(0, 0) == :notice_and_blackout
   expect calendar.book(each(0, 2), each(1, 11)) == :notice
-  expect calendar.book_near(2, 0, Span { start: 0, end: 30 }) == 12
+  expect calendar.book_near(2, 0, Span { start: 0, end: 30 }, 1) == 12
 }

@@ -83,7 +83,7 @@ fn calendar_for(rules: Rules, routine: Routine) -> Calendar {
 
   claim result.rules == rules
 
-  var calendar = Calendar(Rules { ..rules, crews: routine.crews })
+  var calendar = Calendar(rules)
 
   // Units without a bypass have the fewest days to choose from, so they choose first.
   for has_bypass in [false, true] {
@@ -92,8 +92,6 @@ fn calendar_for(rules: Rules, routine: Routine) -> Calendar {
     }
   }
 
-  // The search starts from this calendar, and may use all of the plant's crews.
-  calendar.hire_up_to(rules.crews)
   calendar
 }
 
@@ -106,7 +104,7 @@ fn book_every(edit calendar: Calendar, unit: Size, routine: Routine) {
   for turn in 1..=routine.turns {
     due = turn * routine.interval
     allowed = Span { start: max(due - reach, earliest), end: due + reach + 1 }
-    if calendar.book_near(unit, due, allowed) is some(start) {
+    if calendar.book_near(unit, due, allowed, routine.crews) is some(start) {
       earliest = start + routine.interval.ceil_div(2)
     }
   }

@@ -49,7 +49,8 @@ fn apply(kind: Move, edit calendar: Calendar, edit rng: Rng) {
 
 // If the unit fits nowhere, the move goes on without it.
 fn place(edit calendar: Calendar, unit: Size, wanted: Int) {
-  _ = calendar.book_near(unit, wanted, Span { start: 0, end: calendar.rules.days })
+  period = Span { start: 0, end: calendar.rules.days }
+  _ = calendar.book_near(unit, wanted, period, calendar.rules.crews)
 }
 
 fn cancel_any(edit calendar: Calendar, edit rng: Rng) -> Cleaning {
