@@ -1,6 +1,7 @@
 // A cleaning calendar, which can't be made to break the plant's rules.
 //
-// Days are numbered from 0, the first day of the planning period.
+// Days are numbered from 0, the first day of the planning period. A booking that's under way starts
+// below 0, and no rule looks at its days before the period.
 
 pub type Length = Int where it >= 1, "must be at least 1"
 
@@ -40,16 +41,25 @@ pub table Refusal     | message: Str {
   no_crew             | "no crew is free on every day of it"
 }
 
-// The cleanings are in no particular order.
-pub type Calendar { pub readonly rules: Rules, pub readonly cleanings: List<Cleaning> }
-  // Each cleaning takes its full number of days, all of them within the period.
+// The confirmed cleanings are the planner's bookings, and any other is new. The cleanings begin
+// with those, and are otherwise in no particular order.
+pub type Calendar {
+  pub readonly rules: Rules,
+  pub readonly confirmed: List<Cleaning>,
+  pub readonly cleanings: List<Cleaning>,
+}
+  // Every booking is kept, on its own days.
+  claim @confirmed.is_prefix_of(@cleanings)
+  // Each cleaning takes its full number of days, and ends within the period.
   claim every cleaning in @cleanings { is_complete(@rules, cleaning) }
   // A unit without a bypass is cleaned only during a listed shutdown.
   claim every cleaning in @cleanings { spares_production(@rules, cleaning) }
   // No cleaning has a day in a blackout.
   claim every cleaning in @cleanings { avoids_blackouts(@rules, cleaning) }
-  // No cleaning starts within the notice.
-  claim every cleaning in @cleanings { cleaning.span.start >= @rules.notice_days }
+  // No new cleaning starts before the period, or within the notice.
+  claim every at in @confirmed.size..@cleanings.size {
+    @cleanings[at].span.start >= @rules.notice_days
+  }
   // Simultaneous cleanings never outnumber the crews.
   claim every day: Int { crews_at_work(@cleanings, day) <= @rules.crews }
   // No unit is cleaned twice at once.
@@ -61,20 +71,19 @@ pub type Calendar { pub readonly rules: Rules, pub readonly cleanings: List<Clea
 
 spec fn is_complete(rules: Rules, cleaning: Cleaning) -> Bool {
   cleaning.unit < rules.jobs.size
-    and 0 <= cleaning.span.start
-    and cleaning.span.end <= rules.days
+    and 0 < cleaning.span.end <= rules.days
     and cleaning.span.end - cleaning.span.start == rules.jobs[cleaning.unit].days
 }
 
 spec fn spares_production(rules: Rules, cleaning: Cleaning) -> Bool {
   (cleaning.unit < rules.jobs.size and rules.jobs[cleaning.unit].has_bypass)
-    or every day in cleaning.span.start..cleaning.span.end {
+    or every day in max(cleaning.span.start, 0)..cleaning.span.end {
       any shutdown in rules.shutdowns { shutdown.start <= day < shutdown.end }
     }
 }
 
 spec fn avoids_blackouts(rules: Rules, cleaning: Cleaning) -> Bool {
-  every day in cleaning.span.start..cleaning.span.end { not is_blacked_out(rules, day) }
+  every day in max(cleaning.span.start, 0)..cleaning.span.end { not is_blacked_out(rules, day) }
 }
 
 spec fn is_blacked_out(rules: Rules, day: Int) -> Bool {
@@ -90,9 +99,13 @@ spec fn clash(a: Cleaning, b: Cleaning) -> Bool {
 }
 
 pub spec fn Calendar.has_room(self, unit: Int, start: Int) -> Bool {
+  start >= @rules.notice_days and @has_room_if_confirmed(unit, start)
+}
+
+pub spec fn Calendar.has_room_if_confirmed(self, unit: Int, start: Int) -> Bool {
   job = @rules.jobs.get(unit) else return false
   end = start + job.days
-  @rules.notice_days <= start and end <= @rules.days and every day in start..end {
+  0 < end <= @rules.days and every day in max(start, 0)..end {
     (job.has_bypass or any shutdown in @rules.shutdowns { shutdown.start <= day < shutdown.end })
       and not is_blacked_out(@rules, day)
       and crews_at_work(@cleanings, day) < @rules.crews
@@ -106,10 +119,14 @@ pub spec fn is_being_cleaned(cleanings: [Cleaning], unit: Int, day: Int) -> Bool
   }
 }
 
-pub fn Calendar.new(take rules: Rules) -> Calendar { Calendar { rules, cleanings: [] } }
+pub fn Calendar.new(take rules: Rules) -> Calendar {
+  Calendar { rules, confirmed: [], cleanings: [] }
+}
 
-// Returns the reason why the unit's cleaning can't start on that day, if there is one. It can't use
-// a day on which `crews` are already at work.
+pub fn Calendar.new_cleanings(self) -> [Cleaning] { @cleanings[@confirmed.size..] }
+
+// Returns the reason why the unit's new cleaning can't start on that day, if there is one. It can't
+// use a day on which `crews` are already at work.
 fn Calendar.refusal(self, unit: Size, start: Int, crews: Size) -> Refusal? {
   require unit < @rules.jobs.size
 
@@ -124,39 +141,63 @@ fn Calendar.obstacle(self, unit: Size, start: Int, crews: Size) -> Refusal? {
   require unit < @rules.jobs.size
 
   job = @rules.jobs[unit]
-  if start > @rules.days - job.days { return :outside_period }
+  if start <= -job.days or start > @rules.days - job.days { return :outside_period }
 
-  end = start + job.days
-  for day in start..end {
+  (first, end) = (max(start, 0), start + job.days)
+  for day in first..end {
     if @rules.blackouts.any(blackout => blackout.covers(day)) { return :blackout }
   }
 
   if not job.has_bypass {
-    for day in start..end {
+    for day in first..end {
       if not @rules.is_shut_down(day) { return :needs_shutdown }
     }
   }
 
   if @cleanings.any(
-    other => other.unit == unit and other.span.start < end and start < other.span.end
+    other => other.unit == unit and other.span.start < end and first < other.span.end
   ) {
     return :already_out
   }
 
-  for day in start..end {
+  for day in first..end {
     if @cleanings.count(other => other.span.covers(day)) >= crews { return :no_crew }
   }
 
   none
 }
 
-// Adds a cleaning, or leaves the calendar as it was and says why not.
+// Adds a booking, which needs no notice and may be under way, or says why it can't. Bookings are
+// placed before any new cleaning.
+pub fn Calendar.confirm(edit self, unit: Size, start: Int) -> Refusal? {
+  require unit < @rules.jobs.size and @cleanings.size == @confirmed.size
+
+  // A booking is refused only if it would break a rule.
+  claim (result is none) == (old self).has_room_if_confirmed(unit, start)
+  claim @rules == old @rules and @cleanings == @confirmed
+  claim if result is none {
+    @confirmed.last() is some(added)
+      and @confirmed == old @confirmed + [added]
+      and added.unit == unit
+      and added.span.start == start
+  } else {
+    @confirmed == old @confirmed
+  }
+
+  if @obstacle(unit, start, @rules.crews) is some(reason) { return reason }
+  booking = Cleaning { unit, span: Span { start, end: start + @rules.jobs[unit].days } }
+  @confirmed.push(booking)
+  @cleanings.push(booking)
+  none
+}
+
+// Adds a new cleaning, or leaves the calendar as it was and says why not.
 pub fn Calendar.book(edit self, unit: Size, start: Int) -> Refusal? {
   require unit < @rules.jobs.size
 
   // A cleaning is refused only if it would break a rule.
   claim (result is none) == (old self).has_room(unit, start)
-  claim @rules == old @rules
+  claim @rules == old @rules and @confirmed == old @confirmed
   claim if result is none {
     @cleanings.size == (old @cleanings).size + 1
       and (old @cleanings).is_prefix_of(@cleanings)
@@ -198,10 +239,11 @@ fn Calendar.nearest_room(self, unit: Size, wanted: Int, allowed: Span, crews: Si
   none
 }
 
+// `at` is a position among the new cleanings, since a booking can't be canceled.
 pub fn Calendar.cancel(edit self, at: Size) -> Cleaning {
-  require at < @cleanings.size
+  require at < @cleanings.size - @confirmed.size
 
-  @cleanings.remove(at)
+  @cleanings.remove(@confirmed.size + at)
 }
 
 // Returns, for each unit, whether it's out of service that day.

@@ -1,5 +1,5 @@
-// Random changes to a calendar, for the search to try. They can only book and cancel, so whatever
-// they come up with keeps the rules.
+// Random changes to a calendar, for the search to try. They can only book and cancel new
+// cleanings, so whatever they come up with keeps the rules and the planner's bookings.
 import random { Rng }
 import ./calendar { Calendar, Cleaning, Span }
 
@@ -15,12 +15,12 @@ table Move      | weight: F64 {
 
 // Makes one change, or sometimes several, since some only pay together.
 pub fn vary(take calendar: Calendar, edit rng: Rng) -> Calendar {
-  claim result.rules == old calendar.rules
+  claim result.rules == old calendar.rules and result.confirmed == old calendar.confirmed
 
   loop {
     choice = rng.weighted(Move.all.map(each => each.weight)) else panic("the moves have weights")
     apply(
-      if calendar.cleanings.is_empty() { :add } else { Move.all[choice] },
+      if calendar.new_cleanings().is_empty() { :add } else { Move.all[choice] },
       edit calendar,
       edit rng,
     )
@@ -54,7 +54,7 @@ fn place(edit calendar: Calendar, unit: Size, wanted: Int) {
 }
 
 fn cancel_any(edit calendar: Calendar, edit rng: Rng) -> Cleaning {
-  calendar.cancel(rng.below(calendar.cleanings.size))
+  calendar.cancel(rng.below(calendar.new_cleanings().size))
 }
 
 // Returns from one day to half the period, either way. Each order of magnitude is as likely.
@@ -66,7 +66,7 @@ fn offset(days: Size, edit rng: Rng) -> Int {
 // Has a cleaning trade places with the one that starts nearest to it.
 fn exchange(edit calendar: Calendar, edit rng: Rng) {
   first = cancel_any(edit calendar, edit rng)
-  at = calendar.cleanings.find_min_by(each => (each.span.start - first.span.start).abs())
+  at = calendar.new_cleanings().find_min_by(each => (each.span.start - first.span.start).abs())
     else return
   second = calendar.cancel(at)
   place(edit calendar, second.unit, first.span.start)
@@ -88,11 +88,14 @@ fn into_shutdown(edit calendar: Calendar, unit: Size, edit rng: Rng) {
 
 // Takes two of the unit's cleanings, or the period's ends, and spreads its cleanings evenly between
 // them, with perhaps one more or one fewer. Adding or dropping one seldom pays unless the rest
-// move.
+// move. A booking can't move, so one may be at either end, but never between.
 fn respace(edit calendar: Calendar, unit: Size, edit rng: Rng) {
-  posts = [0] + starts_of(calendar, unit) + [Int(calendar.rules.days)]
+  booked = calendar.confirmed.filter(each => each.unit == unit and each.span.start > 0)
+  stops = booked.map(each => each.span.start) + [Int(calendar.rules.days)]
+  posts = ([0] + starts_of(calendar, unit) + stops).sorted()
   low = rng.below(posts.size - 1)
-  high = low + 1 + rng.below(posts.size - 1 - low)
+  movable = posts[low + 1..].find_where(post => stops.has(post)) else panic("the period ends")
+  high = low + 1 + rng.below(movable + 1)
   for start in posts[low + 1..high] { cancel_start(edit calendar, unit, start) }
 
   gaps = high - low + rng.below(3) - 1
@@ -101,11 +104,12 @@ fn respace(edit calendar: Calendar, unit: Size, edit rng: Rng) {
   }
 }
 
+// Returns the first days of the unit's new cleanings.
 fn starts_of(calendar: Calendar, unit: Size) -> List<Int> {
-  calendar.cleanings.filter(each => each.unit == unit).map(each => each.span.start).sorted()
+  calendar.new_cleanings().filter(each => each.unit == unit).map(each => each.span.start).sorted()
 }
 
 fn cancel_start(edit calendar: Calendar, unit: Size, start: Int) {
-  at = calendar.cleanings.find_where(each => each.unit == unit and each.span.start == start)
+  at = calendar.new_cleanings().find_where(each => each.unit == unit and each.span.start == start)
   _ = calendar.cancel(at else panic("the start came from this calendar"))
 }

@@ -42,3 +42,29 @@ test "the moves cope with plants that leave little or no room" (seed: u16) {
   for _ in 0..10 { calendar = vary(calendar, edit rng) }
   expect calendar.rules == rules
 }
+
+test "the moves leave the bookings alone, and reach every day around them" {
+  booked = samples.confirmed(plant.parse(samples.pair), [(1, -1), (1, 20), (0, 31)])
+  var rng = random.new(1), calendar = copy booked, seen = Set<Int>()
+  for _ in 0..3000 {
+    calendar = vary(calendar, edit rng)
+    expect booked.cleanings.all(booking => calendar.cleanings.count(each => each == booking) == 1)
+    for cleaning in calendar.new_cleanings() { seen.add(cleaning.span.start) }
+  }
+
+  for day in -1..60 { expect seen.has(day) == (day is 1..=18 | 22..=29 | 34..=58) }
+}
+
+test "respacing spreads a unit's cleanings on one side of its booking" {
+  var bunched = samples.confirmed(plant.parse(samples.pair), [(1, -1), (1, 24)])
+  expect bunched.book(1, 1) is none and bunched.book(1, 26) is none
+  var rng = random.new(1), seen = Set<List<Int>>()
+  for _ in 0..200 {
+    var calendar = copy bunched
+    respace(edit calendar, 1, edit rng)
+    seen.add(starts_of(calendar, 1))
+  }
+
+  expect seen.has([12, 26]) and seen.has([8, 16, 26]) and seen.has([1, 36, 48])
+  expect seen.all(starts => starts.has(1) or starts.has(26))
+}

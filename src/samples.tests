@@ -31,7 +31,17 @@ pub fn pair_with(edits: [(Str, Str)]) -> Plant { plant.parse(edited(pair, edits)
 
 pub fn refinery_with(edits: [(Str, Str)]) -> Plant { plant.parse(edited(refinery, edits)) }
 
-// Returns a calendar with these cleanings, each a unit and its first day.
+// Returns a calendar with just these bookings, each a unit and its first day.
+pub fn confirmed(site: Plant, bookings: [(Size, Int)]) -> Calendar {
+  var result = Calendar(site.rules)
+  for (unit, start) in bookings {
+    if result.confirm(unit, start) is not none { panic("the test's bookings break a rule") }
+  }
+
+  result
+}
+
+// Returns a calendar with these new cleanings, each a unit and its first day.
 pub fn booked(site: Plant, cleanings: [(Size, Int)]) -> Calendar {
   var result = Calendar(site.rules)
   for (unit, start) in cleanings {
