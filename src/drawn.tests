@@ -1,7 +1,7 @@
 // Draws small plants at random, in the model's terms, to compare the program with the model.
 import random { Rng }
 import time { Date }
-import ./model { Branch, Dates, Fouling, Furnace, Site, Split, Step, Stream, Unit }
+import ./model { Booking, Branch, Dates, Fouling, Furnace, Site, Split, Step, Stream, Unit }
 
 pub const days = 14
 
@@ -51,6 +51,24 @@ pub fn restricted_site(edit rng: Rng) -> Site {
 
   if rng.chance(0.4) { drawn.notice_days = rng.between(1, 8) }
   drawn
+}
+
+// A row for a booked file, which may break any rule, or be over before the period.
+pub fn booked_row(site: Site, edit rng: Rng) -> Booking {
+  unit = site.units[rng.below(site.units.size)].name
+  day = if rng.chance(0.3) { rng.between(-3, 0) } else { rng.between(1, days) }
+  Booking { unit, first_day: date_of(day), is_new: false }
+}
+
+// Bookings that keep the plant's rules. There's often none.
+pub fn booked(site: Site, edit rng: Rng) -> List<Booking> {
+  var kept = List<Booking>()
+  for _ in 0..rng.below(10) {
+    row = booked_row(site, edit rng)
+    if site.allows(kept + [row]) { kept.push(row) }
+  }
+
+  kept
 }
 
 // They may overlap others, or either end of the period.

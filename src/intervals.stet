@@ -1,6 +1,6 @@
 // Cleaning at fixed intervals, which is what savings are measured against.
 import parallel
-import ./calendar { Calendar, Length, Rules, Span }
+import ./calendar { Calendar, Cleaning, Length, Rules, Span }
 import ./forecast { Forecast }
 import ./train { Train }
 
@@ -10,14 +10,18 @@ pub data Baseline { interval: Length, forecast: Forecast }
 // unit fell due just this many times.
 data Routine { interval: Length, crews: Size, turns: Int }
 
-// Forecasts the cheapest routine, at the interval that's given or else at any on the ladder.
-pub fn baseline(train: Train, given: Length?) -> Baseline {
+// Forecasts the cheapest routine around the bookings, at the interval that's given or else at any
+// on the ladder.
+pub fn baseline(train: Train, booked: Calendar, given: Length?) -> Baseline {
+  proved require booked.rules == train.plant.rules
+
   claim if succeeds and given is some(asked) { result.interval == asked }
   claim if succeeds { result.forecast.calendar.rules == train.plant.rules }
+  claim if succeeds { result.forecast.calendar.confirmed == booked.confirmed }
   claim if succeeds {
     any routine in routines(train.plant.rules, given) {
       routine.interval == result.interval
-        and result.forecast.calendar == calendar_for(train.plant.rules, routine)
+        and result.forecast.calendar == calendar_for(booked, routine)
     }
   }
 
@@ -28,16 +32,17 @@ pub fn baseline(train: Train, given: Length?) -> Baseline {
   // No routine that's tried would make the savings look smaller.
   claim if succeeds {
     every routine in routines(train.plant.rules, given) {
-      result.forecast.costs.total()
-        <= Forecast(train, calendar_for(train.plant.rules, routine)).costs.total()
+      result.forecast.costs.total() <= Forecast(train, calendar_for(booked, routine)).costs.total()
     }
   }
 
-  rules = train.plant.rules
-  tried = routines(rules, given)
-  costs = parallel.map(tried, routine => Forecast(train, calendar_for(rules, routine)).costs)
+  tried = routines(train.plant.rules, given)
+  costs = parallel.map(tried, routine => Forecast(train, calendar_for(booked, routine)).costs)
   cheapest = tried[costs.find_min_by(each => each.total()) else panic("there's a routine")]
-  Baseline { interval: cheapest.interval, forecast: Forecast(train, calendar_for(rules, cheapest)) }
+  Baseline {
+    interval: cheapest.interval,
+    forecast: Forecast(train, calendar_for(booked, cheapest)),
+  }
 }
 
 // Returns the routines to try. Of two that cost the same, the earlier one wins.
@@ -78,16 +83,16 @@ fn ladder(days: Size) -> List<Length> {
   intervals
 }
 
-fn calendar_for(rules: Rules, routine: Routine) -> Calendar {
-  require routine.crews <= rules.crews
+fn calendar_for(booked: Calendar, routine: Routine) -> Calendar {
+  require routine.crews <= booked.rules.crews
 
-  claim result.rules == rules
+  claim result.rules == booked.rules and result.confirmed == booked.confirmed
 
-  var calendar = Calendar(rules)
+  var calendar = copy booked
 
   // Units without a bypass have the fewest days to choose from, so they choose first.
   for has_bypass in [false, true] {
-    for unit, job in rules.jobs {
+    for unit, job in booked.rules.jobs {
       if job.has_bypass == has_bypass { book_every(edit calendar, unit, routine) }
     }
   }
@@ -99,13 +104,38 @@ fn calendar_for(rules: Rules, routine: Routine) -> Calendar {
 // It misses its turn if there's none within half an interval. Its cleanings also stay that far
 // apart, or two turns could fall in one shutdown.
 fn book_every(edit calendar: Calendar, unit: Size, routine: Routine) {
-  reach = routine.interval / 2
+  (reach, gap) = (routine.interval / 2, routine.interval.ceil_div(2))
   var earliest = 0
   for turn in 1..=routine.turns {
     due = turn * routine.interval
-    allowed = Span { start: max(due - reach, earliest), end: due + reach + 1 }
+    near = Span { start: max(due - reach, earliest), end: due + reach + 1 }
+    allowed = clear_of_bookings(near, calendar.confirmed, unit, due, gap) else continue
     if calendar.book_near(unit, due, allowed, routine.crews) is some(start) {
-      earliest = start + routine.interval.ceil_div(2)
+      earliest = start + gap
     }
   }
+}
+
+// Narrows the days around `due` to those at least `gap` from the first day of each of the unit's
+// bookings. Returns none if `due` itself is nearer than that, since the booking then takes the
+// turn.
+fn clear_of_bookings(
+  take days: Span,
+  bookings: [Cleaning],
+  unit: Size,
+  due: Int,
+  gap: Int,
+) -> Span? {
+  for booking in bookings {
+    if booking.unit != unit { continue }
+    first = booking.span.start
+    if (first - due).abs() < gap { return none }
+    if first < due {
+      days.start = max(days.start, first + gap)
+    } else {
+      days.end = min(days.end, first - gap + 1)
+    }
+  }
+
+  days
 }

@@ -4,15 +4,16 @@ import time
 import ./drawn
 import ./model { Booking, Site }
 import ./plant
-import ./samples
+import ./samples { unbooked }
 
 // The calendar that has all the crews to draw on, and every turn.
-fn in_full(rules: Rules, interval: Length) -> Calendar {
-  calendar_for(rules, Routine { interval, crews: rules.crews, turns: (rules.days - 1) / interval })
+fn in_full(booked: Calendar, interval: Length) -> Calendar {
+  rules = booked.rules
+  calendar_for(booked, Routine { interval, crews: rules.crews, turns: (rules.days - 1) / interval })
 }
 
-fn starts(edits: [(Str, Str)], interval: Length) -> List<(Int, Int)> {
-  calendar = in_full(samples.pair_with(edits).rules, interval)
+fn starts(edits: [(Str, Str)], interval: Length, booked: [(Size, Int)] = []) -> List<(Int, Int)> {
+  calendar = in_full(samples.confirmed(samples.pair_with(edits), booked), interval)
   calendar.in_order().map(cleaning => (Int(cleaning.unit), cleaning.span.start))
 }
 
@@ -63,9 +64,10 @@ test "the ladder has every week of the first year, and then steps of at most 4%"
 test "the baseline is the cheapest interval, unless one is given" {
   train = Train(plant.parse(samples.pair))
   weeks = each(1..=9)
-  given = baseline(train, weeks * 7)
+  given = baseline(train, unbooked(train), weeks * 7)
   expect given.interval == weeks * 7
-  expect baseline(train, none).forecast.costs.total() <= given.forecast.costs.total()
+  expect baseline(train, unbooked(train), none).forecast.costs.total()
+    <= given.forecast.costs.total()
 }
 
 test "a shutdown just half an interval after a turn is used" {
@@ -85,7 +87,7 @@ test "turns are taken within half an interval, that far apart, and missed only f
   var rng = random.new(seed)
   rules = plant.parse(json.encode_deep(drawn.restricted_site(edit rng))).rules
   interval: Length = each(1..=drawn.days)
-  calendar = in_full(rules, interval)
+  calendar = in_full(Calendar(rules), interval)
   turns = List.filled_by((rules.days - 1) / interval, at => (at + 1) * interval)
   for unit in 0..rules.jobs.size {
     taken = calendar.in_order().filter(each => each.unit == unit).map(each => each.span.start)
@@ -110,7 +112,7 @@ fn is_near(day: Int, due: Int, interval: Int) -> Bool { 2 * (day - due).abs() <=
 test "the example's fixed intervals cost no more with three crews than with one" {
   costs = [1, 3].map(crews => {
     train = Train(samples.refinery_with([(`"crews": 1`, "\"crews\": {crews}")]))
-    baseline(train, none).forecast.costs.total()
+    baseline(train, unbooked(train), none).forecast.costs.total()
   })
 
   expect costs[1] <= costs[0]
@@ -122,28 +124,36 @@ test "another crew never makes the fixed intervals cost more" (seed: Int) {
   var rng = random.new(seed)
   site = drawn.restricted_site(edit rng)
   given = Length.of(each(0..=drawn.days))  // At 0, none is given.
+  booked = drawn.booked(Site { ..site, crews: 1 }, edit rng)
   costs = List.filled_by(site.units.size + 1, at => {
-    baseline(train_of(Site { ..site, crews: at + 1 }), given).forecast.costs.total()
+    train = train_of(Site { ..site, crews: at + 1 })
+    baseline(train, calendar_of(site, train, booked), given).forecast.costs.total()
   })
 
   expect costs.reversed().is_sorted()
 }
 
-fn price(site: Site, train: Train, bookings: [Booking]) -> Forecast {
-  cleanings = bookings.map(
-    each => (site.position_of(each.unit), time.days_between(site.period.first, each.first_day))
-  )
-  Forecast(train, samples.booked(train.plant, cleanings))
+fn calendar_of(site: Site, train: Train, bookings: [Booking]) -> Calendar {
+  var calendar = unbooked(train)
+  for each in bookings {
+    unit = site.position_of(each.unit)
+    start = time.days_between(site.period.first, each.first_day)
+    expect (if each.is_new { calendar.book(unit, start) } else { calendar.confirm(unit, start) })
+      is none
+  }
+
+  calendar
 }
 
 // Prices each of the model's fixed calendars, in the order that settles a tie.
-fn model_baselines(site: Site, intervals: [Length]) -> List<Baseline> {
+fn model_baselines(site: Site, booked: [Booking], intervals: [Length]) -> List<Baseline> {
   train = train_of(site)
   var tried = List<Baseline>()
   for interval in intervals {
     for crews in min(site.crews, 1)..=site.crews {
       for keeps_late in [true, false] {
-        forecast = price(site, train, site.fixed_bookings(interval, crews, keeps_late))
+        fixed = site.fixed_bookings(booked, interval, crews, keeps_late)
+        forecast = Forecast(train, calendar_of(site, train, fixed))
         tried.push(Baseline { interval, forecast })
       }
     }
@@ -164,9 +174,11 @@ test "the fixed intervals are the cheapest of the model's, and the first of any 
   }
 
   given = Length.of(each(0..=drawn.days))  // At 0, none is given.
-  tried = model_baselines(site, if given is some(interval) { [interval] } else { [7, 14] })
+  booked = drawn.booked(site, edit rng)
+  tried = model_baselines(site, booked, if given is some(interval) { [interval] } else { [7, 14] })
   expected = tried.min_by(each => each.forecast.costs.total()) else panic("one is tried")
-  expect baseline(train_of(site), given) == expected
+  train = train_of(site)
+  expect baseline(train, calendar_of(site, train, booked), given) == expected
 }
 
 test "crews beyond the number of units add nothing to try" {
@@ -176,7 +188,8 @@ test "crews beyond the number of units add nothing to try" {
 }
 
 test "the example isn't charged for a round of cleanings in its last month" {
-  expect baseline(Train(plant.parse(samples.refinery)), 182).forecast.costs.total() == 22_702_002
+  train = Train(plant.parse(samples.refinery))
+  expect baseline(train, unbooked(train), 182).forecast.costs.total() == 22_702_002
 }
 
 test "over 60 days, the turn of a 41-day interval is late, and that of a 40-day one isn't" {
@@ -188,7 +201,45 @@ test "over 60 days, the turn of a 41-day interval is late, and that of a 40-day 
 
 test "the example's cheapest interval is 154 days, with one, two or three crews" {
   train = Train(samples.refinery_with([(`"crews": 1`, "\"crews\": {each(1..=3)}")]))
-  found = baseline(train, none)
+  found = baseline(train, unbooked(train), none)
   expect (found.interval, found.forecast.calendar.cleanings.size) == (154, 38)
   expect found.forecast.costs.total() == 22_610_383
+}
+
+// B's starts at a fixed interval, given its bookings, when A can't be cleaned.
+fn starts_of_b(interval: Length, booked: [Int], fields: Str = "") -> List<Int> {
+  added = "{fields} \"crews\""
+  edits = [(`"cleaning_days": 3`, `"cleaning_days": 9`), (`"crews"`, added[..])]
+  starts(edits, interval, booked.map(start => (Size(1), start))).map(start => start.1)
+}
+
+test "a unit skips a turn that's less than half an interval from its booking, on either side" {
+  expect starts_of_b(20, [10]) == [10, 20, 40]
+  expect starts_of_b(20, [11]) == [11, 40]
+  expect starts_of_b(20, [29]) == [29, 40]
+  expect starts_of_b(20, [30]) == [20, 30, 40]
+  expect starts_of_b(21, [10]) == [10, 21, 42]
+  expect starts_of_b(21, [11]) == [11, 42]
+  expect starts_of_b(20, [-1]) == [-1, 20, 40]
+}
+
+test "a fixed cleaning that has to move doesn't come within half an interval of a booking" {
+  // Days 20 to 23 are blacked out, so B can start on day 18 or 24.
+  later = `"blackouts": [{"first": "2027-03-21", "last": "2027-03-24"}],`
+  expect starts_of_b(20, [8], later) == [8, 18, 40]
+  expect starts_of_b(20, [9], later) == [9, 24, 40]
+
+  // Days 17 to 21 are, so it can start on day 15 or 22.
+  earlier = `"blackouts": [{"first": "2027-03-18", "last": "2027-03-22"}],`
+  expect starts_of_b(20, [32], earlier) == [22, 32]
+  expect starts_of_b(20, [31], earlier) == [15, 31]
+}
+
+test "with fewer crews than the bookings use, they all stay and no fixed cleaning joins them" {
+  pair = samples.pair_with([(`"crews": 1`, `"crews": 2`)])
+  booked = samples.confirmed(pair, [(0, 30), (1, 32)])
+  (crews, start) = each((1, 27), (2, 29))
+  fixed = calendar_for(booked, Routine { interval: 1, crews, turns: 30 })
+  expect fixed.confirmed == booked.cleanings
+  expect fixed.new_cleanings().last()?.span.start == start
 }

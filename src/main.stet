@@ -65,7 +65,7 @@ fn found_in(file: cli.File, problem: plant.Invalid) -> plant.Invalid {
 
 fn plan(plant_file: cli.File, options: Planning) -> Text {
   // The search is given this plant and these options.
-  claim before search.plan(on, interval, trials, seed) {
+  claim before search.plan(on, _, interval, trials, seed) {
     any read_train(file) returned read { file == plant_file and identical(on, read) }
       and (interval, trials, seed) == (options.interval, options.trials, options.seed)
   }
@@ -73,7 +73,7 @@ fn plan(plant_file: cli.File, options: Planning) -> Text {
   // The report and both files are of the one plan that it found.
   claim search.plan.calls.size <= 1
   claim if succeeds {
-    any search.plan(on, _, _, _) returned planned {
+    any search.plan(on, _, _, _, _) returned planned {
       identical(result, compare(on, planned.chosen, planned.fixed))
     }
   }
@@ -89,7 +89,8 @@ fn plan(plant_file: cli.File, options: Planning) -> Text {
   preheat = read_train(plant_file)
   refuse_clash(options.save, [plant_file])
   refuse_clash(options.daily, [plant_file, options.save])
-  found = search.plan(preheat, options.interval, options.trials, options.seed)
+  booked = Calendar(preheat.plant.rules)
+  found = search.plan(preheat, booked, options.interval, options.trials, options.seed)
 
   if options.save is some(file) {
     io.save(file.path(), calendar_file.write(preheat.plant, found.chosen.calendar))
@@ -117,7 +118,11 @@ fn assess(plant_file: cli.File, own_file: cli.File, options: Assessing) -> Text 
   claim if succeeds {
     any read_train returned on {
       any calendar_file.parse returned own {
-        result == compare(on, Forecast(on, own), intervals.baseline(on, options.interval))
+        result == compare(
+          on,
+          Forecast(on, own),
+          intervals.baseline(on, Calendar(on.plant.rules), options.interval),
+        )
       }
     }
   }
@@ -129,7 +134,12 @@ fn assess(plant_file: cli.File, own_file: cli.File, options: Assessing) -> Text 
   preheat = read_train(plant_file)
   text = io.read_text(own_file.path())
   given = calendar_file.parse(preheat.plant, text) catch e { fail found_in(own_file, e) }
-  output = compare(preheat, Forecast(preheat, given), intervals.baseline(preheat, options.interval))
+  booked = Calendar(preheat.plant.rules)
+  output = compare(
+    preheat,
+    Forecast(preheat, given),
+    intervals.baseline(preheat, booked, options.interval),
+  )
   refuse_clash(options.daily, [plant_file, own_file])
   if options.daily is some(file) { io.save(file.path(), daily_file.write(preheat, given)) }
 

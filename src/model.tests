@@ -199,7 +199,8 @@ fn Unit.growth(self, crude: Side, throughput: F64) -> F64 {
   max(laid - @fouling.suppression_m2k_w_day * speed.pow(0.8), 0.0)
 }
 
-pub data Booking { unit: Text, first_day: Date }
+// One that isn't from the booked file is new.
+pub data Booking { unit: Text, first_day: Date, is_new: Bool = true }
 
 // There's no heat in a shutdown.
 pub data Day {
@@ -220,27 +221,41 @@ pub fn Site.dates_of(self, booking: Booking) -> Dates {
   Dates { first: booking.first_day, last }
 }
 
+pub fn Site.dates_in_period(self, booking: Booking) -> List<Date> {
+  booking.first_day.through(@dates_of(booking).last).filter(date => @period.has(date))
+}
+
 // The spec's rules, a date at a time.
 pub fn Site.allows(self, bookings: [Booking]) -> Bool {
   for booking in bookings {
-    if @period.first.through(booking.first_day).size <= @notice_days { return false }
-    dates = @dates_of(booking)
-    for date in dates.first.through(dates.last) {
+    is_too_soon = @period.first.through(booking.first_day).size <= @notice_days
+    if (booking.is_new and is_too_soon) or not @period.has(@dates_of(booking).last) { return false }
+    for date in @dates_in_period(booking) {
       if @blackouts.any(blackout => blackout.has(date)) { return false }
       at_once = bookings.filter(other => @dates_of(other).has(date))
       can_stop = @units[@position_of(booking.unit)].has_bypass or @is_shut_down(date)
       is_twice = at_once.count(other => other.unit == booking.unit) > 1
-      if not @period.has(date) or not can_stop or at_once.size > @crews or is_twice { return false }
+      if not can_stop or at_once.size > @crews or is_twice { return false }
     }
   }
 
   true
 }
 
-// The cleanings at a fixed interval, as if the plant had this many crews. A turn is late if the
-// days from its due day to the period's last day, counting both, are fewer than half the interval.
-pub fn Site.fixed_bookings(self, interval: Int, crews: Int, keeps_late: Bool) -> List<Booking> {
-  staffed = Site { ..self, crews }
+fn Site.is_crew_free(self, bookings: [Booking], wanted: Booking, crews: Int) -> Bool {
+  @dates_in_period(wanted).all(date => bookings.count(other => @dates_of(other).has(date)) < crews)
+}
+
+// The booked cleanings, and then those at a fixed interval, as if the plant had this many crews. A
+// turn is late if the days from its due day to the period's last day, counting both, are fewer than
+// half the interval.
+pub fn Site.fixed_bookings(
+  self,
+  booked: [Booking],
+  interval: Int,
+  crews: Int,
+  keeps_late: Bool,
+) -> List<Booking> {
   dates = @period.first.through(@period.last)
   days = List.filled_by(dates.size, day => Int(day))
   var turns = days.filter(day => day > 0 and day % interval == 0)
@@ -248,14 +263,22 @@ pub fn Site.fixed_bookings(self, interval: Int, crews: Int, keeps_late: Bool) ->
     turns.retain(due => F64(dates[due].through(@period.last).size) >= F64(interval) / 2.0)
   }
 
-  var bookings = List<Booking>()
+  var bookings = copy booked
   for unit in @units.sorted_by(each => each.has_bypass) {
+    near_booking = days.filter(day => booked.any(each => {
+      each.unit == unit.name and 2 * time.days_between(each.first_day, dates[day]).abs() < interval
+    }))
+
     var starts = List<Int>()
     for due in turns {
+      if near_booking.has(due) { continue }
       open = days.filter(day => {
+        wanted = Booking { unit: unit.name, first_day: dates[day] }
         2 * (day - due).abs() <= interval
           and starts.all(start => 2 * (day - start) >= interval)
-          and staffed.allows(bookings + [Booking { unit: unit.name, first_day: dates[day] }])
+          and not near_booking.has(day)
+          and @is_crew_free(bookings, wanted, crews)
+          and @allows(bookings + [wanted])
       })
 
       var chosen = open.min_by(day => (day - due).abs()) else continue
@@ -277,7 +300,7 @@ pub fn Site.run(self, bookings: [Booking]) -> List<Day> {
   var deposits = @units.map(unit => unit.deposit_m2k_w), days = List<Day>()
   for date in @period.first.through(@period.last) {
     for booking in bookings {
-      if booking.first_day == date { deposits[@position_of(booking.unit)] = 0.0 }
+      if @dates_in_period(booking).first() == date { deposits[@position_of(booking.unit)] = 0.0 }
     }
 
     is_out = @units.map(

@@ -1,6 +1,7 @@
 // Plant files that the tests share.
 import ./calendar { Calendar }
 import ./plant { Plant }
+import ./train { Train }
 
 pub const refinery: [u8] = embed "../examples/refinery.json"
 
@@ -30,6 +31,8 @@ pub fn huge_pair() -> List<u8> {
 pub fn pair_with(edits: [(Str, Str)]) -> Plant { plant.parse(edited(pair, edits)) }
 
 pub fn refinery_with(edits: [(Str, Str)]) -> Plant { plant.parse(edited(refinery, edits)) }
+
+pub fn unbooked(train: Train) -> Calendar { Calendar(train.plant.rules) }
 
 // Returns a calendar with just these bookings, each a unit and its first day.
 pub fn confirmed(site: Plant, bookings: [(Size, Int)]) -> Calendar {

@@ -17,11 +17,15 @@ const first_allowance = 0.001
 
 pub data Plan { chosen: Forecast, fixed: Baseline }
 
-// Finds a calendar, and the fixed intervals to compare it with. The same seed gives the same
-// answer.
-pub fn plan(train: Train, interval: Length?, trials: Size, seed: Int) -> Plan {
-  // The plan keeps this plant's rules, and never costs more than the fixed intervals.
+// Finds a calendar around the bookings, and the fixed intervals to compare it with. The same seed
+// gives the same answer.
+pub fn plan(train: Train, booked: Calendar, interval: Length?, trials: Size, seed: Int) -> Plan {
+  proved require booked.rules == train.plant.rules
+
+  // The plan keeps this plant's rules and these bookings, and never costs more than the fixed
+  // intervals.
   claim if succeeds { result.chosen.calendar.rules == train.plant.rules }
+  claim if succeeds { result.chosen.calendar.confirmed == booked.confirmed }
   claim if succeeds {
     result.chosen.costs.total() <= result.fixed.forecast.costs.total()
   }
@@ -31,11 +35,13 @@ pub fn plan(train: Train, interval: Length?, trials: Size, seed: Int) -> Plan {
     identical(result.chosen, Forecast(train, result.chosen.calendar))
   }
 
-  claim if succeeds { identical(result.fixed, intervals.baseline(train, interval)) }
+  claim if succeeds {
+    identical(result.fixed, intervals.baseline(train, booked, interval))
+  }
 
   // A poor interval from the user mustn't give the search a poor start.
-  cheapest = intervals.baseline(train, none)
-  fixed = if interval is none { cheapest } else { intervals.baseline(train, interval) }
+  cheapest = intervals.baseline(train, booked, none)
+  fixed = if interval is none { cheapest } else { intervals.baseline(train, booked, interval) }
   is_cheaper = fixed.forecast.costs.total() < cheapest.forecast.costs.total()
   start = if is_cheaper { fixed.forecast } else { cheapest.forecast }
   Plan { chosen: improve(train, start, trials, seed), fixed }
@@ -47,19 +53,24 @@ fn improve(train: Train, start: Forecast, trials: Size, seed: Int) -> Forecast {
 
   claim if succeeds { result.costs.total() <= start.costs.total() }
   claim if succeeds { result.calendar.rules == start.calendar.rules }
+  claim if succeeds { result.calendar.confirmed == start.calendar.confirmed }
   claim if succeeds {
     identical(result, start) or identical(result, Forecast(train, result.calendar))
   }
 
   spec rules = start.calendar.rules
+  spec confirmed = start.calendar.confirmed
   var rng = random.new(seed), current = copy start, best = copy start
   for done in 0..trials by round_size {
     invariant best.calendar.rules == rules and current.calendar.rules == rules
+    invariant best.calendar.confirmed == confirmed and current.calendar.confirmed == confirmed
     invariant identical(best, start) or identical(best, Forecast(train, best.calendar))
 
     var calendars = List<Calendar>()
     for _ in 0..min(round_size, trials - done) {
-      invariant every calendar in calendars { calendar.rules == rules }
+      invariant every calendar in calendars {
+        calendar.rules == rules and calendar.confirmed == confirmed
+      }
 
       varied = moves.vary(current.calendar, edit rng)
       if varied.in_order() != current.calendar.in_order() { calendars.push(varied) }
@@ -70,6 +81,7 @@ fn improve(train: Train, start: Forecast, trials: Size, seed: Int) -> Forecast {
     var bar = F64(current.costs.total())
     for trial in parallel.map(calendars, calendar => Forecast(train, calendar)) {
       invariant best.calendar.rules == rules and current.calendar.rules == rules
+      invariant best.calendar.confirmed == confirmed and current.calendar.confirmed == confirmed
       invariant identical(best, start) or identical(best, Forecast(train, best.calendar))
 
       if trial.costs.total() < best.costs.total() { best = trial }

@@ -1,5 +1,5 @@
 import ./plant
-import ./samples
+import ./samples { unbooked }
 
 // Returns the least cost of all the calendars that add cleanings to this one, from `day` on.
 fn least_cost(train: Train, calendar: Calendar, day: Int) -> Int {
@@ -28,26 +28,37 @@ test "over two weeks, the search finds the cheapest of all calendars" {
     ),
   ]))
 
-  found = plan(train, none, 400, 1)
-  expect found.chosen.costs.total() == least_cost(train, Calendar(train.plant.rules), 0)
-  expect not found.chosen.calendar.cleanings.is_empty()
+  booked = each(unbooked(train), samples.confirmed(train.plant, [(1, -1), (1, 4)]))
+  found = plan(train, booked, none, 400, 1)
+  expect found.chosen.costs.total() == least_cost(train, booked, 0)
+  expect not found.chosen.calendar.new_cleanings().is_empty()
 }
 
 test "a plan beats fixed intervals, repeats, and has its own calendar's figures" {
   train = Train(plant.parse(samples.pair))
-  found = plan(train, 25, 200, 7)
+  found = plan(train, unbooked(train), 25, 200, 7)
   expect found.fixed.interval == 25
   expect found.chosen.costs.total() < found.fixed.forecast.costs.total()
-  expect found.chosen == plan(train, 25, 200, 7).chosen
+  expect found.chosen == plan(train, unbooked(train), 25, 200, 7).chosen
   expect found.chosen == Forecast(train, found.chosen.calendar)
 }
 
 test "with no trials, the plan is the cheapest fixed interval" {
   train = Train(plant.parse(samples.pair))
-  expect plan(train, 1, 0, 1).chosen == intervals.baseline(train, none).forecast
+  expect plan(train, unbooked(train), 1, 0, 1).chosen
+    == intervals.baseline(train, unbooked(train), none).forecast
 }
 
 test "nothing is cleaned when it can't pay, or when there's no crew" {
   edit_made = each((`"cleaning_cost": `, `"cleaning_cost": 900`), (`"crews": 1`, `"crews": 0`))
-  expect plan(Train(samples.pair_with([edit_made])), 10, 100, 1).chosen.calendar.cleanings == []
+  train = Train(samples.pair_with([edit_made]))
+  expect plan(train, unbooked(train), 10, 100, 1).chosen.calendar.cleanings == []
+}
+
+test "a booking that loses money stays in the plan and in the fixed intervals" {
+  train = Train(samples.pair_with([(`"cleaning_cost": `, `"cleaning_cost": 900`)]))
+  booked = samples.confirmed(train.plant, [(1, 58), (1, -1)])
+  found = plan(train, booked, none, 100, 1)
+  expect found.chosen.calendar == booked and found.fixed.forecast.calendar == booked
+  expect found.chosen.costs.cleaning == 2 * 9_003_000
 }
