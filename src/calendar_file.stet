@@ -8,6 +8,9 @@ import ./plant { Invalid, Plant }
 data Row { unit: Text, first_day: Date, last_day: Date? }
 Row is csv.Csv
 
+type Kind = confirmed | new
+type Lookup = unit(Size) | mistake(Text)
+
 const with_last_day = csv.RecordOptions { trim_cells: true, unescape_formulas: true }
 const without_last_day = csv.RecordOptions { ..with_last_day, allow_missing: ["last_day"] }
 
@@ -19,12 +22,47 @@ pub fn parse(plant: Plant, text: Str) -> Calendar {
   rows = decode(text)
   var calendar = Calendar(plant.rules)
   for row in rows {
-    if book_row(edit calendar, plant, row) is some(problem) {
-      fail Invalid { message: "can't clean {row.unit} from {row.first_day}: {problem}" }
+    if book_row(edit calendar, plant, row, :new) is some(problem) { fail refused(row, problem) }
+  }
+
+  calendar
+}
+
+// Reads the planner's bookings.
+pub fn parse_booked(plant: Plant, text: Str) -> Calendar {
+  // The bookings are the file's rows, no more and no fewer, but for those that are over.
+  claim if succeeds {
+    result.rules == plant.rules and result.cleanings == result.confirmed
+  }
+
+  claim if succeeds {
+    are_rows(result.confirmed, plant, decode(text).filter(row => not is_over(plant, row)))
+  }
+
+  rows = decode(text)
+  var calendar = Calendar(plant.rules)
+  for row in rows.filter(row => not is_over(plant, row)) {
+    if book_row(edit calendar, plant, row, :confirmed) is some(problem) {
+      fail refused(row, problem)
     }
   }
 
   calendar
+}
+
+// Whether the row is of a cleaning that ends before the period. One that's written wrongly isn't.
+fn is_over(plant: Plant, row: Row) -> Bool {
+  claim result == any at in 0..plant.units.size {
+    is_of_unit(plant, row, at)
+      and plant.period.number_of(row.first_day) + plant.rules.jobs[at].days <= 0
+  }
+
+  :unit(at) = look_up(plant, row) else return false
+  plant.period.day_of(row.first_day) <= -plant.rules.jobs[at].days
+}
+
+fn refused(row: Row, problem: Str) -> Invalid {
+  Invalid { message: "can't clean {row.unit} from {row.first_day}: {problem}" }
 }
 
 spec fn are_rows(cleanings: [Cleaning], plant: Plant, rows: [Row]) -> Bool {
@@ -38,15 +76,24 @@ spec fn is_row(cleaning: Cleaning, plant: Plant, row: Row) -> Bool {
     and if row.last_day is some(last) { cleaning.span.end == plant.period.number_of(last) + 1 }
 }
 
-// Whether the row names a unit, gives it the right last day if any, and breaks no rule.
-spec fn can_book(calendar: Calendar, plant: Plant, row: Row) -> Bool {
+// Whether the row names this unit, and gives it the right last day if any.
+spec fn is_of_unit(plant: Plant, row: Row, at: Int) -> Bool {
+  0 <= at < plant.units.size
+    and plant.units[at].name == row.unit
+    and if row.last_day is some(last) {
+      plant.period.number_of(last)
+        == plant.period.number_of(row.first_day) + plant.rules.jobs[at].days - 1
+    }
+}
+
+// Whether the row is written rightly, and breaks no rule.
+spec fn can_book(calendar: Calendar, plant: Plant, row: Row, kind: Kind) -> Bool {
   start = plant.period.number_of(row.first_day)
-  any at, unit in plant.units {
-    unit.name == row.unit
-      and calendar.has_room(at, start)
-      and if row.last_day is some(last) {
-        plant.period.number_of(last) == start + plant.rules.jobs[at].days - 1
-      }
+  any at in 0..plant.units.size {
+    is_of_unit(plant, row, at) and match kind {
+      :confirmed => calendar.has_room_if_confirmed(at, start)
+      :new => calendar.has_room(at, start)
+    }
   }
 }
 
@@ -62,26 +109,45 @@ fn reading_of(text: Str) -> csv.RecordOptions {
 }
 
 // Returns what's wrong with the row, if it can't be booked.
-fn book_row(edit calendar: Calendar, plant: Plant, row: Row) -> Text? {
+fn book_row(edit calendar: Calendar, plant: Plant, row: Row, kind: Kind) -> Text? {
   proved require calendar.rules == plant.rules
+  proved require kind is :new or calendar.cleanings == calendar.confirmed
 
   // A row is refused only if something is wrong with it.
-  claim (result is none) == can_book(old calendar, plant, row)
+  claim (result is none) == can_book(old calendar, plant, row, kind)
   claim calendar.rules == plant.rules
+  claim calendar.confirmed
+    == if kind is :confirmed { calendar.cleanings } else { old calendar.confirmed }
   claim if result is none {
     calendar.cleanings.last() is some(added)
       and is_row(added, plant, row)
       and calendar.cleanings == old calendar.cleanings + [added]
   }
 
-  unit = plant.units.find_where(each => each.name == row.unit) else return "there's no such unit"
-  days = plant.rules.jobs[unit].days
-  if row.last_day is some(last_day) and time.days_between(row.first_day, last_day) + 1 != days {
-    return "it takes {days.with_noun("day", "days")}, so it doesn't end on {last_day}"
+  unit = match look_up(plant, row) {
+    :unit(at) => at
+    :mistake(problem) => return problem
   }
 
-  refusal = try calendar.book(unit, plant.period.day_of(row.first_day))
+  start = plant.period.day_of(row.first_day)
+  refusal = try match kind {
+    :confirmed => calendar.confirm(unit, start)
+    :new => calendar.book(unit, start)
+  }
+
   "{refusal.message}"
+}
+
+// Finds the row's unit, and checks the row's last day against it.
+fn look_up(plant: Plant, row: Row) -> Lookup {
+  unit = plant.units.find_where(each => each.name == row.unit)
+    else return :mistake("there's no such unit")
+  days = plant.rules.jobs[unit].days
+  if row.last_day is some(last_day) and time.days_between(row.first_day, last_day) + 1 != days {
+    return :mistake("it takes {days.with_noun("day", "days")}, so it doesn't end on {last_day}")
+  }
+
+  :unit(unit)
 }
 
 pub fn write(plant: Plant, calendar: Calendar) -> Text {

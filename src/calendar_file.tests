@@ -90,3 +90,55 @@ test "notes are skipped beside a last_day column, and so are empty columns" {
   )
   expect parse(pair, text).cleanings == samples.booked(pair, [(1, 1)]).cleanings
 }
+
+fn booked_complaint(rows: Str) -> Text {
+  _ = parse_booked(plant.parse(samples.pair), "unit,first_day,last_day\n{rows}") catch e {
+    return e.message
+  }
+
+  "accepted"
+}
+
+test "a booked row that ends before the period is skipped, whatever rule it broke then" {
+  pair = plant.parse(samples.pair)
+  over = "A,2027-02-26\nA,2027-02-26\nB,2027-02-27\nB,0001-01-01\n"
+  expect parse_booked(pair, "unit,first_day\nB,2027-03-09\n{over}B,2027-02-28\n")
+    == samples.confirmed(pair, [(1, 8), (1, -1)])
+}
+
+test "a skipped row must still name a unit, and have the right last day" {
+  expect booked_complaint("C,2027-01-05,") == "can't clean C from 2027-01-05: there's no such unit"
+  expect booked_complaint("B,2027-01-05,2027-01-05")
+    == "can't clean B from 2027-01-05: it takes 2 days, so it doesn't end on 2027-01-05"
+  expect booked_complaint("B,2027-02-28,2027-02-28")
+    == "can't clean B from 2027-02-28: it takes 2 days, so it doesn't end on 2027-02-28"
+}
+
+test "any other booked row keeps the rules of a calendar" {
+  expect booked_complaint("A,2027-02-27,")
+    == "can't clean A from 2027-02-27: the unit has no bypass, so every day of it must be in a listed shutdown"
+  expect booked_complaint("B,2027-03-05,\nB,2027-03-05,")
+    == "can't clean B from 2027-03-05: the unit is already being cleaned then"
+  expect booked_complaint("A,2027-03-31,\nB,2027-04-02,")
+    == "can't clean B from 2027-04-02: no crew is free on every day of it"
+  date = each("2027-04-29", "2027-06-01")
+  expect booked_complaint("B,{date},")
+    == "can't clean B from {date}: it doesn't fit inside the planning period"
+}
+
+test "a booking that begins before the period and outlasts it is refused" {
+  days = each("62", "9223372036854775807")
+  added = "\"cleaning_days\": {days}"
+  pair = samples.pair_with([(`"cleaning_days": 2`, added[..])])
+  expect parse_booked(pair, "unit,first_day\nB,2027-02-28\n") fails Invalid {
+    message: "can't clean B from 2027-02-28: it doesn't fit inside the planning period",
+  }
+}
+
+test "a cleaning that's under way is written with its true dates, and is only taken as a booking" {
+  pair = plant.parse(samples.pair)
+  row = "B,2027-02-28,2027-03-01\n"
+  expect write(pair, samples.confirmed(pair, [(1, -1)])) == "unit,first_day,last_day\n{row}"
+  expect complaint(row)
+    == "can't clean B from 2027-02-28: it doesn't fit inside the planning period"
+}

@@ -27,7 +27,7 @@ pub fn Period.day_of(self, date: Date) -> Int {
 pub fn Period.date_of(self, day: Int) -> Date {
   claim @number_of(result) == day
 
-  @first.plus_days(day) else panic("only the days of the period are shown")
+  @first.plus_days(day) else panic("only the days of the period and of its cleanings are shown")
 }
 
 pub fn Period.dates_of(self, span: Span) -> Period {
