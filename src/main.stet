@@ -9,7 +9,7 @@ import ./daily_file
 import ./forecast { Forecast }
 import ./furnace
 import ./intervals { Baseline }
-import ./plant
+import ./plant { Plant }
 import ./report
 import ./search
 import ./train { Train }
@@ -21,6 +21,7 @@ type Command =
   | balance(plant: cli.File)  // show the temperatures with today's deposits
 
 data Planning {
+  booked: cli.File?,      // a calendar of the cleanings that are already booked or under way
   interval: Length?,      // the fixed interval to compare with, in place of the cheapest
   trials: Size = 10_000,  // how many calendars to try
   seed: Int = 1,          // another seed tries other calendars
@@ -59,22 +60,49 @@ fn read_train(file: cli.File) -> Train {
   Train(plant.parse(source) catch e { fail found_in(file, e) })
 }
 
+// With no file, nothing is booked.
+fn read_booked(site: Plant, given: cli.File?) -> Calendar {
+  claim if succeeds {
+    result.rules == site.rules and result.cleanings == result.confirmed
+  }
+
+  claim if succeeds {
+    if given is some(file) {
+      any io.read_text(path, _) returned contents {
+        path == file.path() and result == calendar_file.parse_booked(site, contents)
+      }
+    } else {
+      result.cleanings.is_empty()
+    }
+  }
+
+  file = given else return Calendar(site.rules)
+  text = io.read_text(file.path())
+  calendar_file.parse_booked(site, text) catch e { fail found_in(file, e) }
+}
+
 fn found_in(file: cli.File, problem: plant.Invalid) -> plant.Invalid {
   plant.Invalid { message: "{file.text()}: {problem.message}" }
 }
 
 fn plan(plant_file: cli.File, options: Planning) -> Text {
-  // The search is given this plant and these options.
-  claim before search.plan(on, _, interval, trials, seed) {
+  // The search is given this plant, these bookings and these options.
+  claim before search.plan(on, around, interval, trials, seed) {
     any read_train(file) returned read { file == plant_file and identical(on, read) }
+      and any read_booked(site, file) returned read {
+        identical(site, on.plant) and file == options.booked and around == read
+      }
       and (interval, trials, seed) == (options.interval, options.trials, options.seed)
   }
 
   // The report and both files are of the one plan that it found.
   claim search.plan.calls.size <= 1
   claim if succeeds {
-    any search.plan(on, _, _, _, _) returned planned {
-      identical(result, compare(on, planned.chosen, planned.fixed))
+    any search.plan(on, around, _, _, _) returned planned {
+      identical(
+        result,
+        compare(on, planned.chosen, planned.fixed, around, options.booked is not none),
+      )
     }
   }
 
@@ -87,9 +115,9 @@ fn plan(plant_file: cli.File, options: Planning) -> Text {
   }
 
   preheat = read_train(plant_file)
-  refuse_clash(options.save, [plant_file])
-  refuse_clash(options.daily, [plant_file, options.save])
-  booked = Calendar(preheat.plant.rules)
+  booked = read_booked(preheat.plant, options.booked)
+  refuse_clash(options.save, [plant_file, options.booked])
+  refuse_clash(options.daily, [plant_file, options.booked, options.save])
   found = search.plan(preheat, booked, options.interval, options.trials, options.seed)
 
   if options.save is some(file) {
@@ -102,7 +130,7 @@ fn plan(plant_file: cli.File, options: Planning) -> Text {
     io.save(file.path(), daily_file.write(preheat, found.chosen.calendar))
   }
 
-  compare(preheat, found.chosen, found.fixed)
+  compare(preheat, found.chosen, found.fixed, booked, options.booked is not none)
 }
 
 fn assess(plant_file: cli.File, own_file: cli.File, options: Assessing) -> Text {
@@ -122,6 +150,8 @@ fn assess(plant_file: cli.File, own_file: cli.File, options: Assessing) -> Text 
           on,
           Forecast(on, own),
           intervals.baseline(on, Calendar(on.plant.rules), options.interval),
+          Calendar(on.plant.rules),
+          false,
         )
       }
     }
@@ -139,6 +169,8 @@ fn assess(plant_file: cli.File, own_file: cli.File, options: Assessing) -> Text 
     preheat,
     Forecast(preheat, given),
     intervals.baseline(preheat, booked, options.interval),
+    booked,
+    false,
   )
   refuse_clash(options.daily, [plant_file, own_file])
   if options.daily is some(file) { io.save(file.path(), daily_file.write(preheat, given)) }
@@ -156,18 +188,26 @@ fn refuse_clash(output: cli.File?, others: [cli.File?]) {
   }
 }
 
-fn compare(preheat: Train, chosen: Forecast, fixed: Baseline) -> Text {
+fn compare(
+  preheat: Train,
+  chosen: Forecast,
+  fixed: Baseline,
+  booked: Calendar,
+  shows_bookings: Bool,
+) -> Text {
   proved require chosen.calendar.rules == preheat.plant.rules
+    and booked.rules == preheat.plant.rules
 
-  claim before report.comparison(site, first, second, third) {
+  claim before report.comparison(site, first, second, third, is_shown) {
     identical(site, preheat.plant)
       and identical(first, chosen)
       and identical(second, fixed)
-      and third.calendar.cleanings.is_empty()
+      and third.calendar == booked
+      and is_shown == shows_bookings
   }
 
-  idle = Forecast(preheat, Calendar(preheat.plant.rules))
-  report.comparison(preheat.plant, chosen, fixed, idle)
+  idle = Forecast(preheat, booked)
+  report.comparison(preheat.plant, chosen, fixed, idle, shows_bookings)
     + report.warnings(preheat.plant, cooling.find(preheat, chosen.calendar))
 }
 

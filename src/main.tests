@@ -187,6 +187,8 @@ test "an output never replaces an input or the other output" with scenarios {
       ("plan pair.json --trials 0 --save ./pair.json", "./pair.json"),
       ("plan pair.json --trials 0 --daily pair.json", "pair.json"),
       ("plan pair.json --trials 0 --save new.csv --daily new.csv", "new.csv"),
+      ("plan pair.json --trials 0 --booked mine.csv --save ./mine.csv", "./mine.csv"),
+      ("plan pair.json --trials 0 --booked mine.csv --daily mine.csv", "mine.csv"),
       ("assess pair.json mine.csv --daily mine.csv", "mine.csv"),
       ("assess pair.json mine.csv --daily pair.json", "pair.json"),
     ] {
@@ -552,6 +554,114 @@ test "assess names the blackout or the notice that a row breaks" with scenarios 
     write_file("mine.csv", "unit,first_day\nB,{date}\n")
     expect run_command("assess plant.json mine.csv")
       == failure(1, "mine.csv: can't clean B from {date}: {reason}")
+  })
+}
+
+fn write_rows(name: Str, rows: Str) { write_file(name, "unit,first_day\n{rows}") }
+
+test "plan marks each cleaning as under way, booked or new, and saves them all" with scenarios {
+  expected = """
+    Next: clean B, starting 2027-03-22.
+
+    Unit  First day   Last day     Cost  Plant      Status
+    B     2027-02-28  2027-03-01  3,000  running    under way
+    B     2027-03-09  2027-03-10  3,000  running    booked
+    B     2027-03-22  2027-03-23  3,000  running    new
+    A     2027-03-31  2027-04-02  4,000  shut down  new
+    B     2027-04-14  2027-04-15  3,000  running    new
+
+    2027-03-01 to 2027-04-29  This calendar  Every 21 days  Booked only
+    Cleanings                             5              5            2
+    Fuel (MWh)                       24,642         24,642       26,745
+    Lost heat (MWh)                   3,586          3,586        5,268
+    Lost production (t)                   0              0            0
+    Days at furnace limit                 0              0            0
+    Fuel cost                       739,265        739,265      802,364
+    Lost production cost                  0              0            0
+    Cleaning cost                    16,000         16,000        6,000
+    Total cost                      755,265        755,265      808,364
+
+    This calendar saves 0 (0.0%) against cleaning every 21 days.
+    On its worst day, heat given up and heat gained differ by 0.000 W.
+
+    """
+  with_tool(() => {
+    write_pair(`"notice_days": 10, ` + blackouts([("04-09", "04-13")]))
+    write_rows("booked.csv", "B,2027-02-28\nB,2027-03-09\n")
+    expect run_command("plan plant.json --booked booked.csv --trials 0 --save saved.csv")
+      == CommandResult { stdout: expected }
+    expect read_file("saved.csv") is some(saved)
+      and saved.lines()[1..4]
+        == ["B,2027-02-28,2027-03-01", "B,2027-03-09,2027-03-10", "B,2027-03-22,2027-03-23"]
+  })
+}
+
+test "a plan with no room for anything new is just its bookings" with scenarios {
+  expected = """
+    Next: nothing new to book.
+
+    Unit  First day   Last day     Cost  Plant      Status
+    A     2027-02-27  2027-03-01  4,000  shut down  under way
+    B     2027-04-28  2027-04-29  3,000  running    booked
+
+    2027-03-01 to 2027-04-29  This calendar  Every 7 days  Booked only
+    Cleanings                             2             2            2
+    Fuel (MWh)                       28,703        28,703       28,703
+    Lost heat (MWh)                   6,259         6,259        6,259
+    Lost production (t)                   0             0            0
+    Days at furnace limit                 0             0            0
+    Fuel cost                       861,101       861,101      861,101
+    Lost production cost                  0             0            0
+    Cleaning cost                     7,000         7,000        7,000
+    Total cost                      868,101       868,101      868,101
+
+    This calendar saves 0 (0.0%) against cleaning every 7 days.
+    On its worst day, heat given up and heat gained differ by 0.000 W.
+
+    """
+  with_tool(() => {
+    write_pair(`"notice_days": 60,`, [
+      ("2027-03-31", "2027-03-01"),
+      ("2027-04-03", "2027-03-02"),
+      (`"name": "A",`, `"name": "A", "deposit_m2k_w": 0.004,`),
+    ])
+    write_rows("booked.csv", "A,2027-02-27\nB,2027-04-28\n")
+    expect run_command("plan plant.json --booked booked.csv") == CommandResult { stdout: expected }
+  })
+}
+
+test "a booking in a blackout is refused, even during a shutdown" with scenarios {
+  with_tool(() => {
+    write_pair(blackouts([("04-02", "04-02")]))
+    write_rows("booked.csv", "A,2027-03-31\n")
+    expect run_command("plan plant.json --booked booked.csv")
+      == failure(1, "booked.csv: can't clean A from 2027-03-31: it has a day in a blackout")
+    expect run_command("plan plant.json --booked x") == failure(2, `"x": no such file or folder`)
+  })
+}
+
+test "a booked file with nothing left in it changes just the report's headings" with scenarios {
+  with_tool(() => {
+    write_rows("booked.csv", "B,2027-02-27\n")
+    usual = run_command("plan pair.json --trials 50").stdout
+    booked = run_command("plan pair.json --trials 50 --booked booked.csv").stdout
+    expect booked.words().filter(word => word != "new" and word != "Status")
+      == usual.replace("No cleaning", "Booked only").words().list()
+    expect booked.contains("  Status\n")
+
+    write_pair(`"notice_days": 60,`)
+    expect run_command("plan plant.json --trials 0 --booked booked.csv").stdout
+      .starts_with("Next: nothing. No unit is cleaned in this period.\n")
+  })
+}
+
+test "a unit that cools the crude is named, though its booking keeps it out" with scenarios {
+  own = `["A"]}, {"flow_kg_s": 40, "heat_capacity_kj_kg_k": 2.5, "inlet_c": 30, "route": ["B"]}`
+  with_tool(() => {
+    write_pair("", [(`["B", "A"]}`, own), (`"cleaning_days": 2`, `"cleaning_days": 61`)])
+    write_rows("booked.csv", "B,2027-02-28\n")
+    expect run_command("plan plant.json --trials 0 --booked booked.csv").stdout
+      .ends_with("W.\nWarning: B cools the crude. Check its hot stream.\n")
   })
 }
 

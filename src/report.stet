@@ -1,6 +1,6 @@
 // The reports that people read.
 import unicode { Align }
-import ./calendar { Calendar, Rules, Span }
+import ./calendar { Calendar, Cleaning, Rules, Span }
 import ./forecast { Forecast }
 import ./furnace { Operation }
 import ./intervals { Baseline }
@@ -38,15 +38,22 @@ pub fn temperatures(plant: Plant, operation: Operation) -> Text {
   "{figure_table(rows)}\n{totals}"
 }
 
-// Shows a calendar, and sets its results beside those of fixed intervals and of never cleaning.
-pub fn comparison(plant: Plant, chosen: Forecast, fixed: Baseline, idle: Forecast) -> Text {
+// Shows a calendar, and sets its results beside those of fixed intervals and of cleaning nothing
+// new. The bookings are shown if a booked file was given, even one that has none.
+pub fn comparison(
+  plant: Plant,
+  chosen: Forecast,
+  fixed: Baseline,
+  idle: Forecast,
+  shows_bookings: Bool,
+) -> Text {
   interval = fixed.interval.with_noun("day", "days")
   var rows: List<List<Text>> = [
     [
       "{plant.period.first} to {plant.period.last}",
       "This calendar",
       "Every {interval}",
-      "No cleaning",
+      if shows_bookings { "Booked only" } else { "No cleaning" },
     ],
   ]
 
@@ -57,7 +64,7 @@ pub fn comparison(plant: Plant, chosen: Forecast, fixed: Baseline, idle: Forecas
   verdict = savings(chosen.costs.total(), fixed.forecast.costs.total())
   imbalance = chosen.totals.worst_imbalance_w.to_fixed(3)
   """
-    {schedule(plant, chosen.calendar)}
+    {schedule(plant, chosen.calendar, shows_bookings)}
     {figure_table(rows)}
     This calendar {verdict} against cleaning every {interval}.
     On its worst day, heat given up and heat gained differ by {imbalance} W.
@@ -77,36 +84,50 @@ pub fn warnings(plant: Plant, cools: [Bool]) -> Text {
   lines
 }
 
-fn schedule(plant: Plant, calendar: Calendar) -> Text {
+fn schedule(plant: Plant, calendar: Calendar, shows_bookings: Bool) -> Text {
   cleanings = calendar.in_order()
-  next = cleanings.first() else return "Next: nothing. No unit is cleaned in this period.\n"
+  if cleanings.is_empty() { return "Next: nothing. No unit is cleaned in this period.\n" }
 
   var rows: List<List<Text>> = [["Unit", "First day", "Last day", "Cost", "Plant"]]
+  if shows_bookings { rows[0].push("Status") }
   for cleaning in cleanings {
     unit = plant.units[cleaning.unit]
     dates = plant.period.dates_of(cleaning.span)
-    status = plant_status(plant.rules, cleaning.span)
-    rows.push([
+    var row: List<Text> = [
       unit.name,
       "{dates.first}",
       "{dates.last}",
       unit.cleaning_cost.with_commas(),
-      status,
-    ])
+      plant_status(plant.rules, cleaning.span),
+    ]
+    if shows_bookings { row.push(booking_status(calendar, cleaning)) }
+    rows.push(row)
   }
 
+  listing = unicode.format_table(rows, [:left, :left, :left, :right])
+  "Next: {next_step(plant, cleanings.filter(each => not calendar.confirmed.has(each)))}.\n\n{listing}"
+}
+
+// Names the earliest of the new cleanings, which are in date order.
+fn next_step(plant: Plant, cleanings: [Cleaning]) -> Text {
+  next = cleanings.first() else return "nothing new to book"
   names = cleanings
     .filter(cleaning => cleaning.span.start == next.span.start)
     .map(cleaning => plant.units[cleaning.unit].name)
-  listing = unicode.format_table(rows, [:left, :left, :left, :right])
-  "Next: clean {names.join(" and ")}, starting {plant.period.date_of(next.span.start)}.\n\n{listing}"
+  "clean {names.join(" and ")}, starting {plant.period.date_of(next.span.start)}"
+}
+
+fn booking_status(calendar: Calendar, cleaning: Cleaning) -> Str {
+  if not calendar.confirmed.has(cleaning) { return "new" }
+  if cleaning.span.start < 0 { "under way" } else { "booked" }
 }
 
 fn plant_status(rules: Rules, span: Span) -> Str {
+  first = max(span.start, 0)  // The days before the period count for nothing.
   var stopped_days = 0
-  for day in span.start..span.end { stopped_days += Int(rules.is_shut_down(day)) }
+  for day in first..span.end { stopped_days += Int(rules.is_shut_down(day)) }
   if stopped_days == 0 { return "running" }
-  if stopped_days == span.end - span.start { "shut down" } else { "partly shut down" }
+  if stopped_days == span.end - first { "shut down" } else { "partly shut down" }
 }
 
 table Figure           | label: Str {
