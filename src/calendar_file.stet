@@ -14,14 +14,34 @@ type Lookup = unit(Size) | mistake(Text)
 const with_last_day = csv.RecordOptions { trim_cells: true, unescape_formulas: true }
 const without_last_day = csv.RecordOptions { ..with_last_day, allow_missing: ["last_day"] }
 
-pub fn parse(plant: Plant, text: Str) -> Calendar {
-  // The calendar is the file's rows, no more and no fewer, under this plant's rules.
-  claim if succeeds { result.rules == plant.rules }
-  claim if succeeds { are_rows(result.cleanings, plant, decode(text)) }
+// A calendar of just the bookings, and all the rows of their file, even those that were skipped.
+pub type Booked { pub readonly calendar: Calendar, rows: List<Row> }
+  claim @calendar.cleanings == @calendar.confirmed
+
+pub fn Booked.nothing(plant: Plant) -> Booked {
+  Booked { calendar: Calendar(plant.rules), rows: [] }
+}
+
+pub fn parse(plant: Plant, booked: Booked, text: Str) -> Calendar {
+  proved require booked.calendar.rules == plant.rules
+
+  // The calendar is the bookings and the file's other rows, no more and no fewer, under this
+  // plant's rules.
+  claim if succeeds {
+    result.rules == plant.rules and result.confirmed == booked.calendar.confirmed
+  }
+
+  claim if succeeds {
+    are_rows(
+      result.new_cleanings(),
+      plant,
+      decode(text).filter(row => not is_repeat(plant, booked, row)),
+    )
+  }
 
   rows = decode(text)
-  var calendar = Calendar(plant.rules)
-  for row in rows {
+  var calendar = copy booked.calendar
+  for row in rows.filter(row => not is_repeat(plant, booked, row)) {
     if book_row(edit calendar, plant, row, :new) is some(problem) { fail refused(row, problem) }
   }
 
@@ -29,14 +49,14 @@ pub fn parse(plant: Plant, text: Str) -> Calendar {
 }
 
 // Reads the planner's bookings.
-pub fn parse_booked(plant: Plant, text: Str) -> Calendar {
+pub fn parse_booked(plant: Plant, text: Str) -> Booked {
   // The bookings are the file's rows, no more and no fewer, but for those that are over.
   claim if succeeds {
-    result.rules == plant.rules and result.cleanings == result.confirmed
+    result.calendar.rules == plant.rules and result.rows == decode(text)
   }
 
   claim if succeeds {
-    are_rows(result.confirmed, plant, decode(text).filter(row => not is_over(plant, row)))
+    are_rows(result.calendar.confirmed, plant, decode(text).filter(row => not is_over(plant, row)))
   }
 
   rows = decode(text)
@@ -47,7 +67,17 @@ pub fn parse_booked(plant: Plant, text: Str) -> Calendar {
     }
   }
 
-  calendar
+  Booked { calendar, rows }
+}
+
+// Whether the booked file has the same cleaning. A row that's written wrongly is never a repeat.
+fn is_repeat(plant: Plant, booked: Booked, row: Row) -> Bool {
+  claim result
+    == (any at in 0..plant.units.size { is_of_unit(plant, row, at) }
+      and any other in booked.rows { other.unit == row.unit and other.first_day == row.first_day })
+
+  look_up(plant, row) is :unit(_)
+    and booked.rows.any(other => other.unit == row.unit and other.first_day == row.first_day)
 }
 
 // Whether the row is of a cleaning that ends before the period. One that's written wrongly isn't.

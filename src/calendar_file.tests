@@ -1,8 +1,10 @@
 import ./plant
 import ./samples
 
+fn parse_alone(site: Plant, text: Str) -> Calendar { parse(site, Booked.nothing(site), text) }
+
 fn complaint(rows: Str) -> Text {
-  _ = parse(plant.parse(samples.pair), "unit,first_day,last_day\n{rows}") catch e {
+  _ = parse_alone(plant.parse(samples.pair), "unit,first_day,last_day\n{rows}") catch e {
     return e.message
   }
 
@@ -19,20 +21,20 @@ test "a calendar reads back, whatever its units are named" {
   name = each(`"B"`, `"=B, \"hot\""`, `"007"`, `"'tis"`, `"1e5"`, `"Ø-1"`)
   pair = samples.pair_with([(`"B"`, name)])
   calendar = samples.booked(pair, [(1, 0), (0, 30), (1, 58)])
-  expect parse(pair, write(pair, calendar)).cleanings == calendar.cleanings
+  expect parse_alone(pair, write(pair, calendar)).cleanings == calendar.cleanings
 }
 
 test "the last day may be left out" {
   pair = plant.parse(samples.pair)
   text = each("unit, first_day\r\nB, 2027-03-02\r\n", "unit,first_day,last_day\nB,2027-03-02,")
-  expect parse(pair, text).cleanings == samples.booked(pair, [(1, 1)]).cleanings
+  expect parse_alone(pair, text).cleanings == samples.booked(pair, [(1, 1)]).cleanings
 }
 
 test "every row is booked, in any order, and a third crew is used if there is one" {
   refinery = samples.refinery_with([(`"crews": 1`, `"crews": 3`)])
   text = "unit,first_day\nE7,2027-02-03\nE3,2028-09-04\nE1,2027-02-01\nE4B,2027-02-02\n"
-  expect parse(refinery, text) == samples.booked(refinery, [(7, 2), (2, 581), (0, 0), (4, 1)])
-  expect parse(refinery, "{text}E2,2027-02-03\n") fails Invalid {
+  expect parse_alone(refinery, text) == samples.booked(refinery, [(7, 2), (2, 581), (0, 0), (4, 1)])
+  expect parse_alone(refinery, "{text}E2,2027-02-03\n") fails Invalid {
     message: "can't clean E2 from 2027-02-03: no crew is free on every day of it",
   }
 }
@@ -57,7 +59,7 @@ test "a row that breaks a rule is refused, with the rule" {
 test "a misspelled last_day heading doesn't let a wrong last day through" {
   // The shutdown ends on 3 April, and A has no bypass.
   text = "unit,first_day,Last day\nA,2027-04-01,2027-04-09\n"
-  expect parse(plant.parse(samples.pair), text) fails Invalid {
+  expect parse_alone(plant.parse(samples.pair), text) fails Invalid {
     message: "last_day: there's no column with this name (no field matches 'Last day'), on line 1",
   }
 }
@@ -74,7 +76,7 @@ test "no column of last days goes unchecked, whatever its heading and place" (dr
   var text = ""
   for row in [headings, cells] { csv.add_exact_row(edit text, row, ',') }
 
-  calendar = parse(pair, text) catch _ {
+  calendar = parse_alone(pair, text) catch _ {
     expect heading != "last_day" or last_day != "2027-03-06"
     return
   }
@@ -88,7 +90,7 @@ test "notes are skipped beside a last_day column, and so are empty columns" {
     "unit,first_day,last_day,note\nB,2027-03-02,,ask Jo\n",
     "unit,first_day,,\nB,2027-03-02,,\n",
   )
-  expect parse(pair, text).cleanings == samples.booked(pair, [(1, 1)]).cleanings
+  expect parse_alone(pair, text).cleanings == samples.booked(pair, [(1, 1)]).cleanings
 }
 
 fn booked_complaint(rows: Str) -> Text {
@@ -102,7 +104,7 @@ fn booked_complaint(rows: Str) -> Text {
 test "a booked row that ends before the period is skipped, whatever rule it broke then" {
   pair = plant.parse(samples.pair)
   over = "A,2027-02-26\nA,2027-02-26\nB,2027-02-27\nB,0001-01-01\n"
-  expect parse_booked(pair, "unit,first_day\nB,2027-03-09\n{over}B,2027-02-28\n")
+  expect parse_booked(pair, "unit,first_day\nB,2027-03-09\n{over}B,2027-02-28\n").calendar
     == samples.confirmed(pair, [(1, 8), (1, -1)])
 }
 
@@ -141,4 +143,26 @@ test "a cleaning that's under way is written with its true dates, and is only ta
   expect write(pair, samples.confirmed(pair, [(1, -1)])) == "unit,first_day,last_day\n{row}"
   expect complaint(row)
     == "can't clean B from 2027-02-28: it doesn't fit inside the planning period"
+}
+
+test "a calendar's row is passed over if the booked file has it, even as a skipped row" {
+  pair = plant.parse(samples.pair)
+  rows = "unit,first_day,last_day\nB,2027-02-01,\nB,2027-02-28,2027-03-01\nA,2027-03-31,\n"
+  booked = parse_booked(pair, rows)
+  repeats = "B,2027-02-01,2027-02-02\nB,2027-02-28,\n"
+  expect parse(pair, booked, "{rows}B,2027-03-11,\n{repeats}").cleanings
+    == booked.calendar.cleanings + samples.booked(pair, [(1, 10)]).cleanings
+
+  // Each of these is nearly a repeat.
+  (row, message) = each(
+    ("B,2027-02-02,", "B from 2027-02-02: it doesn't fit inside the planning period"),
+    ("A,2027-02-01,", "A from 2027-02-01: it doesn't fit inside the planning period"),
+    ("A,2027-04-01,", "A from 2027-04-01: the unit is already being cleaned then"),
+    ("B,2027-03-31,", "B from 2027-03-31: no crew is free on every day of it"),
+    (
+      "A,2027-03-31,2027-04-01",
+      "A from 2027-03-31: it takes 3 days, so it doesn't end on 2027-04-01",
+    ),
+  )
+  expect parse(pair, booked, "{rows}{row}") fails Invalid { message: "can't clean {message}" }
 }

@@ -3,7 +3,7 @@ import cli
 import io
 import system
 import ./calendar { Calendar, Length }
-import ./calendar_file
+import ./calendar_file { Booked }
 import ./cooling
 import ./daily_file
 import ./forecast { Forecast }
@@ -30,6 +30,7 @@ data Planning {
 }
 
 data Assessing {
+  booked: cli.File?,  // a calendar of the cleanings that are already booked or under way
   interval: Length?,  // the fixed interval to compare with, in place of the cheapest
   daily: cli.File?,   // write each day's results as CSV
 }
@@ -61,22 +62,20 @@ fn read_train(file: cli.File) -> Train {
 }
 
 // With no file, nothing is booked.
-fn read_booked(site: Plant, given: cli.File?) -> Calendar {
-  claim if succeeds {
-    result.rules == site.rules and result.cleanings == result.confirmed
-  }
+fn read_booked(site: Plant, given: cli.File?) -> Booked {
+  claim if succeeds { result.calendar.rules == site.rules }
 
   claim if succeeds {
     if given is some(file) {
       any io.read_text(path, _) returned contents {
-        path == file.path() and result == calendar_file.parse_booked(site, contents)
+        path == file.path() and identical(result, calendar_file.parse_booked(site, contents))
       }
     } else {
-      result.cleanings.is_empty()
+      identical(result, Booked.nothing(site))
     }
   }
 
-  file = given else return Calendar(site.rules)
+  file = given else return Booked.nothing(site)
   text = io.read_text(file.path())
   calendar_file.parse_booked(site, text) catch e { fail found_in(file, e) }
 }
@@ -90,7 +89,7 @@ fn plan(plant_file: cli.File, options: Planning) -> Text {
   claim before search.plan(on, around, interval, trials, seed) {
     any read_train(file) returned read { file == plant_file and identical(on, read) }
       and any read_booked(site, file) returned read {
-        identical(site, on.plant) and file == options.booked and around == read
+        identical(site, on.plant) and file == options.booked and around == read.calendar
       }
       and (interval, trials, seed) == (options.interval, options.trials, options.seed)
   }
@@ -115,7 +114,7 @@ fn plan(plant_file: cli.File, options: Planning) -> Text {
   }
 
   preheat = read_train(plant_file)
-  booked = read_booked(preheat.plant, options.booked)
+  booked = read_booked(preheat.plant, options.booked).calendar
   refuse_clash(options.save, [plant_file, options.booked])
   refuse_clash(options.daily, [plant_file, options.booked, options.save])
   found = search.plan(preheat, booked, options.interval, options.trials, options.seed)
@@ -134,9 +133,12 @@ fn plan(plant_file: cli.File, options: Planning) -> Text {
 }
 
 fn assess(plant_file: cli.File, own_file: cli.File, options: Assessing) -> Text {
-  // The calendar that's priced is the file's rows, read under the rules of the plant's file.
-  claim before calendar_file.parse(site, rows) {
+  // The calendar that's priced is the two files' rows, read under the rules of the plant's file.
+  claim before calendar_file.parse(site, around, rows) {
     any read_train(file) returned read { file == plant_file and identical(site, read.plant) }
+      and any read_booked(on, file) returned read {
+        identical(on, site) and file == options.booked and identical(around, read)
+      }
       and any io.read_text(path, _) returned contents {
         path == own_file.path() and rows == contents
       }
@@ -145,13 +147,13 @@ fn assess(plant_file: cli.File, own_file: cli.File, options: Assessing) -> Text 
   claim read_train.calls.size <= 1 and calendar_file.parse.calls.size <= 1
   claim if succeeds {
     any read_train returned on {
-      any calendar_file.parse returned own {
+      any calendar_file.parse(_, around, _) returned own {
         result == compare(
           on,
           Forecast(on, own),
-          intervals.baseline(on, Calendar(on.plant.rules), options.interval),
-          Calendar(on.plant.rules),
-          false,
+          intervals.baseline(on, around.calendar, options.interval),
+          around.calendar,
+          options.booked is not none,
         )
       }
     }
@@ -162,17 +164,17 @@ fn assess(plant_file: cli.File, own_file: cli.File, options: Assessing) -> Text 
   }
 
   preheat = read_train(plant_file)
+  booked = read_booked(preheat.plant, options.booked)
   text = io.read_text(own_file.path())
-  given = calendar_file.parse(preheat.plant, text) catch e { fail found_in(own_file, e) }
-  booked = Calendar(preheat.plant.rules)
+  given = calendar_file.parse(preheat.plant, booked, text) catch e { fail found_in(own_file, e) }
   output = compare(
     preheat,
     Forecast(preheat, given),
-    intervals.baseline(preheat, booked, options.interval),
-    booked,
-    false,
+    intervals.baseline(preheat, booked.calendar, options.interval),
+    booked.calendar,
+    options.booked is not none,
   )
-  refuse_clash(options.daily, [plant_file, own_file])
+  refuse_clash(options.daily, [plant_file, own_file, options.booked])
   if options.daily is some(file) { io.save(file.path(), daily_file.write(preheat, given)) }
 
   output

@@ -191,6 +191,7 @@ test "an output never replaces an input or the other output" with scenarios {
       ("plan pair.json --trials 0 --booked mine.csv --daily mine.csv", "mine.csv"),
       ("assess pair.json mine.csv --daily mine.csv", "mine.csv"),
       ("assess pair.json mine.csv --daily pair.json", "pair.json"),
+      ("assess pair.json new.csv --booked mine.csv --daily mine.csv", "mine.csv"),
     ] {
       expect run_command(command)
         == failure(2, "won't overwrite {name}, which this command also uses")
@@ -593,6 +594,8 @@ test "plan marks each cleaning as under way, booked or new, and saves them all" 
     expect read_file("saved.csv") is some(saved)
       and saved.lines()[1..4]
         == ["B,2027-02-28,2027-03-01", "B,2027-03-09,2027-03-10", "B,2027-03-22,2027-03-23"]
+    expect run_command("assess plant.json saved.csv --booked booked.csv")
+      == CommandResult { stdout: expected }
   })
 }
 
@@ -662,6 +665,96 @@ test "a unit that cools the crude is named, though its booking keeps it out" wit
     write_rows("booked.csv", "B,2027-02-28\n")
     expect run_command("plan plant.json --trials 0 --booked booked.csv").stdout
       .ends_with("W.\nWarning: B cools the crude. Check its hot stream.\n")
+  })
+}
+
+test "assess prices the bookings together with its calendar's other rows" with scenarios {
+  expected = """
+    Next: clean A, starting 2027-03-31.
+
+    Unit  First day   Last day     Cost  Plant      Status
+    B     2027-02-28  2027-03-01  3,000  running    under way
+    B     2027-03-26  2027-03-27  3,000  running    booked
+    A     2027-03-31  2027-04-02  4,000  shut down  new
+    B     2027-04-12  2027-04-13  3,000  running    new
+
+    2027-03-01 to 2027-04-29  This calendar  Every 20 days  Booked only
+    Cleanings                             4              4            2
+    Fuel (MWh)                       24,944         24,987       26,116
+    Lost heat (MWh)                   3,827          3,862        4,765
+    Lost production (t)                   0              0            0
+    Days at furnace limit                 0              0            0
+    Fuel cost                       748,324        749,612      783,491
+    Lost production cost                  0              0            0
+    Cleaning cost                    13,000         13,000        6,000
+    Total cost                      761,324        762,612      789,491
+
+    This calendar saves 1,288 (0.2%) against cleaning every 20 days.
+    On its worst day, heat given up and heat gained differ by 0.000 W.
+
+    """
+  with_tool(() => {
+    write_pair("")
+    write_file(
+      "booked.csv",
+      """
+        unit,first_day,last_day
+        A,2027-02-26,2027-02-28
+        B,2027-02-28,2027-03-01
+        B,2027-03-26,2027-03-27
+
+        """,
+    )
+    write_rows("mine.csv", "B,2027-03-26\nA,2027-03-31\nB,2027-04-12\n")
+    expect run_command("assess plant.json mine.csv --booked booked.csv --interval 20")
+      == CommandResult { stdout: expected }
+  })
+}
+
+test "fewer crews are tried around bookings that use both" with scenarios {
+  expected = """
+    Next: nothing new to book.
+
+    Unit  First day   Last day     Cost  Plant    Status
+    A     2027-03-02  2027-03-04  4,000  running  booked
+    B     2027-03-02  2027-03-03  3,000  running  booked
+    B     2027-03-31  2027-04-01  3,000  running  booked
+
+    2027-03-01 to 2027-04-29  This calendar  Every 20 days  Booked only
+    Cleanings                             3              7            3
+    Fuel (MWh)                       28,729         27,422       28,729
+    Lost heat (MWh)                   5,703          4,658        5,703
+    Lost production (t)                   0              0            0
+    Days at furnace limit                 0              0            0
+    Fuel cost                       861,864        822,669      861,864
+    Lost production cost                  0              0            0
+    Cleaning cost                    10,000         24,000       10,000
+    Total cost                      871,864        846,669      871,864
+
+    This calendar loses 25,195 (3.0%) against cleaning every 20 days.
+    On its worst day, heat given up and heat gained differ by 0.000 W.
+
+    """
+  with_tool(() => {
+    write_pair(blackouts([("04-08", "04-17")]), [
+      (`"crews": 1`, `"crews": 2`),
+      ("false", "true"),
+      (`{"first": "2027-03-31", "last": "2027-04-03"}`, ""),
+    ])
+    write_rows("booked.csv", "A,2027-03-02\nB,2027-03-02\nB,2027-03-31\n")
+    write_rows("mine.csv", "")
+    expect run_command("assess plant.json mine.csv --booked booked.csv --interval 20")
+      == CommandResult { stdout: expected }
+  })
+}
+
+test "a booking is exempt from the notice, and a new row isn't" with scenarios {
+  with_tool(() => {
+    write_pair(`"notice_days": 14,`)
+    write_rows("booked.csv", "B,2027-03-03\n")
+    write_rows("mine.csv", "B,2027-03-03\nB,2027-03-14\n")
+    expect run_command("assess plant.json mine.csv --booked booked.csv")
+      == failure(1, "mine.csv: can't clean B from 2027-03-14: it starts within the notice")
   })
 }
 
