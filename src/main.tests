@@ -766,7 +766,7 @@ fn number(cell: Str) -> F64 {
 }
 
 // Returns the figures on the line with this label. In a comparison they're those of this calendar,
-// of fixed intervals and of no cleaning.
+// of fixed intervals and of no new cleaning.
 fn figures(output: Str, label: Str) -> List<F64> {
   line = output.lines().first_where(each => each.starts_with("{label}  "))
     else panic("the report has that line")
@@ -774,25 +774,33 @@ fn figures(output: Str, label: Str) -> List<F64> {
 }
 
 // Returns the cleanings that the report lists, after checking the rest of each one's line.
-fn printed_bookings(output: Str, site: Site) -> List<Booking> {
+fn printed_bookings(output: Str, site: Site, has_status: Bool = false) -> List<Booking> {
   var bookings = List<Booking>()
   for line in output.lines() {
     [name, first, last, cost, ..] = line.words().list() else continue
     unit = site.units.first_where(each => each.name == name) else continue
-    booking = Booking { unit: name, first_day: Date.parse(first) else panic("it's a date") }
+    first_day = Date.parse(first) else panic("it's a date")
+    booking = Booking { unit: name, first_day, is_new: not has_status or line.ends_with("  new") }
     dates = site.dates_of(booking)
     expect last == "{dates.last}" and cost == unit.cleaning_cost.with_commas()
 
-    stopped = dates.first.through(dates.last).map(date => site.is_shut_down(date))
-    expect line.ends_with("  running") == not stopped.has(true)
-    expect line.ends_with("  shut down") == not stopped.has(false)
+    old_status = if first_day < site.period.first { "  under way" } else { "  booked" }
+    status = if not has_status { "" } else if booking.is_new { "  new" } else { old_status }
+    before_status = line.strip_suffix(status) else panic("the status is right")
+    rest = if has_status { before_status.trim_end() } else { line }
+    stopped = site.dates_in_period(booking).map(date => site.is_shut_down(date))
+    expect rest.ends_with("  running") == not stopped.has(true)
+    expect rest.ends_with("  shut down") == not stopped.has(false)
     bookings.push(booking)
   }
 
   expect bookings.map(each => each.first_day).is_sorted()
-  if bookings.first() is some(next) {
-    names = bookings.filter(each => each.first_day == next.first_day).map(each => each.unit)
+  added = bookings.filter(each => each.is_new)
+  if added.first() is some(next) {
+    names = added.filter(each => each.first_day == next.first_day).map(each => each.unit)
     expect output.starts_with("Next: clean {names.join(" and ")}, starting {next.first_day}.")
+  } else if not bookings.is_empty() {
+    expect output.starts_with("Next: nothing new to book.\n")
   }
 
   bookings
@@ -819,7 +827,7 @@ fn check_column(output: Str, column: Size, site: Site, bookings: [Booking]) {
 
 fn check_report(output: Str, site: Site, bookings: [Booking]) {
   check_column(output, 0, site, bookings)
-  check_column(output, 2, site, [])
+  check_column(output, 2, site, bookings.filter(each => not each.is_new))
   costs =
     ["Fuel cost", "Lost production cost", "Cleaning cost"].map(label => figures(output, label))
   expect figures(output, "Total cost") == [0, 1, 2].map(column => costs.sum(row => row[column]))
@@ -929,6 +937,69 @@ test "assess takes just the calendars that keep the file's rules, and prices the
       check_report(assessed.stdout, site, bookings)
       check_daily_file(site, bookings)
       taken = bookings
+    }
+  })
+}
+
+fn write_bookings(name: Str, bookings: [Booking]) {
+  write_rows(name, bookings.map(each => "{each.unit},{each.first_day}\n").join(""))
+}
+
+fn are_same(listed: [Booking], expected: [Booking]) -> Bool {
+  listed.size == expected.size and expected.all(each => listed.has(each))
+}
+
+test "a plan keeps each booking once, and is assessed just as it was planned" (seed: Int)
+    with scenarios {
+  var rng = random.new(seed)
+  site = drawn.restricted_site(edit rng)
+  booked = drawn.booked(site, edit rng)
+  options = "--booked booked.csv --interval {rng.between(2, 9)} --daily daily.csv"
+  with_tool(() => {
+    write_file("site.json", json.encode_deep(site))
+    write_bookings("booked.csv", booked)
+    planned = run_command("plan site.json --trials 24 --save plan.csv {options}")
+    expect planned.exit_code == 0
+
+    bookings = printed_bookings(planned.stdout, site, has_status: true)
+    expect site.allows(bookings) and are_same(bookings.filter(each => not each.is_new), booked)
+    check_report(planned.stdout, site, bookings)
+    check_daily_file(site, bookings)
+
+    totals = figures(planned.stdout, "Total cost")
+    expect totals[0] <= totals[1] and totals[0] <= totals[2]
+    rows = bookings.map(each => "{each.unit},{each.first_day},{site.dates_of(each).last}\n")
+    expect read_file("plan.csv") == "unit,first_day,last_day\n{rows.join("")}"
+    expect run_command("assess site.json plan.csv {options}") == planned
+  })
+}
+
+test "assess takes just the bookings and new rows that keep the rules, and prices each once" (
+  seed: Int,
+) with scenarios {
+  var rng = random.new(seed)
+  site = drawn.restricted_site(edit rng)
+  with_tool(() => {
+    write_file("site.json", json.encode_deep(site))
+
+    // Each try adds a row to one of the two files, and the calendar may also repeat a booked row.
+    var taken = List<Booking>()
+    for _ in 0..6 {
+      rows = taken + [Booking { ..drawn.booked_row(site, edit rng), is_new: rng.chance(0.4) }]
+      booked = rows.filter(row => not row.is_new)
+      write_bookings("booked.csv", booked)
+      write_bookings("mine.csv", rows.filter(row => row.is_new or rng.chance(0.5)))
+      assessed = run_command("assess site.json mine.csv --booked booked.csv --daily daily.csv")
+
+      bookings = booked.filter(row => site.dates_of(row).last >= site.period.first)
+        + rows.filter(row => row.is_new and not booked.has(Booking { ..row, is_new: false }))
+      expect assessed.exit_code == if site.allows(bookings) { 0 } else { 1 }
+      if assessed.exit_code != 0 { continue }
+
+      expect are_same(printed_bookings(assessed.stdout, site, has_status: true), bookings)
+      check_report(assessed.stdout, site, bookings)
+      check_daily_file(site, bookings)
+      taken = rows
     }
   })
 }
