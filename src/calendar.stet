@@ -220,6 +220,16 @@ pub fn Calendar.book(edit self, unit: Size, start: Int) -> Refusal? {
 pub fn Calendar.book_near(edit self, unit: Size, wanted: Int, allowed: Span, crews: Size) -> Int? {
   require unit < @rules.jobs.size and crews <= @rules.crews
 
+  claim @rules == old @rules and @confirmed == old @confirmed
+  claim if result is none {
+    @cleanings == old @cleanings
+  } else {
+    @cleanings.last() is some(added)
+      and @cleanings == old @cleanings + [added]
+      and added.unit == unit
+      and allowed.start <= added.span.start < allowed.end
+  }
+
   var start = try @nearest_room(unit, wanted, allowed, crews)
   if not @rules.jobs[unit].has_bypass {
     while allowed.covers(start - 1) and @refusal(unit, start - 1, crews) is none { start -= 1 }

@@ -87,6 +87,7 @@ fn calendar_for(booked: Calendar, routine: Routine) -> Calendar {
   require routine.crews <= booked.rules.crews
 
   claim result.rules == booked.rules and result.confirmed == booked.confirmed
+  claim if booked.cleanings == booked.confirmed { is_clear_of_bookings(result, routine.interval) }
 
   var calendar = copy booked
 
@@ -100,10 +101,26 @@ fn calendar_for(booked: Calendar, routine: Routine) -> Calendar {
   calendar
 }
 
+// No new cleaning starts less than half an interval from the first day of one of its unit's
+// bookings.
+spec fn is_clear_of_bookings(calendar: Calendar, interval: Int) -> Bool {
+  every at in calendar.confirmed.size..calendar.cleanings.size {
+    every booking in calendar.confirmed {
+      booking.unit != calendar.cleanings[at].unit
+        or 2 * (booking.span.start - calendar.cleanings[at].span.start).abs() >= interval
+    }
+  }
+}
+
 // The unit falls due after each interval, and is cleaned on the nearest day that the rules allow.
 // It misses its turn if there's none within half an interval. Its cleanings also stay that far
 // apart, or two turns could fall in one shutdown.
 fn book_every(edit calendar: Calendar, unit: Size, routine: Routine) {
+  claim calendar.rules == old calendar.rules and calendar.confirmed == old calendar.confirmed
+  claim if is_clear_of_bookings(old calendar, routine.interval) {
+    is_clear_of_bookings(calendar, routine.interval)
+  }
+
   (reach, gap) = (routine.interval / 2, routine.interval.ceil_div(2))
   var earliest = 0
   for turn in 1..=routine.turns {
@@ -126,6 +143,18 @@ fn clear_of_bookings(
   due: Int,
   gap: Int,
 ) -> Span? {
+  claim (result is none) == any booking in bookings {
+    booking.unit == unit and (booking.span.start - due).abs() < gap
+  }
+
+  claim if result is some(left) {
+    every booking in bookings {
+      booking.unit != unit
+        or booking.span.start + gap <= left.start
+        or left.end - 1 <= booking.span.start - gap
+    }
+  }
+
   for booking in bookings {
     if booking.unit != unit { continue }
     first = booking.span.start
