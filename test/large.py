@@ -1,5 +1,5 @@
 #!/usr/bin/env python3
-"""Plans ten years of a train of 40 units, and checks the rules in the files that it writes."""
+"""Plans and replans ten years of a train of 40 units, and checks the rules in the files written."""
 import csv
 import json
 import os
@@ -67,3 +67,31 @@ for row in rows:
     assert row["cleaning"] == " + ".join(sorted(out_on.get(row["date"], []), key=names.index)), row
     assert abs(float(row["heat_given_mw"]) - float(row["heat_gained_mw"])) < 1e-4, row
     assert float(row["furnace_mw"]) <= 66, row
+
+# A replan from the middle of one cleaning, with every other row booked and each August blacked out.
+with open("calendar.csv") as file:
+    booked = [row for row in list(csv.reader(file))[1::2] if "-08-" not in row[1] + row[2]]
+today = date.fromisoformat(booked[20][1]) + timedelta(1)
+plant["period"]["first"] = str(today)
+plant["notice_days"] = 90
+plant["blackouts"] = [{"first": f"{year}-08-01", "last": f"{year}-08-31"} for year in range(2027, 2037)]
+with open("plant.json", "w") as file:
+    json.dump(plant, file)
+with open("booked.csv", "w") as file:
+    csv.writer(file).writerows([["unit", "first_day", "last_day"], *booked])
+
+options = ["--booked", "booked.csv", "--trials", "200", *outputs]
+subprocess.run([os.environ["PROGRAM"], "plan", "plant.json", *options], check=True)
+
+with open("calendar.csv") as file:
+    rows = list(csv.reader(file))[1:]
+assert [row for row in rows if row in booked] == [row for row in booked if row[2] >= str(today)]
+new_starts = [row[1] for row in rows if row not in booked]
+assert min(new_starts) >= str(today + timedelta(90))
+
+with open("daily.csv") as file:
+    rows = list(csv.DictReader(file))
+assert booked[20][0] in rows[0]["cleaning"].split(" + ")
+for row in rows:
+    assert row["cleaning"].count("+") < CREWS, row
+    assert not row["cleaning"] or "-08-" not in row["date"], row

@@ -22,3 +22,15 @@ awk -F, '
   $9 - $10 > 0.0001 || $10 - $9 > 0.0001 { complain("the heat does not balance") }
   END { exit failed || NR != 1097 }
 ' daily.csv
+
+# README.md's replan on 10 March.
+booked="$(dirname "$0")/../examples/booked.csv"
+sed -e 's/2027-02-01/2027-03-10/' \
+  -e 's/"crews"/"notice_days": 30, "blackouts": [{"first": "2027-06-15", "last": "2027-07-15"}], &/' \
+  "$refinery" > march.json
+"$PROGRAM" plan march.json --booked "$booked" --save march.csv > planned
+"$PROGRAM" assess march.json march.csv --booked "$booked" > assessed
+cmp planned assessed
+grep -q '^Next: clean E2, starting 2027-07-16\.$' planned
+grep -q '^E7  *2027-03-08  2027-03-13 .* under way$' planned
+grep -q '^E5  *2027-04-02  2027-04-07 .* booked$' planned
