@@ -23,7 +23,7 @@ against cleaning at fixed intervals.
 
 Both `plan` and `assess` compare with the cheapest fixed interval that they find, or with
 `--interval DAYS`. `--daily` writes each day's fuel, heat, throughput and deposits as CSV. The exit
-code is 1 for a wrong plant or calendar, and 2 for a wrong command or a file that can't be used.
+code is 1 for a wrong plant, calendar or booking, and 2 for a wrong command or a file that can't be used.
 
     Next: clean E7, starting 2027-03-08.
 
@@ -57,6 +57,44 @@ another stream cool the crude.
 
     Warning: E5 cools the crude. Check its hot stream.
 
+## Replanning each month
+
+`plan` and `assess` take `--booked FILE`, a calendar file of the cleanings that can no longer move.
+They're kept even if they lose money, and any other cleaning is new. Say that it's now 10 March, so E7
+is being cleaned, and that the contractor has confirmed E5 for April. Copy those two rows from the
+saved calendar, as in [examples/booked.csv](examples/booked.csv). Then start the period today, and
+enter today's deposits. This example keeps its old deposits, and adds 30 days' notice and a blackout:
+
+    sed -e 's/2027-02-01/2027-03-10/' \
+      -e 's/"crews"/"notice_days": 30, "blackouts": [{"first": "2027-06-15", "last": "2027-07-15"}], &/' \
+      examples/refinery.json > tmp/march.json
+    tmp/descale plan tmp/march.json --booked examples/booked.csv --save tmp/march.csv
+
+The report marks each cleaning, names the next new one, and prices the bookings alone in its last column:
+
+    Next: clean E2, starting 2027-07-16.
+
+    Unit  First day   Last day      Cost  Plant             Status
+    E7    2027-03-08  2027-03-13  55,000  running           under way
+    E5    2027-04-02  2027-04-07  45,000  running           booked
+    E2    2027-07-16  2027-07-18  25,000  running           new
+    ...
+
+    2027-03-10 to 2030-01-31  This calendar  Every 210 days  Booked only
+    Cleanings                            26              28            2
+    ...
+    Total cost                   21,348,618      21,703,788   53,869,660
+
+- A booked row that ends before the period is skipped, so next month just add the rows that have been
+  confirmed since. It must still name a unit, and any last day must be right.
+- One that begins before the period and ends within it is under way. Its unit is out, has no deposit and
+  holds a crew until its last day. Its earlier days count for nothing, but it keeps its true dates and
+  its whole cost.
+- Bookings need no notice, and otherwise keep every rule of a calendar, including the blackouts.
+- `--save` and `--daily` include the bookings. `assess` adds them to its calendar, and passes over any
+  row that repeats one of the booked file's. So a saved plan, assessed with the same `--booked` and
+  `--interval`, gives the same report.
+
 ## The fixed intervals
 
 The savings are measured against the cheapest of these ways to clean at a fixed interval:
@@ -68,20 +106,25 @@ The savings are measured against the cheapest of these ways to clean at a fixed 
 - A turn is late if the days from its due day to the period's last day, counting both, are fewer than
   half the interval. For each number of crews, an interval is tried both with its late turn and as if
   that turn never fell due, for all the units together.
+- The bookings are placed first, and all stay however few crews are tried. A unit skips a turn that's
+  less than half an interval from the first day of one of its bookings, and starts no fixed cleaning
+  that near to one. Fixed cleanings are new, so they keep to the blackouts and the notice.
 
 Ties go to the shorter interval, then to fewer crews, and then to keeping the late turn.
 
 ## The plant file
 
 It's JSON. [examples/pair.json](examples/pair.json) is a small one, and
-[examples/refinery.json](examples/refinery.json) has every field. Their numbers are made up. Money is
-in any one currency, and a range of dates includes both ends.
+[examples/refinery.json](examples/refinery.json) has every field but `blackouts` and `notice_days`.
+Their numbers are made up. Money is in any one currency, and a range of dates includes both ends.
 
 | Field | Meaning |
 |-|-|
 | `period` | The `first` and `last` dates to plan |
 | `crews` | How many units can be cleaned at once |
 | `shutdowns` | Optional. The `first` and `last` dates of each, when nothing flows, burns or fouls |
+| `blackouts` | Optional. The `first` and `last` dates of each, when nothing may be cleaned, even in a shutdown. They don't stop the plant |
+| `notice_days` | No new cleaning starts in this many days at the front of the period, 0 by default |
 | `furnace` | `outlet_c`, `capacity_mw` (heat into the crude), `efficiency` and `fuel_price_per_mwh` |
 | `margin_per_tonne` | What a tonne of crude earns, before the furnace's fuel is paid for |
 | `crude`, and each of `hot_streams` | `flow_kg_s`, `heat_capacity_kj_kg_k`, `inlet_c`, `route` and an optional `name` |
@@ -118,20 +161,25 @@ can nest: `{"split": [{"share": 0.55, "route": ["E4A"]}, {"share": 0.45, "route"
 
 ## What's proved, checked and tested
 
-**Proved of calendars,** whether the program planned them or read them:
+**Proved of calendars,** whether the program planned them or read them. A booking's days before the
+period need no shutdown, and may be in a blackout.
 - A unit without a bypass is cleaned only on days of a listed shutdown.
 - Cleanings on one day never outnumber the crews, and no unit is cleaned twice at once.
-- Each cleaning takes its full number of days, all within the period.
-- A cleaning on a given day is refused only if it would break one of those rules, or if its row names
-  no unit or has the wrong last day.
+- No cleaning has a day in a blackout, and no new one starts within the notice.
+- Each cleaning takes its full number of days, and ends within the period. Only a booking may begin
+  before it.
+- A cleaning or a booking on a given day is refused only if it would break one of those rules, or if its
+  row names no unit or has the wrong last day. The reason that's given is only tested.
 
 **Proved of the files that are read.** These proofs start from the fields that the JSON and CSV
 readers return. That reading is only tested, and so is that a good file is accepted.
-- Every calendar that's priced is under the plant file's own period, crews, shutdowns, bypasses and
-  cleaning days, with each date turned into the right day.
+- Every calendar that's priced is under the plant file's own period, crews, shutdowns, blackouts,
+  notice, bypasses and cleaning days, with each date turned into the right day.
 - The furnace, the prices, and each unit's figures and starting deposit are the file's. The streams'
   flows, temperatures and routes are only tested.
-- The calendar that `assess` prices is its file's rows, no more and no fewer.
+- The bookings are the booked file's rows, no more and no fewer, but for those that end before the period.
+- The calendar that `assess` prices is the bookings, and just those rows of its own file that don't
+  repeat one of the booked file's.
 
 **Proved of a forecast.** Carrying the deposits from one day to the next is only tested, and so are
 working out and adding up each day's fuel, lost heat and lost production.
@@ -143,12 +191,15 @@ working out and adding up each day's fuel, lost heat and lost production.
   the cleanings' costs.
 
 **Proved of the commands.** These proofs stop at the values that are handed to the report and to the
-two files. The text that's printed and saved, and the dates in it, are only tested.
-- `plan` hands its search the plant, `--interval`, `--trials` and `--seed` that it was given.
+two files. The text that's printed and saved, with its dates, statuses and "Next", is only tested.
+- `plan` hands its search the plant, bookings, `--interval`, `--trials` and `--seed` that it was given.
+- Every booking is in the plan, in the assessed calendar and in the fixed intervals, once and on its own
+  days. The report's last column is the forecast of the bookings alone.
 - A plan's figures are the forecast of its own calendar, and the report and both files get that one
   calendar. Its total cost is never above that of the fixed intervals beside it.
 - The fixed intervals keep the plant's own rules, and cost no more than any other fixed calendar that
-  was tried. Which ones are tried, and how ties are settled, is only tested.
+  was tried. No fixed cleaning starts less than half an interval from the first day of one of its
+  unit's bookings. Which calendars are tried, and how ties are settled, is only tested.
 - `balance` uses today's deposits, with every unit in service.
 
 **Checked on every simulated day** that the plant runs. If one of these can't be met, the command
@@ -168,10 +219,10 @@ is compared to one part in a million, plus one watt.
   takes any plant. It's compared day by day with a month of the example refinery, and with random
   plants of up to five units that have nested splits, both layouts, suppression and starting
   deposits. Nothing has been compared with a real refinery.
-- The reports and both files. For those random plants, the calendar that's printed is checked against
-  the file's rules, and its figures against the model's.
+- The reports and both files. For those random plants, with and without bookings, blackouts and notice,
+  the calendar that's printed is checked against the file's rules, and its figures against the model's.
 - The search, which finds the cheapest of all calendars in a two-week case, and that a plan never
-  costs more than cleaning nothing.
+  costs more than cleaning nothing new.
 - The fixed intervals. For the random plants they're the cheapest of the calendars that the model
   places, and another crew never makes them cost more.
 - The warnings, which for those plants name just the units that cool the crude in the model.
