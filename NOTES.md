@@ -1,7 +1,9 @@
 # Notes
 
 ## Open questions about the spec
-None.
+- Should the fixed intervals keep to `--budget` too? The ticket doesn't say. They do, because a plan that's
+  held to the budget could otherwise cost more than they do, against rule 6. Fixed intervals that fit
+  the budget are as they were, unless rule 8 needs cheaper ones. See "Other rules" for how they're chosen.
 
 ## Rules that must always hold
 1. A unit without a bypass is cleaned only while the plant is in a listed shutdown.
@@ -19,6 +21,9 @@ None.
 10. Every booking that isn't skipped is in the plan, in the assessed calendar and in the fixed
     intervals, once and on its own days, even if it loses money.
 11. No cleaning has a day in a blackout, even during a shutdown, and no new one starts within the notice.
+12. Neither the plan, the assessed calendar nor the fixed intervals spend more on cleanings than
+    `--budget`. Each booking that isn't skipped counts once, at its whole cost, even if it's under way.
+13. A saved plan, assessed with the same `--budget`, `--booked` and `--interval`, gives the same report.
 
 These are rules about the days of the period. A booking that's under way needs no shutdown, and breaks
 no blackout, on its days before the period.
@@ -39,7 +44,12 @@ no blackout, on its days before the period.
 - When fewer crews are tried, every booking stays, and a fixed cleaning uses only days on which fewer
   than that many crews are already at work.
 - The cheapest fixed interval may be one so long that nothing new is cleaned. So may one that's named,
-  if its only turn is late.
+  if its only turn is late, or the budget is too small.
+- A fixed calendar that's over the budget is passed over. If that leaves none with just one crew, which
+  can only happen with `--interval`, each stops when the money runs out: its latest new cleanings are
+  left out until the rest fit. Of two that start on one day, the later in `units` is left out first.
+- A budget is written without commas, and can be up to 2^63 - 1. If the bookings alone are over it,
+  `assess` gives their cost, and not that of its whole calendar.
 - A booked row that ends before the period is skipped, and one that ends after it is refused. A booking
   that starts on the period's first day is `booked`, and not `under way`.
 - A calendar's row repeats a booked row if it has the same unit and first day, even if that row is
