@@ -71,6 +71,13 @@ pub fn booked(site: Site, edit rng: Rng) -> List<Booking> {
   kept
 }
 
+// A budget that covers the bookings. It's often just what some more cleanings would cost, or 1
+// less.
+pub fn budget(site: Site, bookings: [Booking], edit rng: Rng) -> Int {
+  more = List.filled_by(rng.below(8), _ => booked_row(site, edit rng))
+  site.spending(bookings) + max(site.spending(more) - rng.below(2), 0)
+}
+
 // They may overlap others, or either end of the period.
 fn few_days(edit rng: Rng) -> Dates {
   first = rng.between(-4, days)

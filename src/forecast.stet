@@ -1,4 +1,5 @@
 // Runs the plant through the planning period under a calendar, a day at a time, and prices it.
+import ./budget
 import ./calendar { Calendar, is_being_cleaned }
 import ./furnace { Operation }
 import ./plant { Plant }
@@ -223,11 +224,10 @@ fn one_day_of(operation: Operation, plant: Plant, clean_c: F64) -> Totals {
 }
 
 fn price(plant: Plant, calendar: Calendar, totals: Totals) -> Costs {
-  cleaning = calendar.cleanings.sum(each => i128(plant.units[each.unit].cleaning_cost))
   Costs {
     fuel: whole_money(totals.fuel_mwh * plant.furnace.fuel_price_per_mwh),
     lost_production: whole_money(totals.lost_tonnes * plant.margin_per_tonne),
-    cleaning: Size.of(cleaning) else fail CostTooLarge {},
+    cleaning: Size.of(budget.spending(plant, calendar)) else fail CostTooLarge {},
   }
 }
 

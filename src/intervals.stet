@@ -1,7 +1,9 @@
 // Cleaning at fixed intervals, which is what savings are measured against.
 import parallel
+import ./budget { Amount }
 import ./calendar { Calendar, Cleaning, Length, Rules, Span }
 import ./forecast { Forecast }
+import ./plant { Plant }
 import ./train { Train }
 
 pub data Baseline { interval: Length, forecast: Forecast }
@@ -10,9 +12,9 @@ pub data Baseline { interval: Length, forecast: Forecast }
 // unit fell due just this many times.
 data Routine { interval: Length, crews: Size, turns: Int }
 
-// Forecasts the cheapest routine around the bookings, at the interval that's given or else at any
-// on the ladder.
-pub fn baseline(train: Train, booked: Calendar, given: Length?) -> Baseline {
+// Forecasts the cheapest routine around the bookings and within the budget, at the interval that's
+// given or else at any on the ladder.
+pub fn baseline(train: Train, booked: Calendar, given: Length?, limit: Amount? = none) -> Baseline {
   proved require booked.rules == train.plant.rules
 
   claim if succeeds and given is some(asked) { result.interval == asked }
@@ -21,7 +23,7 @@ pub fn baseline(train: Train, booked: Calendar, given: Length?) -> Baseline {
   claim if succeeds {
     any routine in routines(train.plant.rules, given) {
       routine.interval == result.interval
-        and result.forecast.calendar == calendar_for(booked, routine)
+        and result.forecast.calendar == calendar_within(train.plant, booked, routine, limit)
     }
   }
 
@@ -31,18 +33,45 @@ pub fn baseline(train: Train, booked: Calendar, given: Length?) -> Baseline {
 
   // No routine that's tried would make the savings look smaller.
   claim if succeeds {
-    every routine in routines(train.plant.rules, given) {
-      result.forecast.costs.total() <= Forecast(train, calendar_for(booked, routine)).costs.total()
+    every routine in affordable(train.plant, booked, given, limit) {
+      result.forecast.costs.total()
+        <= Forecast(train, calendar_within(train.plant, booked, routine, limit)).costs.total()
     }
   }
 
-  tried = routines(train.plant.rules, given)
-  costs = parallel.map(tried, routine => Forecast(train, calendar_for(booked, routine)).costs)
+  tried = affordable(train.plant, booked, given, limit)
+  costs = parallel.map(tried, routine => {
+    Forecast(train, calendar_within(train.plant, booked, routine, limit)).costs
+  })
+
   cheapest = tried[costs.find_min_by(each => each.total()) else panic("there's a routine")]
   Baseline {
     interval: cheapest.interval,
-    forecast: Forecast(train, calendar_for(booked, cheapest)),
+    forecast: Forecast(train, calendar_within(train.plant, booked, cheapest, limit)),
   }
+}
+
+// Returns the routines that the budget can pay for in full. An interval that's given may have none,
+// and then all are tried, until the money runs out. Only those with one crew decide that, or
+// another crew could take a cheap calendar out of the running.
+fn affordable(plant: Plant, booked: Calendar, given: Length?, limit: Amount?) -> List<Routine> {
+  every_routine = routines(plant.rules, given)
+  if limit is none { return every_routine }
+
+  paid =
+    parallel.filter(every_routine, each => budget.fits(plant, calendar_for(booked, each), limit))
+  if paid.any(routine => routine.crews <= 1) { paid } else { every_routine }
+}
+
+// Follows the routine until the money runs out.
+fn calendar_within(plant: Plant, booked: Calendar, routine: Routine, limit: Amount?) -> Calendar {
+  var calendar = calendar_for(booked, routine)
+  while not budget.fits(plant, calendar, limit) {
+    latest = calendar.new_cleanings().find_max_by(each => (each.span.start, each.unit))
+    _ = calendar.cancel(latest else panic("the bookings alone are within the budget"))
+  }
+
+  calendar
 }
 
 // Returns the routines to try. Of two that cost the same, the earlier one wins.

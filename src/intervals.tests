@@ -125,12 +125,14 @@ test "another crew never makes the fixed intervals cost more" (seed: Int) {
   site = drawn.restricted_site(edit rng)
   given = Length.of(each(0..=drawn.days))  // At 0, none is given.
   booked = drawn.booked(Site { ..site, crews: 1 }, edit rng)
-  costs = List.filled_by(site.units.size + 1, at => {
-    train = train_of(Site { ..site, crews: at + 1 })
-    baseline(train, calendar_of(site, train, booked), given).forecast.costs.total()
-  })
+  for limit in [none, Amount.of(drawn.budget(site, booked, edit rng))] {
+    costs = List.filled_by(site.units.size + 1, at => {
+      train = train_of(Site { ..site, crews: at + 1 })
+      baseline(train, calendar_of(site, train, booked), given, limit).forecast.costs.total()
+    })
 
-  expect costs.reversed().is_sorted()
+    expect costs.reversed().is_sorted()
+  }
 }
 
 fn calendar_of(site: Site, train: Train, bookings: [Booking]) -> Calendar {
@@ -146,14 +148,24 @@ fn calendar_of(site: Site, train: Train, bookings: [Booking]) -> Calendar {
 }
 
 // Prices each of the model's fixed calendars, in the order that settles a tie.
-fn model_baselines(site: Site, booked: [Booking], intervals: [Length]) -> List<Baseline> {
+fn model_baselines(
+  site: Site,
+  booked: [Booking],
+  intervals: [Length],
+  limit: Int,
+) -> List<Baseline> {
   train = train_of(site)
+  stops_short = intervals.all(interval => [true, false].all(keeps_late => {
+    site.spending(site.fixed_bookings(booked, interval, min(site.crews, 1), keeps_late)) > limit
+  }))
+
   var tried = List<Baseline>()
   for interval in intervals {
     for crews in min(site.crews, 1)..=site.crews {
       for keeps_late in [true, false] {
         fixed = site.fixed_bookings(booked, interval, crews, keeps_late)
-        forecast = Forecast(train, calendar_of(site, train, fixed))
+        if site.spending(fixed) > limit and not stops_short { continue }
+        forecast = Forecast(train, calendar_of(site, train, site.until_spent(fixed, limit)))
         tried.push(Baseline { interval, forecast })
       }
     }
@@ -175,10 +187,13 @@ test "the fixed intervals are the cheapest of the model's, and the first of any 
 
   given = Length.of(each(0..=drawn.days))  // At 0, none is given.
   booked = drawn.booked(site, edit rng)
-  tried = model_baselines(site, booked, if given is some(interval) { [interval] } else { [7, 14] })
-  expected = tried.min_by(each => each.forecast.costs.total()) else panic("one is tried")
+  intervals: List<Length> = if given is some(interval) { [interval] } else { [7, 14] }
   train = train_of(site)
-  expect baseline(train, calendar_of(site, train, booked), given) == expected
+  for limit in [none, Amount.of(drawn.budget(site, booked, edit rng))] {
+    tried = model_baselines(site, booked, intervals, limit else Int.max_value())
+    expected = tried.min_by(each => each.forecast.costs.total()) else panic("one is tried")
+    expect baseline(train, calendar_of(site, train, booked), given, limit) == expected
+  }
 }
 
 test "crews beyond the number of units add nothing to try" {
@@ -242,4 +257,26 @@ test "with fewer crews than the bookings use, they all stay and no fixed cleanin
   fixed = calendar_for(booked, Routine { interval: 1, crews, turns: 30 })
   expect fixed.confirmed == booked.cleanings
   expect fixed.new_cleanings().last()?.span.start == start
+}
+
+test "the example's fixed intervals stay if they fit the budget, and are otherwise longer" {
+  train = Train(plant.parse(samples.refinery))
+  expect baseline(train, unbooked(train), none, 1_355_000) == baseline(train, unbooked(train), none)
+
+  tight = baseline(train, unbooked(train), none, 1_354_999)
+  expect tight.interval > 154 and tight.forecast.costs.cleaning < 1_355_000
+  expect tight == baseline(train, unbooked(train), tight.interval)
+}
+
+test "an interval that's given stops when the money runs out, and keeps a later booking" {
+  train = Train(plant.parse(samples.pair))
+  booked = samples.confirmed(train.plant, [(1, 58)])
+  (limit, expected) = each(
+    (13_000, `[20, 30, 40, 58]`),
+    (12_999, `[20, 30, 58]`),
+    (9_999, `[20, 58]`),
+    (3_000, `[58]`),
+  )
+  fixed = baseline(train, booked, 20, limit).forecast.calendar
+  expect "{fixed.in_order().map(each => each.span.start)}" == expected
 }

@@ -291,6 +291,22 @@ pub fn Site.fixed_bookings(
   bookings
 }
 
+pub fn Site.spending(self, bookings: [Booking]) -> Int {
+  bookings.sum(each => @units[@position_of(each.unit)].cleaning_cost)
+}
+
+// Keeps the booked cleanings, and pays for the new ones in date order until one is too dear.
+pub fn Site.until_spent(self, bookings: [Booking], budget: Int) -> List<Booking> {
+  paid_in_turn = bookings.sorted_by(each => (each.is_new, each.first_day, @position_of(each.unit)))
+  var kept = List<Booking>()
+  for booking in paid_in_turn {
+    if @spending(kept + [booking]) > budget { break }
+    kept.push(booking)
+  }
+
+  bookings.filter(each => kept.has(each))
+}
+
 pub fn Site.is_shut_down(self, date: Date) -> Bool {
   @shutdowns.any(shutdown => shutdown.has(date))
 }

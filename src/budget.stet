@@ -1,0 +1,15 @@
+// The most that may be spent on cleanings in the whole period. With no limit, every calendar fits.
+import ./calendar { Calendar }
+import ./plant { Plant }
+
+pub type Amount = Int where it >= 0, "must be 0 or more"
+
+// Every cleaning counts at its whole cost, even a booking that's under way.
+pub fn spending(plant: Plant, calendar: Calendar) -> i128 {
+  calendar.cleanings.sum(each => i128(plant.units[each.unit].cleaning_cost))
+}
+
+pub fn fits(plant: Plant, calendar: Calendar, limit: Amount?) -> Bool {
+  most = limit else return true
+  spending(plant, calendar) <= most
+}
