@@ -1,6 +1,6 @@
 // The most that may be spent on cleanings in the whole period. With no limit, every calendar fits.
 import ./calendar { Calendar }
-import ./plant { Plant }
+import ./plant { Invalid, Plant }
 
 pub type Amount = Int where it >= 0, "must be 0 or more"
 
@@ -12,4 +12,14 @@ pub fn spending(plant: Plant, calendar: Calendar) -> i128 {
 pub fn fits(plant: Plant, calendar: Calendar, limit: Amount?) -> Bool {
   most = limit else return true
   spending(plant, calendar) <= most
+}
+
+// Fails with both amounts if the calendar is over the budget. `what` names its cleanings.
+pub fn refuse_excess(plant: Plant, calendar: Calendar, limit: Amount?, what: Str) {
+  if limit is some(most) and not fits(plant, calendar, most) {
+    spent = spending(plant, calendar).text().with_commas()
+    fail Invalid {
+      message: "{what} cost {spent}, which is over the budget of {most.with_commas()}",
+    }
+  }
 }

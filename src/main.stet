@@ -2,6 +2,7 @@
 import cli
 import io
 import system
+import ./budget { Amount }
 import ./calendar { Calendar, Length }
 import ./calendar_file { Booked }
 import ./cooling
@@ -31,13 +32,14 @@ data Planning {
 
 data Assessing {
   booked: cli.File?,  // a calendar of the cleanings that are already booked or under way
+  budget: Amount?,    // the most that may be spent on cleanings, bookings included
   interval: Length?,  // the fixed interval to compare with, in place of the cheapest
   daily: cli.File?,   // write each day's results as CSV
 }
 
 Command is cli.Cli
 Planning is cli.Cli { interval as "--interval DAYS" }
-Assessing is cli.Cli { interval as "--interval DAYS" }
+Assessing is cli.Cli { budget as "--budget AMOUNT", interval as "--interval DAYS" }
 
 data WouldOverwrite { name: Text }
 
@@ -100,7 +102,7 @@ fn plan(plant_file: cli.File, options: Planning) -> Text {
     any search.plan(on, around, _, _, _) returned planned {
       identical(
         result,
-        compare(on, planned.chosen, planned.fixed, around, options.booked is not none),
+        compare(on, planned.chosen, planned.fixed, around, options.booked is not none, none),
       )
     }
   }
@@ -129,7 +131,7 @@ fn plan(plant_file: cli.File, options: Planning) -> Text {
     io.save(file.path(), daily_file.write(preheat, found.chosen.calendar))
   }
 
-  compare(preheat, found.chosen, found.fixed, booked, options.booked is not none)
+  compare(preheat, found.chosen, found.fixed, booked, options.booked is not none, none)
 }
 
 fn assess(plant_file: cli.File, own_file: cli.File, options: Assessing) -> Text {
@@ -151,9 +153,10 @@ fn assess(plant_file: cli.File, own_file: cli.File, options: Assessing) -> Text 
         result == compare(
           on,
           Forecast(on, own),
-          intervals.baseline(on, around.calendar, options.interval),
+          intervals.baseline(on, around.calendar, options.interval, options.budget),
           around.calendar,
           options.booked is not none,
+          options.budget,
         )
       }
     }
@@ -165,14 +168,17 @@ fn assess(plant_file: cli.File, own_file: cli.File, options: Assessing) -> Text 
 
   preheat = read_train(plant_file)
   booked = read_booked(preheat.plant, options.booked)
+  budget.refuse_excess(preheat.plant, booked.calendar, options.budget, "the bookings alone")
   text = io.read_text(own_file.path())
   given = calendar_file.parse(preheat.plant, booked, text) catch e { fail found_in(own_file, e) }
+  budget.refuse_excess(preheat.plant, given, options.budget, "the cleanings, with any bookings,")
   output = compare(
     preheat,
     Forecast(preheat, given),
-    intervals.baseline(preheat, booked.calendar, options.interval),
+    intervals.baseline(preheat, booked.calendar, options.interval, options.budget),
     booked.calendar,
     options.booked is not none,
+    options.budget,
   )
   refuse_clash(options.daily, [plant_file, own_file, options.booked])
   if options.daily is some(file) { io.save(file.path(), daily_file.write(preheat, given)) }
@@ -196,20 +202,22 @@ fn compare(
   fixed: Baseline,
   booked: Calendar,
   shows_bookings: Bool,
+  limit: Amount?,
 ) -> Text {
   proved require chosen.calendar.rules == preheat.plant.rules
     and booked.rules == preheat.plant.rules
 
-  claim before report.comparison(site, first, second, third, is_shown) {
+  claim before report.comparison(site, first, second, third, is_shown, most) {
     identical(site, preheat.plant)
       and identical(first, chosen)
       and identical(second, fixed)
       and third.calendar == booked
       and is_shown == shows_bookings
+      and most == limit
   }
 
   idle = Forecast(preheat, booked)
-  report.comparison(preheat.plant, chosen, fixed, idle, shows_bookings)
+  report.comparison(preheat.plant, chosen, fixed, idle, shows_bookings, limit)
     + report.warnings(preheat.plant, cooling.find(preheat, chosen.calendar))
 }
 

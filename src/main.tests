@@ -758,6 +758,113 @@ test "a booking is exempt from the notice, and a new row isn't" with scenarios {
   })
 }
 
+// Each cleaning takes two days, and A's fits the shutdown just once. The bookings cost 7,000, since
+// the first row is skipped, and mine.csv adds 6,000.
+fn with_budget_files(scene: fn()) {
+  with_tool(() => {
+    write_pair("", [("2027-04-03", "2027-04-01"), (`"cleaning_days": 3`, `"cleaning_days": 2`)])
+    write_rows("booked.csv", "B,2027-02-09\nB,2027-02-28\nA,2027-03-31\n")
+    write_rows("mine.csv", "B,2027-02-09\nA,2027-03-31\nB,2027-03-15\nB,2027-04-14\n")
+    scene()
+  })
+}
+
+test "assess takes a calendar that spends exactly the budget, and counts each booking once"
+    with scenarios {
+  expected = """
+    Next: clean B, starting 2027-03-15.
+
+    Unit  First day   Last day     Cost  Plant      Status
+    B     2027-02-28  2027-03-01  3,000  running    under way
+    B     2027-03-15  2027-03-16  3,000  running    new
+    A     2027-03-31  2027-04-01  4,000  shut down  booked
+    B     2027-04-14  2027-04-15  3,000  running    new
+
+    2027-03-01 to 2027-04-29  This calendar  Every 25 days  Booked only
+    Cleanings                             4              4            2
+    Fuel (MWh)                       25,860         26,006       27,624
+    Lost heat (MWh)                   3,984          4,101        5,395
+    Lost production (t)                   0              0            0
+    Days at furnace limit                 0              0            0
+    Fuel cost                       775,788        780,172      828,730
+    Lost production cost                  0              0            0
+    Cleaning cost                    13,000         13,000        7,000
+    Total cost                      788,788        793,172      835,730
+
+    This calendar saves 4,384 (0.6%) against cleaning every 25 days.
+    Cleanings use 13,000 of the budget of 13,000.
+    On its worst day, heat given up and heat gained differ by 0.000 W.
+
+    """
+  with_budget_files(() => {
+    expect run_command(
+      "assess plant.json mine.csv --booked booked.csv --budget 13000 --interval 25"
+    ) == CommandResult { stdout: expected }
+  })
+}
+
+test "a budget with room to spare adds just its line to the report" with scenarios {
+  expected = """
+    Next: clean B, starting 2027-03-21.
+
+    Unit  First day   Last day     Cost  Plant
+    B     2027-03-21  2027-03-22  3,000  running
+
+    2027-03-01 to 2027-04-29  This calendar  Every 14 days  No cleaning
+    Cleanings                             1              4            0
+    Fuel (MWh)                       27,124         25,450       28,559
+    Lost heat (MWh)                   4,995          3,656        6,143
+    Lost production (t)                   0              0            0
+    Days at furnace limit                 0              0            0
+    Fuel cost                       813,712        763,503      856,763
+    Lost production cost                  0              0            0
+    Cleaning cost                     3,000         13,000            0
+    Total cost                      816,712        776,503      856,763
+
+    This calendar loses 40,209 (5.2%) against cleaning every 14 days.
+    Cleanings use 3,000 of the budget of 1,000,000.
+    On its worst day, heat given up and heat gained differ by 0.000 W.
+
+    """
+  with_budget_files(() => {
+    write_rows("mine.csv", "B,2027-03-21\n")
+    expect run_command("assess plant.json mine.csv --budget 1000000")
+      == CommandResult { stdout: expected }
+  })
+}
+
+test "a command that's over the budget gives both amounts, and writes nothing" with scenarios {
+  (command, message) = each(
+    (
+      "assess plant.json mine.csv --booked booked.csv --budget 12999 --interval 60",
+      "the cleanings, with any bookings, cost 13,000, which is over the budget of 12,999",
+    ),
+    (
+      "assess plant.json mine.csv --booked booked.csv --budget 6999",
+      "the bookings alone cost 7,000, which is over the budget of 6,999",
+    ),
+  )
+  with_budget_files(() => {
+    expect run_command(command) == failure(1, message)
+    expect run_command("{command} --daily daily.csv") == failure(1, message)
+    expect read_file("daily.csv") is none
+  })
+}
+
+test "a budget is a whole number, 0 or more" with scenarios {
+  command = "assess plant.json mine.csv --booked booked.csv"
+  with_budget_files(() => {
+    for amount in ["-1", "13000.5", "13000.0", "13,000", "13_000", "1e6", "0x4000", "lots", ""] {
+      refused = run_command("{command} --budget={amount}")
+      expect refused.exit_code == 2 and refused.stdout == "" and refused.stderr.contains("--budget")
+    }
+
+    expect run_command("{command} --budget {Int.max_value()}").stdout
+      .contains(" of the budget of 9,223,372,036,854,775,807.\n")
+    expect run_command("balance plant.json --budget 13000").exit_code == 2
+  })
+}
+
 // The rest of this file reads what the commands print and write for drawn plants, as a user would,
 // and holds it to the model's rules and figures.
 

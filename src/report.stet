@@ -1,5 +1,6 @@
 // The reports that people read.
 import unicode { Align }
+import ./budget { Amount }
 import ./calendar { Calendar, Cleaning, Rules, Span }
 import ./forecast { Forecast }
 import ./furnace { Operation }
@@ -46,6 +47,7 @@ pub fn comparison(
   fixed: Baseline,
   idle: Forecast,
   shows_bookings: Bool,
+  limit: Amount?,
 ) -> Text {
   interval = fixed.interval.with_noun("day", "days")
   var rows: List<List<Text>> = [
@@ -67,9 +69,14 @@ pub fn comparison(
     {schedule(plant, chosen.calendar, shows_bookings)}
     {figure_table(rows)}
     This calendar {verdict} against cleaning every {interval}.
-    On its worst day, heat given up and heat gained differ by {imbalance} W.
+    {budget_line(chosen, limit)}On its worst day, heat given up and heat gained differ by {imbalance} W.
 
     """
+}
+
+fn budget_line(chosen: Forecast, limit: Amount?) -> Text {
+  most = limit else return ""
+  "Cleanings use {chosen.costs.cleaning.with_commas()} of the budget of {most.with_commas()}.\n"
 }
 
 // Has a line for each unit that cools the crude.
