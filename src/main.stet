@@ -23,6 +23,7 @@ type Command =
 
 data Planning {
   booked: cli.File?,      // a calendar of the cleanings that are already booked or under way
+  budget: Amount?,        // the most that may be spent on cleanings, bookings included
   interval: Length?,      // the fixed interval to compare with, in place of the cheapest
   trials: Size = 10_000,  // how many calendars to try
   seed: Int = 1,          // another seed tries other calendars
@@ -38,7 +39,7 @@ data Assessing {
 }
 
 Command is cli.Cli
-Planning is cli.Cli { interval as "--interval DAYS" }
+Planning is cli.Cli { budget as "--budget AMOUNT", interval as "--interval DAYS" }
 Assessing is cli.Cli { budget as "--budget AMOUNT", interval as "--interval DAYS" }
 
 data WouldOverwrite { name: Text }
@@ -88,21 +89,29 @@ fn found_in(file: cli.File, problem: plant.Invalid) -> plant.Invalid {
 
 fn plan(plant_file: cli.File, options: Planning) -> Text {
   // The search is given this plant, these bookings and these options.
-  claim before search.plan(on, around, interval, trials, seed) {
+  claim before search.plan(on, around, interval, trials, seed, limit) {
     any read_train(file) returned read { file == plant_file and identical(on, read) }
       and any read_booked(site, file) returned read {
         identical(site, on.plant) and file == options.booked and around == read.calendar
       }
       and (interval, trials, seed) == (options.interval, options.trials, options.seed)
+      and limit == options.budget
   }
 
   // The report and both files are of the one plan that it found.
   claim search.plan.calls.size <= 1
   claim if succeeds {
-    any search.plan(on, around, _, _, _) returned planned {
+    any search.plan(on, around, _, _, _, _) returned planned {
       identical(
         result,
-        compare(on, planned.chosen, planned.fixed, around, options.booked is not none, none),
+        compare(
+          on,
+          planned.chosen,
+          planned.fixed,
+          around,
+          options.booked is not none,
+          options.budget,
+        ),
       )
     }
   }
@@ -117,9 +126,11 @@ fn plan(plant_file: cli.File, options: Planning) -> Text {
 
   preheat = read_train(plant_file)
   booked = read_booked(preheat.plant, options.booked).calendar
+  budget.refuse_excess(preheat.plant, booked, options.budget, "the bookings alone")
   refuse_clash(options.save, [plant_file, options.booked])
   refuse_clash(options.daily, [plant_file, options.booked, options.save])
-  found = search.plan(preheat, booked, options.interval, options.trials, options.seed)
+  found =
+    search.plan(preheat, booked, options.interval, options.trials, options.seed, options.budget)
 
   if options.save is some(file) {
     io.save(file.path(), calendar_file.write(preheat.plant, found.chosen.calendar))
@@ -131,7 +142,7 @@ fn plan(plant_file: cli.File, options: Planning) -> Text {
     io.save(file.path(), daily_file.write(preheat, found.chosen.calendar))
   }
 
-  compare(preheat, found.chosen, found.fixed, booked, options.booked is not none, none)
+  compare(preheat, found.chosen, found.fixed, booked, options.booked is not none, options.budget)
 }
 
 fn assess(plant_file: cli.File, own_file: cli.File, options: Assessing) -> Text {

@@ -833,6 +833,124 @@ test "a budget with room to spare adds just its line to the report" with scenari
   })
 }
 
+test "with a budget of 0, nothing is cleaned" with scenarios {
+  expected = """
+    Next: nothing. No unit is cleaned in this period.
+
+    2027-03-01 to 2027-04-29  This calendar  Every 60 days  No cleaning
+    Cleanings                             0              0            0
+    Fuel (MWh)                       28,559         28,559       28,559
+    Lost heat (MWh)                   6,143          6,143        6,143
+    Lost production (t)                   0              0            0
+    Days at furnace limit                 0              0            0
+    Fuel cost                       856,763        856,763      856,763
+    Lost production cost                  0              0            0
+    Cleaning cost                         0              0            0
+    Total cost                      856,763        856,763      856,763
+
+    This calendar saves 0 (0.0%) against cleaning every 60 days.
+    Cleanings use 0 of the budget of 0.
+    On its worst day, heat given up and heat gained differ by 0.000 W.
+
+    """
+  with_budget_files(() => {
+    expect run_command("plan plant.json --budget 0 --interval 60")
+      == CommandResult { stdout: expected }
+  })
+}
+
+test "a plan needn't spend its whole budget" with scenarios {
+  expected = """
+    Next: clean B, starting 2027-03-14.
+
+    Unit  First day   Last day     Cost  Plant
+    B     2027-03-14  2027-03-15  3,000  running
+    B     2027-03-31  2027-04-01  3,000  shut down
+
+    2027-03-01 to 2027-04-29  This calendar  Every 60 days  No cleaning
+    Cleanings                             2              0            0
+    Fuel (MWh)                       26,309         28,559       28,559
+    Lost heat (MWh)                   4,343          6,143        6,143
+    Lost production (t)                   0              0            0
+    Days at furnace limit                 0              0            0
+    Fuel cost                       789,268        856,763      856,763
+    Lost production cost                  0              0            0
+    Cleaning cost                     6,000              0            0
+    Total cost                      795,268        856,763      856,763
+
+    This calendar saves 61,495 (7.2%) against cleaning every 60 days.
+    Cleanings use 6,000 of the budget of 6,999.
+    On its worst day, heat given up and heat gained differ by 0.000 W.
+
+    """
+  with_budget_files(() => {
+    expect run_command("plan plant.json --budget 6999 --interval 60")
+      == CommandResult { stdout: expected }
+  })
+}
+
+test "a plan may spend exactly its budget" with scenarios {
+  expected = """
+    Next: clean B, starting 2027-03-18.
+
+    Unit  First day   Last day     Cost  Plant
+    B     2027-03-18  2027-03-19  3,000  running
+    A     2027-03-31  2027-04-01  4,000  shut down
+    B     2027-04-10  2027-04-11  3,000  running
+
+    2027-03-01 to 2027-04-29  This calendar  Every 30 days  No cleaning
+    Cleanings                             3              2            0
+    Fuel (MWh)                       25,674         26,376       28,559
+    Lost heat (MWh)                   3,836          4,397        6,143
+    Lost production (t)                   0              0            0
+    Days at furnace limit                 0              0            0
+    Fuel cost                       770,232        791,286      856,763
+    Lost production cost                  0              0            0
+    Cleaning cost                    10,000          7,000            0
+    Total cost                      780,232        798,286      856,763
+
+    This calendar saves 18,054 (2.3%) against cleaning every 30 days.
+    Cleanings use 10,000 of the budget of 10,000.
+    On its worst day, heat given up and heat gained differ by 0.000 W.
+
+    """
+  with_budget_files(() => {
+    expect run_command("plan plant.json --budget 10000 --interval 30")
+      == CommandResult { stdout: expected }
+  })
+}
+
+test "a plan spends what its bookings leave of the budget" with scenarios {
+  expected = """
+    Next: clean B, starting 2027-03-25.
+
+    Unit  First day   Last day     Cost  Plant      Status
+    B     2027-02-28  2027-03-01  3,000  running    under way
+    B     2027-03-25  2027-03-26  3,000  running    new
+    A     2027-03-31  2027-04-01  4,000  shut down  booked
+
+    2027-03-01 to 2027-04-29  This calendar  Every 60 days  Booked only
+    Cleanings                             3              2            2
+    Fuel (MWh)                       26,420         27,624       27,624
+    Lost heat (MWh)                   4,432          5,395        5,395
+    Lost production (t)                   0              0            0
+    Days at furnace limit                 0              0            0
+    Fuel cost                       792,600        828,730      828,730
+    Lost production cost                  0              0            0
+    Cleaning cost                    10,000          7,000        7,000
+    Total cost                      802,600        835,730      835,730
+
+    This calendar saves 33,130 (4.0%) against cleaning every 60 days.
+    Cleanings use 10,000 of the budget of 10,000.
+    On its worst day, heat given up and heat gained differ by 0.000 W.
+
+    """
+  with_budget_files(() => {
+    expect run_command("plan plant.json --booked booked.csv --budget 10000 --interval 60")
+      == CommandResult { stdout: expected }
+  })
+}
+
 test "a command that's over the budget gives both amounts, and writes nothing" with scenarios {
   (command, message) = each(
     (
@@ -843,16 +961,21 @@ test "a command that's over the budget gives both amounts, and writes nothing" w
       "assess plant.json mine.csv --booked booked.csv --budget 6999",
       "the bookings alone cost 7,000, which is over the budget of 6,999",
     ),
+    (
+      "plan plant.json --booked booked.csv --budget 6999",
+      "the bookings alone cost 7,000, which is over the budget of 6,999",
+    ),
   )
   with_budget_files(() => {
     expect run_command(command) == failure(1, message)
-    expect run_command("{command} --daily daily.csv") == failure(1, message)
-    expect read_file("daily.csv") is none
+    save = if command.starts_with("plan") { " --save saved.csv" } else { "" }
+    expect run_command("{command} --daily daily.csv{save}") == failure(1, message)
+    expect read_file("daily.csv") is none and read_file("saved.csv") is none
   })
 }
 
 test "a budget is a whole number, 0 or more" with scenarios {
-  command = "assess plant.json mine.csv --booked booked.csv"
+  command = each("assess plant.json mine.csv --booked booked.csv", "plan plant.json --trials 0")
   with_budget_files(() => {
     for amount in ["-1", "13000.5", "13000.0", "13,000", "13_000", "1e6", "0x4000", "lots", ""] {
       refused = run_command("{command} --budget={amount}")

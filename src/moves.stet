@@ -1,7 +1,9 @@
 // Random changes to a calendar, for the search to try. They can only book and cancel new
 // cleanings, so whatever they come up with keeps the rules and the planner's bookings.
 import random { Rng }
+import ./budget { Amount }
 import ./calendar { Calendar, Cleaning, Span }
+import ./plant { Plant }
 
 table Move      | weight: F64 {
   add           | 1.0
@@ -26,6 +28,12 @@ pub fn vary(take calendar: Calendar, edit rng: Rng) -> Calendar {
     )
     if rng.chance(0.7) { return calendar }
   }
+}
+
+// Gives up new cleanings until the calendar is within the budget, so that a move which spends more
+// becomes a trade.
+pub fn economize(edit calendar: Calendar, plant: Plant, limit: Amount?, edit rng: Rng) {
+  while not budget.fits(plant, calendar, limit) { _ = cancel_any(edit calendar, edit rng) }
 }
 
 fn apply(kind: Move, edit calendar: Calendar, edit rng: Rng) {

@@ -1,6 +1,7 @@
 // Improves a calendar by trial. Each trial changes the calendar a little and runs the whole period.
 import parallel
 import random
+import ./budget { Amount }
 import ./calendar { Calendar, Length }
 import ./forecast { Forecast }
 import ./intervals { Baseline }
@@ -17,9 +18,16 @@ const first_allowance = 0.001
 
 pub data Plan { chosen: Forecast, fixed: Baseline }
 
-// Finds a calendar around the bookings, and the fixed intervals to compare it with. The same seed
-// gives the same answer.
-pub fn plan(train: Train, booked: Calendar, interval: Length?, trials: Size, seed: Int) -> Plan {
+// Finds a calendar around the bookings and within the budget, and the fixed intervals to compare it
+// with. The same seed gives the same answer.
+pub fn plan(
+  train: Train,
+  booked: Calendar,
+  interval: Length?,
+  trials: Size,
+  seed: Int,
+  limit: Amount? = none,
+) -> Plan {
   proved require booked.rules == train.plant.rules
 
   // The plan keeps this plant's rules and these bookings, and never costs more than the fixed
@@ -36,19 +44,24 @@ pub fn plan(train: Train, booked: Calendar, interval: Length?, trials: Size, see
   }
 
   claim if succeeds {
-    identical(result.fixed, intervals.baseline(train, booked, interval))
+    identical(result.fixed, intervals.baseline(train, booked, interval, limit))
   }
 
   // A poor interval from the user mustn't give the search a poor start.
-  cheapest = intervals.baseline(train, booked, none)
-  fixed = if interval is none { cheapest } else { intervals.baseline(train, booked, interval) }
+  cheapest = intervals.baseline(train, booked, none, limit)
+  fixed = if interval is none {
+    cheapest
+  } else {
+    intervals.baseline(train, booked, interval, limit)
+  }
+
   is_cheaper = fixed.forecast.costs.total() < cheapest.forecast.costs.total()
   start = if is_cheaper { fixed.forecast } else { cheapest.forecast }
-  Plan { chosen: improve(train, start, trials, seed), fixed }
+  Plan { chosen: improve(train, start, trials, seed, limit), fixed }
 }
 
 // Returns the cheapest calendar that it comes across.
-fn improve(train: Train, start: Forecast, trials: Size, seed: Int) -> Forecast {
+fn improve(train: Train, start: Forecast, trials: Size, seed: Int, limit: Amount?) -> Forecast {
   proved require start.calendar.rules == train.plant.rules
 
   claim if succeeds { result.costs.total() <= start.costs.total() }
@@ -72,7 +85,8 @@ fn improve(train: Train, start: Forecast, trials: Size, seed: Int) -> Forecast {
         calendar.rules == rules and calendar.confirmed == confirmed
       }
 
-      varied = moves.vary(current.calendar, edit rng)
+      var varied = moves.vary(current.calendar, edit rng)
+      moves.economize(edit varied, train.plant, limit, edit rng)
       if varied.in_order() != current.calendar.in_order() { calendars.push(varied) }
     }
 

@@ -1,14 +1,18 @@
 import ./plant
 import ./samples { unbooked }
 
-// Returns the least cost of all the calendars that add cleanings to this one, from `day` on.
-fn least_cost(train: Train, calendar: Calendar, day: Int) -> Int {
-  var least = Forecast(train, calendar).costs.total()
+// Returns the least cost of all the calendars that add cleanings to this one, from `day` on,
+// and spend at most `most`.
+fn least_cost(train: Train, calendar: Calendar, day: Int, most: Int) -> Int {
+  costs = Forecast(train, calendar).costs
+  if costs.cleaning > most { return Int.max_value() }
+
+  var least = costs.total()
   for start in day..calendar.rules.days {
     for unit in 0..2 {
       var fuller = copy calendar
       if fuller.book(unit, start) is none {
-        least = min(least, least_cost(train, fuller, start + 1))
+        least = min(least, least_cost(train, fuller, start + 1, most))
       }
     }
   }
@@ -16,9 +20,9 @@ fn least_cost(train: Train, calendar: Calendar, day: Int) -> Int {
   least
 }
 
-test "over two weeks, the search finds the cheapest of all calendars" {
-  // With one crew, no two cleanings start on the same day, so `least_cost` misses none.
-  train = Train(samples.pair_with([
+// With one crew, no two cleanings start on the same day, so `least_cost` misses none.
+fn two_weeks() -> Train {
+  Train(samples.pair_with([
     ("2027-03-01", "2027-03-25"),
     ("2027-04-29", "2027-04-07"),
     (`"deposition_m2k_w_day": 40`, `"deposition_m2k_w_day": 2000`),
@@ -27,11 +31,43 @@ test "over two weeks, the search finds the cheapest of all calendars" {
       each(`"deposition_m2k_w_day": 30`, `"deposition_m2k_w_day": 900`),
     ),
   ]))
+}
 
+test "over two weeks, the search finds the cheapest of all calendars" {
+  train = two_weeks()
   booked = each(unbooked(train), samples.confirmed(train.plant, [(1, -1), (1, 4)]))
   found = plan(train, booked, none, 400, 1)
-  expect found.chosen.costs.total() == least_cost(train, booked, 0)
+  expect found.chosen.costs.total() == least_cost(train, booked, 0, Int.max_value())
   expect not found.chosen.calendar.new_cleanings().is_empty()
+}
+
+test "over two weeks, the search finds the cheapest of all calendars within a budget" {
+  train = two_weeks()
+  (booked, spent) =
+    each((unbooked(train), 0), (samples.confirmed(train.plant, [(1, -1), (1, 4)]), 6000))
+  most = spent + each(0, 2999, 3000, 4000, 6999, 7000, 10_000)
+  expect plan(train, booked, none, 400, 1, most).chosen.costs.total()
+    == least_cost(train, booked, 0, most)
+}
+
+test "a plan within a budget costs no more than fixed intervals that would overspend it" {
+  train = Train(plant.parse(samples.pair))
+  found = plan(train, unbooked(train), each(Length.of(20), none), each(0, 50), 1, 3000)
+  expect found.chosen.costs.cleaning <= 3000 and found.fixed.forecast.costs.cleaning <= 3000
+  expect found.chosen.costs.total() <= found.fixed.forecast.costs.total()
+}
+
+test "a budget that's never reached changes no plan" {
+  train = Train(plant.parse(samples.pair))
+  expect plan(train, unbooked(train), 25, 200, 7, 1_000_000)
+    == plan(train, unbooked(train), 25, 200, 7)
+}
+
+test "a cleaning that's free is planned with a budget of 0" {
+  train = Train(samples.pair_with([("4000", "0")]))
+  expect plan(train, unbooked(train), none, 100, 1, 0).chosen.calendar.cleanings
+      .map(each => each.unit)
+    == [0]
 }
 
 test "a plan beats fixed intervals, repeats, and has its own calendar's figures" {
