@@ -1233,3 +1233,38 @@ test "assess takes just the bookings and new rows that keep the rules, and price
     }
   })
 }
+
+test "a plan keeps within its budget, and is assessed just as it was planned" (seed: Int)
+    with scenarios {
+  var rng = random.new(seed)
+  site = drawn.restricted_site(edit rng)
+  booked = drawn.booked(site, edit rng)
+  limit = drawn.budget(site, booked, edit rng)
+  interval = if rng.chance(0.7) { " --interval {rng.between(1, 9)}" } else { "" }
+  options = "--booked booked.csv --daily daily.csv{interval}"
+  with_tool(() => {
+    write_file("site.json", json.encode_deep(site))
+    write_bookings("booked.csv", booked)
+    planned = run_command("plan site.json --trials 24 --save plan.csv {options} --budget {limit}")
+    expect planned.exit_code == 0
+
+    bookings = printed_bookings(planned.stdout, site, has_status: true)
+    expect site.allows(bookings) and are_same(bookings.filter(each => not each.is_new), booked)
+    check_report(planned.stdout, site, bookings)
+    check_daily_file(site, bookings)
+
+    spent = site.spending(bookings)
+    expect spent <= limit and figures(planned.stdout, "Cleaning cost")[1] <= F64(limit)
+    line = "Cleanings use {spent.with_commas()} of the budget of {limit.with_commas()}."
+    expect planned.stdout.contains(".\n{line}\nOn its worst day")
+    totals = figures(planned.stdout, "Total cost")
+    expect totals[0] <= totals[1] and totals[0] <= totals[2]
+
+    assess_within = "assess site.json plan.csv {options} --budget"
+    expect run_command("{assess_within} {limit}") == planned
+    expect run_command("{assess_within} {spent}").exit_code == 0
+    if spent > 0 {
+      expect run_command("{assess_within} {spent - 1}").exit_code == 1
+    }
+  })
+}

@@ -95,3 +95,12 @@ assert booked[20][0] in rows[0]["cleaning"].split(" + ")
 for row in rows:
     assert row["cleaning"].count("+") < CREWS, row
     assert not row["cleaning"] or "-08-" not in row["date"], row
+
+# The same replan, with a budget that leaves room for ten new cleanings.
+kept = sum(row[2] >= str(today) for row in booked)
+budget = ["--budget", str((kept + 11) * 30000 - 1)]
+subprocess.run([os.environ["PROGRAM"], "plan", "plant.json", *options, *budget], check=True)
+
+with open("calendar.csv") as file:
+    rows = list(csv.reader(file))[1:]
+assert sum(row in booked for row in rows) == kept and len(rows) == kept + 10

@@ -34,3 +34,10 @@ cmp planned assessed
 grep -q '^Next: clean E2, starting 2027-07-16\.$' planned
 grep -q '^E7  *2027-03-08  2027-03-13 .* under way$' planned
 grep -q '^E5  *2027-04-02  2027-04-07 .* booked$' planned
+
+# README.md's plan within a budget.
+"$PROGRAM" plan "$refinery" --budget 800000 --save within.csv > planned
+"$PROGRAM" assess "$refinery" within.csv --budget 800000 > assessed
+cmp planned assessed
+grep -q '^Cleanings use 800,000 of the budget of 800,000\.$' planned
+grep -q '^This calendar saves [0-9,]* (5\.3%) against cleaning every 266 days' planned
