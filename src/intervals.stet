@@ -21,6 +21,12 @@ pub fn baseline(train: Train, booked: Calendar, given: Length?, limit: Amount? =
   claim if succeeds { result.forecast.calendar.rules == train.plant.rules }
   claim if succeeds { result.forecast.calendar.confirmed == booked.confirmed }
   claim if succeeds {
+    budget.is_within(train.plant, result.forecast.calendar.cleanings, limit)
+  }
+
+  claim if succeeds and limit is some(most) { result.forecast.costs.cleaning <= most }
+
+  claim if succeeds {
     any routine in routines(train.plant.rules, given) {
       routine.interval == result.interval
         and result.forecast.calendar == calendar_within(train.plant, booked, routine, limit)
@@ -55,6 +61,17 @@ pub fn baseline(train: Train, booked: Calendar, given: Length?, limit: Amount? =
 // and then all are tried, until the money runs out. Only those with one crew decide that, or
 // another crew could take a cheap calendar out of the running.
 fn affordable(plant: Plant, booked: Calendar, given: Length?, limit: Amount?) -> List<Routine> {
+  proved require booked.rules == plant.rules
+
+  claim every routine in result { routines(plant.rules, given).has(routine) }
+
+  // No routine that fits the budget is passed over.
+  claim every routine in routines(plant.rules, given) {
+    if budget.is_within(plant, calendar_for(booked, routine).cleanings, limit) {
+      result.has(routine)
+    }
+  }
+
   every_routine = routines(plant.rules, given)
   if limit is none { return every_routine }
 
@@ -65,6 +82,17 @@ fn affordable(plant: Plant, booked: Calendar, given: Length?, limit: Amount?) ->
 
 // Follows the routine until the money runs out.
 fn calendar_within(plant: Plant, booked: Calendar, routine: Routine, limit: Amount?) -> Calendar {
+  require routine.crews <= booked.rules.crews
+
+  claim result.rules == booked.rules and result.confirmed == booked.confirmed
+  claim if booked.cleanings == booked.confirmed { is_clear_of_bookings(result, routine.interval) }
+  claim budget.is_within(plant, result.cleanings, limit)
+
+  // A routine that fits the budget is followed in full.
+  claim if budget.is_within(plant, calendar_for(booked, routine).cleanings, limit) {
+    result == calendar_for(booked, routine)
+  }
+
   var calendar = calendar_for(booked, routine)
   while not budget.fits(plant, calendar, limit) {
     latest = calendar.new_cleanings().find_max_by(each => (each.span.start, each.unit))

@@ -116,6 +116,13 @@ fn plan(plant_file: cli.File, options: Planning) -> Text {
     }
   }
 
+  // Nothing is planned or written around bookings that are over the budget.
+  claim before search.plan(on, around, _, _, _, _) {
+    budget.is_within(on.plant, around.cleanings, options.budget)
+  }
+
+  claim before io.save { search.plan returned _ }
+
   claim before calendar_file.write(_, saved) {
     any search.plan returned planned { saved == planned.chosen.calendar }
   }
@@ -176,6 +183,14 @@ fn assess(plant_file: cli.File, own_file: cli.File, options: Assessing) -> Text 
   claim before daily_file.write(_, charted) {
     any calendar_file.parse returned own { charted == own }
   }
+
+  // Nothing is reported or written of a calendar that's over the budget.
+  claim before compare(on, chosen, _, _, _, _) {
+    budget.is_within(on.plant, chosen.calendar.cleanings, options.budget)
+  }
+
+  claim if succeeds { compare returned _ }
+  claim before io.save { compare returned _ }
 
   preheat = read_train(plant_file)
   booked = read_booked(preheat.plant, options.booked)

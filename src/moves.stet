@@ -33,6 +33,14 @@ pub fn vary(take calendar: Calendar, edit rng: Rng) -> Calendar {
 // Gives up new cleanings until the calendar is within the budget, so that a move which spends more
 // becomes a trade.
 pub fn economize(edit calendar: Calendar, plant: Plant, limit: Amount?, edit rng: Rng) {
+  claim calendar.rules == old calendar.rules and calendar.confirmed == old calendar.confirmed
+  claim budget.is_within(plant, calendar.cleanings, limit)
+
+  // A calendar that's within the budget is left alone, and so are the random numbers to come.
+  claim if budget.is_within(plant, old calendar.cleanings, limit) {
+    calendar == old calendar and identical(rng, old rng)
+  }
+
   while not budget.fits(plant, calendar, limit) { _ = cancel_any(edit calendar, edit rng) }
 }
 

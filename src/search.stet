@@ -38,6 +38,13 @@ pub fn plan(
     result.chosen.costs.total() <= result.fixed.forecast.costs.total()
   }
 
+  // It never spends more on cleanings than the budget.
+  claim if succeeds {
+    budget.is_within(train.plant, result.chosen.calendar.cleanings, limit)
+  }
+
+  claim if succeeds and limit is some(most) { result.chosen.costs.cleaning <= most }
+
   // Its figures are those of its own calendar, and the fixed intervals are the ones asked for.
   claim if succeeds {
     identical(result.chosen, Forecast(train, result.chosen.calendar))
@@ -63,7 +70,14 @@ pub fn plan(
 // Returns the cheapest calendar that it comes across.
 fn improve(train: Train, start: Forecast, trials: Size, seed: Int, limit: Amount?) -> Forecast {
   proved require start.calendar.rules == train.plant.rules
+  proved require budget.is_within(train.plant, start.calendar.cleanings, limit)
+  proved require if limit is some(most) { start.costs.cleaning <= most }
 
+  claim if succeeds {
+    budget.is_within(train.plant, result.calendar.cleanings, limit)
+  }
+
+  claim if succeeds and limit is some(most) { result.costs.cleaning <= most }
   claim if succeeds { result.costs.total() <= start.costs.total() }
   claim if succeeds { result.calendar.rules == start.calendar.rules }
   claim if succeeds { result.calendar.confirmed == start.calendar.confirmed }
@@ -78,11 +92,15 @@ fn improve(train: Train, start: Forecast, trials: Size, seed: Int, limit: Amount
     invariant best.calendar.rules == rules and current.calendar.rules == rules
     invariant best.calendar.confirmed == confirmed and current.calendar.confirmed == confirmed
     invariant identical(best, start) or identical(best, Forecast(train, best.calendar))
+    invariant budget.is_within(train.plant, best.calendar.cleanings, limit)
+    invariant if limit is some(most) { best.costs.cleaning <= most }
 
     var calendars = List<Calendar>()
     for _ in 0..min(round_size, trials - done) {
       invariant every calendar in calendars {
-        calendar.rules == rules and calendar.confirmed == confirmed
+        calendar.rules == rules
+          and calendar.confirmed == confirmed
+          and budget.is_within(train.plant, calendar.cleanings, limit)
       }
 
       var varied = moves.vary(current.calendar, edit rng)
@@ -97,6 +115,8 @@ fn improve(train: Train, start: Forecast, trials: Size, seed: Int, limit: Amount
       invariant best.calendar.rules == rules and current.calendar.rules == rules
       invariant best.calendar.confirmed == confirmed and current.calendar.confirmed == confirmed
       invariant identical(best, start) or identical(best, Forecast(train, best.calendar))
+      invariant budget.is_within(train.plant, best.calendar.cleanings, limit)
+      invariant if limit is some(most) { best.costs.cleaning <= most }
 
       if trial.costs.total() < best.costs.total() { best = trial }
       score = F64(trial.costs.total()) - allowance * rng.float()
