@@ -280,3 +280,17 @@ test "an interval that's given stops when the money runs out, and keeps a later 
   fixed = baseline(train, booked, 20, limit).forecast.calendar
   expect "{fixed.in_order().map(each => each.span.start)}" == expected
 }
+
+test "a second crew whose calendar fits the budget doesn't displace a cheaper one that stops short" {
+  // About one drawn plant in 2,000 is like this one, which spends less with two crews than with
+  // one.
+  var rng = random.new(1831)
+  site = drawn.restricted_site(edit rng)
+  (one, two) = (train_of(Site { ..site, crews: 1 }), train_of(Site { ..site, crews: 2 }))
+  expect not budget.fits(one.plant, in_full(unbooked(one), 4), 2002)
+  expect budget.fits(two.plant, in_full(unbooked(two), 4), 2002)
+
+  least = baseline(one, unbooked(one), 4, 2002).forecast.costs.total()
+  expect Forecast(two, in_full(unbooked(two), 4)).costs.total() > least
+  expect baseline(two, unbooked(two), 4, 2002).forecast.costs.total() <= least
+}
