@@ -23,7 +23,8 @@ against cleaning at fixed intervals.
 
 Both `plan` and `assess` compare with the cheapest fixed interval that they find, or with
 `--interval DAYS`. `--daily` writes each day's fuel, heat, throughput and deposits as CSV. The exit
-code is 1 for a wrong plant, calendar or booking, and 2 for a wrong command or a file that can't be used.
+code is 1 for a wrong plant, calendar or booking, or for going over the budget, and 2 for a wrong command
+or a file that can't be used.
 
     Next: clean E7, starting 2027-03-08.
 
@@ -95,6 +96,35 @@ The report marks each cleaning, names the next new one, and prices the bookings 
   row that repeats one of the booked file's. So a saved plan, assessed with the same `--booked` and
   `--interval`, gives the same report.
 
+## Keeping within a budget
+
+`plan` and `assess` take `--budget AMOUNT`, the most that may be spent on cleanings in the whole period.
+It's a whole number, 0 or more, and limits the `Cleaning cost` alone. The example's plan spends 1,055,000
+without one. With 800,000:
+
+    tmp/descale plan examples/refinery.json --budget 800000
+
+    Next: clean E7, starting 2027-04-25.
+    ...
+
+    2027-02-01 to 2030-01-31  This calendar  Every 266 days  No cleaning
+    Cleanings                            20              20            0
+    ...
+    Cleaning cost                   800,000         725,000            0
+    Total cost                   22,341,476      23,584,518   61,398,706
+
+    This calendar saves 1,243,042 (5.3%) against cleaning every 266 days.
+    Cleanings use 800,000 of the budget of 800,000.
+
+- `plan` looks for the lowest total cost within the budget, and needn't spend it all. A few seeds are worth
+  trying: here `--seed 2` is about 34,000 cheaper.
+- The fixed intervals keep to the budget too, so the savings are against what the same money allows. To see
+  what the budget itself costs, compare the total with that of a plan without one.
+- Each booking counts once and at its whole cost, even if it's under way. A skipped row doesn't count.
+- Both commands refuse if the bookings alone are over the budget, and so does `assess` if its calendar is,
+  together with them. They then give both amounts, and write no file.
+- A saved plan, assessed with the same `--budget`, `--booked` and `--interval`, gives the same report.
+
 ## The fixed intervals
 
 The savings are measured against the cheapest of these ways to clean at a fixed interval:
@@ -109,6 +139,8 @@ The savings are measured against the cheapest of these ways to clean at a fixed 
 - The bookings are placed first, and all stay however few crews are tried. A unit skips a turn that's
   less than half an interval from the first day of one of its bookings, and starts no fixed cleaning
   that near to one. Fixed cleanings are new, so they keep to the blackouts and the notice.
+- With `--budget`, a calendar that spends more is passed over. If that leaves an `--interval` with none
+  for one crew, each of its calendars is followed until the money runs out, with the bookings paid first.
 
 Ties go to the shorter interval, then to fewer crews, and then to keeping the late turn.
 
@@ -192,14 +224,18 @@ working out and adding up each day's fuel, lost heat and lost production.
 
 **Proved of the commands.** These proofs stop at the values that are handed to the report and to the
 two files. The text that's printed and saved, with its dates, statuses and "Next", is only tested.
-- `plan` hands its search the plant, bookings, `--interval`, `--trials` and `--seed` that it was given.
+- `plan` hands its search the plant, bookings, `--budget`, `--interval`, `--trials` and `--seed` that it was given.
 - Every booking is in the plan, in the assessed calendar and in the fixed intervals, once and on its own
   days. The report's last column is the forecast of the bookings alone.
 - A plan's figures are the forecast of its own calendar, and the report and both files get that one
   calendar. Its total cost is never above that of the fixed intervals beside it.
+- The cleanings of the plan, of the assessed calendar and of the fixed intervals never cost more than
+  `--budget`, bookings included. Nothing is reported or written if the bookings or the assessed calendar
+  are over it, and the budget refuses nothing that's within it. A refusal's words are only tested.
 - The fixed intervals keep the plant's own rules, and cost no more than any other fixed calendar that
-  was tried. No fixed cleaning starts less than half an interval from the first day of one of its
-  unit's bookings. Which calendars are tried, and how ties are settled, is only tested.
+  was tried. One that fits the budget is never passed over or cut short. No fixed cleaning starts less
+  than half an interval from the first day of one of its unit's bookings. Which calendars are tried
+  otherwise, where one stops when the money runs out, and how ties are settled, is only tested.
 - `balance` uses today's deposits, with every unit in service.
 
 **Checked on every simulated day** that the plant runs. If one of these can't be met, the command
@@ -219,11 +255,12 @@ is compared to one part in a million, plus one watt.
   takes any plant. It's compared day by day with a month of the example refinery, and with random
   plants of up to five units that have nested splits, both layouts, suppression and starting
   deposits. Nothing has been compared with a real refinery.
-- The reports and both files. For those random plants, with and without bookings, blackouts and notice,
-  the calendar that's printed is checked against the file's rules, and its figures against the model's.
-- The search, which finds the cheapest of all calendars in a two-week case, and that a plan never
-  costs more than cleaning nothing new.
+- The reports and both files. For those random plants, with and without bookings, blackouts, notice and
+  a budget, the calendar that's printed is checked against the file's rules, and its figures against the
+  model's. A saved plan is assessed just as it was planned.
+- The search, which finds the cheapest of all calendars in a two-week case, with and without a budget,
+  and that a plan never costs more than cleaning nothing new.
 - The fixed intervals. For the random plants they're the cheapest of the calendars that the model
-  places, and another crew never makes them cost more.
+  places, and another crew never makes them cost more, with or without a budget.
 - The warnings, which for those plants name just the units that cool the crude in the model.
 - That an output never replaces an input.
