@@ -231,7 +231,7 @@ two files. The text that's printed and saved, with its dates, statuses and "Next
   calendar. Its total cost is never above that of the fixed intervals beside it.
 - The cleanings of the plan, of the assessed calendar and of the fixed intervals never cost more than
   `--budget`, bookings included. Nothing is reported or written if the bookings or the assessed calendar
-  are over it, and the budget refuses nothing that's within it. A refusal's words are only tested.
+  are over it. That a command within the budget is accepted is only tested, and so are a refusal's words.
 - The fixed intervals keep the plant's own rules, and cost no more than any other fixed calendar that
   was tried. One that fits the budget is never passed over or cut short. No fixed cleaning starts less
   than half an interval from the first day of one of its unit's bookings. Which calendars are tried
