@@ -118,8 +118,10 @@ without one. With 800,000:
 
 - `plan` looks for the lowest total cost within the budget, and needn't spend it all. A few seeds are worth
   trying: here `--seed 2` is about 34,000 cheaper.
-- The fixed intervals keep to the budget too, so the savings are against what the same money allows. To see
-  what the budget itself costs, compare the total with that of a plan without one.
+- The fixed intervals keep to the budget too. Without `--interval`, only those that it can pay for in full
+  are compared, so the savings can look too large. Here `--interval 238`, which stops when the money runs
+  out, is about 732,000 cheaper than every 266 days.
+- To see what the budget itself costs, compare the total with that of a plan without one.
 - Each booking counts once and at its whole cost, even if it's under way. A skipped row doesn't count.
 - Both commands refuse if the bookings alone are over the budget, and so does `assess` if its calendar is,
   together with them. They then give both amounts, and write no file.
@@ -218,29 +220,32 @@ working out and adding up each day's fuel, lost heat and lost production.
 - Each day of the period is run once, in order, starting from today's deposits. The plant stops on
   just the days of its shutdowns.
 - On each day, a unit that's being cleaned loses its whole deposit, and no other deposit shrinks.
-- The worst imbalance is never below any day's. That it's no higher than the worst is only tested.
+- On no day do heat given up and heat gained differ by more than the figure for the worst day. That the
+  figure isn't too high is only tested.
 - The costs are the fuel and the lost production at the file's prices, rounded, and the exact sum of
   the cleanings' costs.
 
 **Proved of the commands.** These proofs stop at the values that are handed to the report and to the
-two files. The text that's printed and saved, with its dates, statuses and "Next", is only tested.
-- `plan` hands its search the plant, bookings, `--budget`, `--interval`, `--trials` and `--seed` that it was given.
+two files. Reading the command line is only tested, and so is all the text that's printed or saved, such
+as the dates, the statuses, "Next", the savings and the refusals.
+- `plan` searches with the plant, bookings, `--budget`, `--interval`, `--trials` and `--seed` that it was given.
 - Every booking is in the plan, in the assessed calendar and in the fixed intervals, once and on its own
   days. The report's last column is the forecast of the bookings alone.
 - A plan's figures are the forecast of its own calendar, and the report and both files get that one
   calendar. Its total cost is never above that of the fixed intervals beside it.
 - The cleanings of the plan, of the assessed calendar and of the fixed intervals never cost more than
   `--budget`, bookings included. Nothing is reported or written if the bookings or the assessed calendar
-  are over it. That a command within the budget is accepted is only tested, and so are a refusal's words.
-- The fixed intervals keep the plant's own rules, and cost no more than any other fixed calendar that
-  was tried. One that fits the budget is never passed over or cut short. No fixed cleaning starts less
-  than half an interval from the first day of one of its unit's bookings. Which calendars are tried
-  otherwise, where one stops when the money runs out, and how ties are settled, is only tested.
+  are over it. That a command within the budget is accepted is only tested.
+- The fixed intervals keep the plant's own rules. No fixed cleaning starts less than half an interval
+  from the first day of one of its unit's bookings.
+- The fixed intervals cost no more than any fixed calendar that's tried and that the budget can pay for in
+  full. One that's over the budget may be cheaper, even if it stops when the money runs out. Which
+  calendars are tried, the days on which they clean, where they stop and how ties are settled are only tested.
 - `balance` uses today's deposits, with every unit in service.
 
 **Checked on every simulated day** that the plant runs. If one of these can't be met, the command
 fails. It's proved that no day gets past them, but only tested that ordinary plants meet them. Heat
-is compared to one part in a million, plus one watt.
+must match to within one part in a million, plus one watt.
 - A unit that's being cleaned passes no heat at all.
 - Each other unit's duty is what it passes, with that day's deposit, between its two inlet
   temperatures. The formula for what it passes is only tested.
