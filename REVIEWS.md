@@ -37,3 +37,49 @@ example" is examples/refinery.json.
    too: at 800,000, `--interval 238` makes it 108,975 dearer. Is trying a few seeds by hand enough?
 4. **A tight budget slows the largest plant.** The first plant in test/large.py plans in 98 s on four cores,
    but in five to six minutes with `--budget 900000`. README.md says a minute or two.
+
+## 2027-01-09, at a968fee
+
+**One bug was found.** This review looked where the last one didn't. These were tried on the built program:
+- How good the plans are: 120 variants of the example, against a separate model, three more seeds, and every
+  single cleaning that could be added, dropped or moved. No such change gained more than 467. Then shutdowns
+  of 5 to 13 days, and the units in other orders.
+- Replanning the example for 36 months running, with its deposits, bookings and budget carried forward. The
+  money added up to within 3 each month.
+- 830 plant files with one field wrong, missing or doubled. Calendars as spreadsheets write them, with notes,
+  stray quotes and other forms of date. Prices up to a billion times larger.
+- Every weekend blacked out, 40 crews, one core, a full disk, a run that's killed, and a plant that's
+  replaced during a run.
+
+### The bug
+**When a shutdown has room for just one of two units without a bypass, `plan` keeps the one that's first in
+the file, though the other would save far more.** Cut the example's shutdown to ten days, so that it holds
+E3 (5 days) or E6 (7 days):
+
+    sed 's/2028-09-19/2028-09-13/' examples/refinery.json > tmp/short.json
+    tmp/main plan tmp/short.json --save tmp/short.csv
+
+- **What it did:** it cleans E3 and never E6, for 23,179,528, with no warning. Of seeds 1 to 20, 18 choose E3.
+- **The right answer:** clean E6, for about 22,420,000. In the saved calendar, put E6 in place of E3 on
+  2028-09-04, and start the next two rows two days later. `assess` takes that, and prices it at 22,486,785.
+  With `units` reversed, which is the same plant, seeds 1 to 10 all choose E6, and seed 1 costs 22,418,431.
+- **Why it's a bug:** README.md promises a good calendar and not the best, but this one wastes 761,097, which is
+  more than the 475,795 that it says it saves. Even plain fixed intervals around a booking of E6 beat it, at
+  22,857,581. Which unit gets the shutdown can't be put right later, and trying a few seeds seldom shows it.
+- Shutdowns of 7, 9 and 11 days do the same. With `capacity_mw` at 23, the waste is 1,484,961 (5.8%). On
+  tmp/short.json, `--trials 100000` does find E6.
+
+### For the owner to decide
+5. **Replanning just before a shutdown can flatter the savings eightfold.** No unit falls due until one interval
+   in, as NOTES.md says, so the fixed intervals miss a shutdown in their first half interval. Plan the example
+   from 2028-09-01 to 2031-08-31, with that day's deposits from its own `--daily` file. It "saves" 3,348,284
+   against fixed intervals that never clean E3 or E6. With those two booked in the shutdown, it saves 405,874.
+   Should fixed intervals use such a shutdown?
+6. **The order of `units` can double the savings.** `assess` says that the example's saved plan saves 435,089,
+   or 905,733 with `units` reversed, both against "every 154 days". Units that fall due together choose their
+   days in the file's order, which neither README.md nor NOTES.md says. Should the order matter?
+7. **Two slips drop a booking with no warning.** With `--booked a.csv --booked b.csv`, only b.csv is read. And a
+   booked row with last year's date by mistake, and no last day, is skipped like any old row. Should the
+   first be refused, and should the report count the skipped rows?
+8. **An output that can't be written is found only after the search.** On the first plant in test/large.py,
+   `--save nodir/c.csv` works for 85 s, and then exits with 2 and no report. Should it be checked first?
