@@ -988,6 +988,33 @@ test "a budget is a whole number, 0 or more" with scenarios {
   })
 }
 
+test "an option that's given twice is a wrong command, even with the same value" with scenarios {
+  (command, option, first, second) = each(
+    ("plan plant.json --save out.csv", "--booked", "a.csv", "b.csv"),
+    ("plan plant.json --save out.csv", "--budget", "9000", "8000"),
+    ("plan plant.json --save out.csv", "--interval", "20", "30"),
+    ("plan plant.json --save out.csv", "--trials", "0", "8"),
+    ("plan plant.json --save out.csv", "--seed", "1", "2"),
+    ("plan plant.json", "--save", "out.csv", "other.csv"),
+    ("plan plant.json", "--daily", "out.csv", "other.csv"),
+    ("assess plant.json b.csv --daily out.csv", "--booked", "a.csv", "b.csv"),
+    ("assess plant.json b.csv --interval 20 --daily out.csv", "--budget", "9000", "8000"),
+    ("assess plant.json b.csv --daily out.csv", "--interval", "20", "30"),
+    ("assess plant.json b.csv", "--daily", "out.csv", "other.csv"),
+  )
+  with_tool(() => {
+    write_pair("")
+    write_rows("a.csv", "A,2027-03-31\n")
+    write_rows("b.csv", "B,2027-03-10\n")
+    for again in [" {second}", " {first}", "={first}"] {
+      refused = run_command("{command} {option} {first} {option}{again}")
+      expect refused.exit_code == 2 and refused.stdout == ""
+      expect refused.stderr.contains("{option} was given twice")
+      expect read_file("out.csv") is none and read_file("other.csv") is none
+    }
+  })
+}
+
 // The rest of this file reads what the commands print and write for drawn plants, as a user would,
 // and holds it to the model's rules and figures.
 
