@@ -24,7 +24,7 @@ against cleaning at fixed intervals.
 Both `plan` and `assess` compare with the cheapest fixed interval that they find, or with
 `--interval DAYS`. `--daily` writes each day's fuel, heat, throughput and deposits as CSV. The exit
 code is 1 for a wrong plant, calendar or booking, or for going over the budget, and 2 for a wrong command
-or a file that can't be used.
+or a file that can't be used. A command that gives an option twice is wrong, even with the same value.
 
     Next: clean E7, starting 2027-03-08.
 

@@ -264,7 +264,7 @@ fn complain(exit_code: u8, message: Str) -> u8 {
 }
 
 fn main() -> u8 {
-  command = cli.read<Command>("descale") catch e { return cli.report(e) }
+  command = cli.read<Command>("descale", reject_repeats: true) catch e { return cli.report(e) }
   output = run(command) catch e {
     return match e {
       plant.Invalid(problem) => complain(1, problem.message)
