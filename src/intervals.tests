@@ -268,6 +268,13 @@ test "the example's fixed intervals stay if they fit the budget, and are otherwi
   expect tight == baseline(train, unbooked(train), tight.interval)
 }
 
+test "under a budget, the example's cheapest interval is one that runs out of money" {
+  (limit, interval, total) = each((200_000, 693, 38_630_482), (800_000, 238, 22_852_135))
+  train = Train(plant.parse(samples.refinery))
+  found = baseline(train, unbooked(train), none, limit)
+  expect (found.interval, found.forecast.costs.total()) == (interval, total)
+}
+
 test "an interval that's given stops when the money runs out, and keeps a later booking" {
   train = Train(plant.parse(samples.pair))
   booked = samples.confirmed(train.plant, [(1, 58)])
