@@ -37,9 +37,9 @@ pub fn baseline(train: Train, booked: Calendar, given: Length?, limit: Amount? =
     identical(result.forecast, Forecast(train, result.forecast.calendar))
   }
 
-  // No routine that's tried would make the savings look smaller.
+  // No routine, followed until its money runs out, would make the savings look smaller.
   claim if succeeds {
-    every routine in affordable(train.plant, booked, given, limit) {
+    every routine in routines(train.plant.rules, given) {
       result.forecast.costs.total()
         <= Forecast(train, calendar_within(train.plant, booked, routine, limit)).costs.total()
     }

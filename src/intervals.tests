@@ -155,23 +155,19 @@ fn model_baselines(
   limit: Int,
 ) -> List<Baseline> {
   train = train_of(site)
-  stops_short = intervals.all(interval => [true, false].all(keeps_late => {
-    site.spending(site.fixed_bookings(booked, interval, min(site.crews, 1), keeps_late)) > limit
-  }))
-
-  var tried = List<Baseline>()
+  var tried = List<(Int, Baseline)>()
   for interval in intervals {
     for crews in min(site.crews, 1)..=site.crews {
       for keeps_late in [true, false] {
         fixed = site.fixed_bookings(booked, interval, crews, keeps_late)
-        if site.spending(fixed) > limit and not stops_short { continue }
-        forecast = Forecast(train, calendar_of(site, train, site.until_spent(fixed, limit)))
-        tried.push(Baseline { interval, forecast })
+        paid = site.until_spent(fixed, limit)
+        forecast = Forecast(train, calendar_of(site, train, paid))
+        tried.push((fixed.size - paid.size, Baseline { interval, forecast }))
       }
     }
   }
 
-  tried
+  tried.sorted_by(each => each.0).map(each => each.1)
 }
 
 test "the fixed intervals are the cheapest of the model's, and the first of any that tie" (
@@ -193,6 +189,16 @@ test "the fixed intervals are the cheapest of the model's, and the first of any 
     tried = model_baselines(site, booked, intervals, limit else Int.max_value())
     expected = tried.min_by(each => each.forecast.costs.total()) else panic("one is tried")
     expect baseline(train, calendar_of(site, train, booked), given, limit) == expected
+  }
+}
+
+test "no --interval in whole weeks costs less than the cheapest, whatever the budget" {
+  train = Train(plant.parse(samples.pair))
+  booked = each(unbooked(train), samples.confirmed(train.plant, [(1, 24)]))
+  limit = Int(budget.spending(train.plant, booked)) + 1000 * each(0..=16)
+  cheapest = baseline(train, booked, none, limit).forecast.costs.total()
+  for weeks in 1..=9 {
+    expect cheapest <= baseline(train, booked, weeks * 7, limit).forecast.costs.total()
   }
 }
 
