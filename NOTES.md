@@ -1,9 +1,7 @@
 # Notes
 
 ## Open questions about the spec
-- Should the fixed intervals keep to `--budget` too? The ticket doesn't say. They do, because a plan that's
-  held to the budget could otherwise cost more than they do, against rule 6. Fixed intervals that fit
-  the budget are as they were, unless rule 8 needs cheaper ones. See "Other rules" for how they're chosen.
+None.
 
 ## Rules that must always hold
 1. A unit without a bypass is cleaned only while the plant is in a listed shutdown.
@@ -24,6 +22,8 @@
 12. Neither the plan, the assessed calendar nor the fixed intervals spend more on cleanings than
     `--budget`. Each booking that isn't skipped counts once, at its whole cost, even if it's under way.
 13. A saved plan, assessed with the same `--budget`, `--booked` and `--interval`, gives the same report.
+14. No fixed calendar that's tried, followed until its money runs out, costs less than the one in the
+    report.
 
 These are rules about the days of the period. A booking that's under way needs no shutdown, and breaks
 no blackout, on its days before the period.
@@ -45,9 +45,8 @@ no blackout, on its days before the period.
   than that many crews are already at work.
 - The cheapest fixed interval may be one so long that nothing new is cleaned. So may one that's named,
   if its only turn is late, or the budget is too small.
-- A fixed calendar that's over the budget is passed over. If that leaves none with just one crew, which
-  can only happen with `--interval`, each stops when the money runs out: its latest new cleanings are
-  left out until the rest fit. Of two that start on one day, the later in `units` is left out first.
+- When a fixed calendar runs out of money, its latest new cleanings are left out until the rest fit. Of
+  two that start on one day, the later in `units` is left out first.
 - A budget is written without commas, and can be up to 2^63 - 1. If the bookings alone are over it,
   `assess` gives their cost, and not that of its whole calendar.
 - A booked row that ends before the period is skipped, and one that ends after it is refused. A booking

@@ -104,23 +104,21 @@ without one. With 800,000:
 
     tmp/descale plan examples/refinery.json --budget 800000
 
-    Next: clean E7, starting 2027-04-25.
+    Next: clean E7, starting 2027-05-06.
     ...
 
-    2027-02-01 to 2030-01-31  This calendar  Every 266 days  No cleaning
-    Cleanings                            20              20            0
+    2027-02-01 to 2030-01-31  This calendar  Every 238 days  No cleaning
+    Cleanings                            20              21            0
     ...
-    Cleaning cost                   800,000         725,000            0
-    Total cost                   22,341,476      23,584,518   61,398,706
+    Cleaning cost                   785,000         780,000            0
+    Total cost                   22,450,451      22,852,135   61,398,706
 
-    This calendar saves 1,243,042 (5.3%) against cleaning every 266 days.
-    Cleanings use 800,000 of the budget of 800,000.
+    This calendar saves 401,684 (1.8%) against cleaning every 238 days.
+    Cleanings use 785,000 of the budget of 800,000.
 
 - `plan` looks for the lowest total cost within the budget, and needn't spend it all. A few seeds are worth
-  trying: here `--seed 2` is about 34,000 cheaper.
-- The fixed intervals keep to the budget too. Without `--interval`, only those that it can pay for in full
-  are compared, so the savings can look too large. Here `--interval 238`, which stops when the money runs
-  out, is about 732,000 cheaper than every 266 days.
+  trying: here `--seed 2` is about 56,000 cheaper.
+- The fixed intervals keep to the budget too, and stop when the money runs out.
 - To see what the budget itself costs, compare the total with that of a plan without one.
 - Each booking counts once and at its whole cost, even if it's under way. A skipped row doesn't count.
 - Both commands refuse if the bookings alone are over the budget, and so does `assess` if its calendar is,
@@ -141,10 +139,10 @@ The savings are measured against the cheapest of these ways to clean at a fixed 
 - The bookings are placed first, and all stay however few crews are tried. A unit skips a turn that's
   less than half an interval from the first day of one of its bookings, and starts no fixed cleaning
   that near to one. Fixed cleanings are new, so they keep to the blackouts and the notice.
-- With `--budget`, a calendar that spends more is passed over. If that leaves an `--interval` with none
-  for one crew, each of its calendars is followed until the money runs out, with the bookings paid first.
+- With `--budget`, each calendar is followed until the money runs out, with the bookings paid first.
 
-Ties go to the shorter interval, then to fewer crews, and then to keeping the late turn.
+Ties go to the calendar from which the budget leaves out fewest cleanings, then to the shorter interval,
+then to fewer crews, and then to keeping the late turn.
 
 ## The plant file
 
@@ -238,9 +236,9 @@ as the dates, the statuses, "Next", the savings and the refusals.
   are over it. That a command within the budget is accepted is only tested.
 - The fixed intervals keep the plant's own rules. No fixed cleaning starts less than half an interval
   from the first day of one of its unit's bookings.
-- The fixed intervals cost no more than any fixed calendar that's tried and that the budget can pay for in
-  full. One that's over the budget may be cheaper, even if it stops when the money runs out. Which
-  calendars are tried, the days on which they clean, where they stop and how ties are settled are only tested.
+- The fixed intervals cost no more than any fixed calendar that's tried, followed until its money runs out.
+  Which calendars are tried, the days on which they clean, where they stop and how ties are settled are
+  only tested.
 - `balance` uses today's deposits, with every unit in service.
 
 **Checked on every simulated day** that the plant runs. If one of these can't be met, the command

@@ -3,10 +3,10 @@ import parallel
 import ./budget { Amount }
 import ./calendar { Calendar, Cleaning, Length, Rules, Span }
 import ./forecast { Forecast }
-import ./plant { Plant }
 import ./train { Train }
 
-pub data Baseline { interval: Length, forecast: Forecast }
+// `left_out` counts the cleanings that the money didn't reach.
+pub data Baseline { interval: Length, forecast: Forecast, left_out: Int }
 
 // One way to clean at a fixed interval: as if the plant had just this many crews, and as if each
 // unit fell due just this many times.
@@ -29,7 +29,7 @@ pub fn baseline(train: Train, booked: Calendar, given: Length?, limit: Amount? =
   claim if succeeds {
     any routine in routines(train.plant.rules, given) {
       routine.interval == result.interval
-        and result.forecast.calendar == calendar_within(train.plant, booked, routine, limit)
+        and identical(result, follow(train, booked, routine, limit))
     }
   }
 
@@ -40,69 +40,58 @@ pub fn baseline(train: Train, booked: Calendar, given: Length?, limit: Amount? =
   // No routine, followed until its money runs out, would make the savings look smaller.
   claim if succeeds {
     every routine in routines(train.plant.rules, given) {
-      result.forecast.costs.total()
-        <= Forecast(train, calendar_within(train.plant, booked, routine, limit)).costs.total()
+      result.forecast.costs.total() <= follow(train, booked, routine, limit).forecast.costs.total()
     }
   }
 
-  tried = affordable(train.plant, booked, given, limit)
-  costs = parallel.map(tried, routine => {
-    Forecast(train, calendar_within(train.plant, booked, routine, limit)).costs
+  tried = routines(train.plant.rules, given)
+  ranks = parallel.map(tried, routine => {
+    fixed = follow(train, booked, routine, limit)
+    (fixed.forecast.costs.total(), fixed.left_out)
   })
 
-  cheapest = tried[costs.find_min_by(each => each.total()) else panic("there's a routine")]
-  Baseline {
-    interval: cheapest.interval,
-    forecast: Forecast(train, calendar_within(train.plant, booked, cheapest, limit)),
-  }
-}
-
-// Returns the routines that the budget can pay for in full. An interval that's given may have none,
-// and then all are tried, until the money runs out. Only those with one crew decide that, or
-// another crew could take a cheap calendar out of the running.
-fn affordable(plant: Plant, booked: Calendar, given: Length?, limit: Amount?) -> List<Routine> {
-  proved require booked.rules == plant.rules
-
-  claim every routine in result { routines(plant.rules, given).has(routine) }
-
-  // No routine that fits the budget is passed over.
-  claim every routine in routines(plant.rules, given) {
-    if budget.is_within(plant, calendar_for(booked, routine).cleanings, limit) {
-      result.has(routine)
-    }
-  }
-
-  every_routine = routines(plant.rules, given)
-  if limit is none { return every_routine }
-
-  paid =
-    parallel.filter(every_routine, each => budget.fits(plant, calendar_for(booked, each), limit))
-  if paid.any(routine => routine.crews <= 1) { paid } else { every_routine }
+  cheapest = tried[ranks.find_min_by(rank => rank) else panic("there's a routine")]
+  follow(train, booked, cheapest, limit)
 }
 
 // Follows the routine until the money runs out.
-fn calendar_within(plant: Plant, booked: Calendar, routine: Routine, limit: Amount?) -> Calendar {
+fn follow(train: Train, booked: Calendar, routine: Routine, limit: Amount?) -> Baseline {
+  proved require booked.rules == train.plant.rules
   require routine.crews <= booked.rules.crews
 
-  claim result.rules == booked.rules and result.confirmed == booked.confirmed
-  claim if booked.cleanings == booked.confirmed { is_clear_of_bookings(result, routine.interval) }
-  claim budget.is_within(plant, result.cleanings, limit)
+  claim if succeeds {
+    result.interval == routine.interval
+      and result.forecast.calendar.rules == booked.rules
+      and result.forecast.calendar.confirmed == booked.confirmed
+      and identical(result.forecast, Forecast(train, result.forecast.calendar))
+  }
+
+  claim if succeeds and booked.cleanings == booked.confirmed {
+    is_clear_of_bookings(result.forecast.calendar, routine.interval)
+  }
+
+  claim if succeeds {
+    budget.is_within(train.plant, result.forecast.calendar.cleanings, limit)
+  }
 
   // A routine that fits the budget is followed in full.
-  claim if budget.is_within(plant, calendar_for(booked, routine).cleanings, limit) {
-    result == calendar_for(booked, routine)
+  claim if succeeds
+      and budget.is_within(train.plant, calendar_for(booked, routine).cleanings, limit) {
+    result.forecast.calendar == calendar_for(booked, routine)
   }
 
-  var calendar = calendar_for(booked, routine)
-  while not budget.fits(plant, calendar, limit) {
+  var calendar = calendar_for(booked, routine), left_out = 0
+  while not budget.fits(train.plant, calendar, limit) {
     latest = calendar.new_cleanings().find_max_by(each => (each.span.start, each.unit))
     _ = calendar.cancel(latest else panic("the bookings alone are within the budget"))
+    left_out += 1
   }
 
-  calendar
+  Baseline { interval: routine.interval, forecast: Forecast(train, calendar), left_out }
 }
 
-// Returns the routines to try. Of two that cost the same, the earlier one wins.
+// Returns the routines to try. Of two that cost the same and leave out as many cleanings, the
+// earlier one wins.
 fn routines(rules: Rules, given: Length?) -> List<Routine> {
   claim every routine in result { routine.crews <= rules.crews }
   claim if given is some(asked) {

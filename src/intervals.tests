@@ -155,19 +155,19 @@ fn model_baselines(
   limit: Int,
 ) -> List<Baseline> {
   train = train_of(site)
-  var tried = List<(Int, Baseline)>()
+  var tried = List<Baseline>()
   for interval in intervals {
     for crews in min(site.crews, 1)..=site.crews {
       for keeps_late in [true, false] {
         fixed = site.fixed_bookings(booked, interval, crews, keeps_late)
         paid = site.until_spent(fixed, limit)
         forecast = Forecast(train, calendar_of(site, train, paid))
-        tried.push((fixed.size - paid.size, Baseline { interval, forecast }))
+        tried.push(Baseline { interval, forecast, left_out: fixed.size - paid.size })
       }
     }
   }
 
-  tried.sorted_by(each => each.0).map(each => each.1)
+  tried.sorted_by(each => each.left_out)
 }
 
 test "the fixed intervals are the cheapest of the model's, and the first of any that tie" (
@@ -265,13 +265,13 @@ test "with fewer crews than the bookings use, they all stay and no fixed cleanin
   expect fixed.new_cleanings().last()?.span.start == start
 }
 
-test "the example's fixed intervals stay if they fit the budget, and are otherwise longer" {
+test "the example's fixed intervals stay if they fit the budget, and otherwise stop short" {
   train = Train(plant.parse(samples.refinery))
   expect baseline(train, unbooked(train), none, 1_355_000) == baseline(train, unbooked(train), none)
 
   tight = baseline(train, unbooked(train), none, 1_354_999)
-  expect tight.interval > 154 and tight.forecast.costs.cleaning < 1_355_000
-  expect tight == baseline(train, unbooked(train), tight.interval)
+  expect (tight.interval, tight.left_out) == (154, 1) and tight.forecast.costs.cleaning < 1_355_000
+  expect tight == baseline(train, unbooked(train), tight.interval, 1_354_999)
 }
 
 test "under a budget, the example's cheapest interval is one that runs out of money" {
