@@ -1015,6 +1015,135 @@ test "an option that's given twice is a wrong command, even with the same value"
   })
 }
 
+test "the report says that the cheapest interval runs out of money" with scenarios {
+  expected = """
+    Next: clean B, starting 2027-03-14.
+
+    Unit  First day   Last day     Cost  Plant
+    B     2027-03-14  2027-03-15  3,000  running
+    B     2027-04-02  2027-04-03  3,000  shut down
+
+    2027-03-01 to 2027-04-29  This calendar  Every 14 days  No cleaning
+    Cleanings                             2              2            0
+    Fuel (MWh)                       25,283         25,538       27,452
+    Lost heat (MWh)                   4,099          4,302        5,834
+    Lost production (t)                   0              0            0
+    Days at furnace limit                 0              0            0
+    Fuel cost                       758,494        766,126      823,561
+    Lost production cost                  0              0            0
+    Cleaning cost                     6,000          6,000            0
+    Total cost                      764,494        772,126      823,561
+
+    This calendar saves 7,632 (1.0%) against cleaning every 14 days.
+    Cleanings use 6,000 of the budget of 6,000.
+    Cleaning every 14 days runs out of money, and leaves out 2 cleanings.
+    On its worst day, heat given up and heat gained differ by 0.000 W.
+
+    """
+  with_tool(() => {
+    write_pair("")
+    write_rows("mine.csv", "B,2027-03-14\nB,2027-04-02\n")
+    expect run_command("assess plant.json mine.csv --budget 6000")
+      == CommandResult { stdout: expected }
+  })
+}
+
+test "a named interval pays for a later booking before it runs out of money" with scenarios {
+  expected = """
+    Next: clean B, starting 2027-03-18.
+
+    Unit  First day   Last day     Cost  Plant      Status
+    B     2027-03-18  2027-03-19  3,000  running    new
+    A     2027-03-31  2027-04-02  4,000  shut down  booked
+    B     2027-04-10  2027-04-11  3,000  running    new
+
+    2027-03-01 to 2027-04-29  This calendar  Every 11 days  Booked only
+    Cleanings                             3              3            1
+    Fuel (MWh)                       24,716         25,047       26,529
+    Lost heat (MWh)                   3,645          3,909        5,095
+    Lost production (t)                   0              0            0
+    Days at furnace limit                 0              0            0
+    Fuel cost                       741,474        751,401      795,866
+    Lost production cost                  0              0            0
+    Cleaning cost                    10,000         10,000        4,000
+    Total cost                      751,474        761,401      799,866
+
+    This calendar saves 9,927 (1.3%) against cleaning every 11 days.
+    Cleanings use 10,000 of the budget of 10,000.
+    Cleaning every 11 days runs out of money, and leaves out 2 cleanings.
+    On its worst day, heat given up and heat gained differ by 0.000 W.
+
+    """
+  with_tool(() => {
+    write_pair("")
+    write_rows("booked.csv", "A,2027-03-31\n")
+    write_rows("mine.csv", "B,2027-03-18\nB,2027-04-10\n")
+    expect run_command(
+      "assess plant.json mine.csv --booked booked.csv --budget 10000 --interval 11"
+    ) == CommandResult { stdout: expected }
+  })
+}
+
+test "a budget that's 1 short leaves out 1 cleaning" with scenarios {
+  expected = """
+    Next: clean B, starting 2027-03-18.
+
+    Unit  First day   Last day     Cost  Plant
+    B     2027-03-18  2027-03-19  3,000  running
+    A     2027-03-31  2027-04-02  4,000  shut down
+
+    2027-03-01 to 2027-04-29  This calendar  Every 20 days  No cleaning
+    Cleanings                             2              2            0
+    Fuel (MWh)                       25,394         25,342       27,452
+    Lost heat (MWh)                   4,187          4,146        5,834
+    Lost production (t)                   0              0            0
+    Days at furnace limit                 0              0            0
+    Fuel cost                       761,806        760,260      823,561
+    Lost production cost                  0              0            0
+    Cleaning cost                     7,000          7,000            0
+    Total cost                      768,806        767,260      823,561
+
+    This calendar loses 1,546 (0.2%) against cleaning every 20 days.
+    Cleanings use 7,000 of the budget of 9,999.
+    Cleaning every 20 days runs out of money, and leaves out 1 cleaning.
+    On its worst day, heat given up and heat gained differ by 0.000 W.
+
+    """
+  with_tool(() => {
+    write_pair("")
+    write_rows("mine.csv", "B,2027-03-18\nA,2027-03-31\n")
+    expect run_command("assess plant.json mine.csv --budget 9999 --interval 20")
+      == CommandResult { stdout: expected }
+  })
+}
+
+test "a plan's report counts what's left out with commas, and 1 day in the singular"
+    with scenarios {
+  (command, line) = each(
+    (
+      "plan refinery.json --trials 0 --budget 800000 --interval 154",
+      "Cleaning every 154 days runs out of money, and leaves out 17 cleanings.",
+    ),
+    (
+      "plan plant.json --trials 0 --budget 0 --interval 1",
+      "Cleaning every 1 day runs out of money, and leaves out 1,520 cleanings.",
+    ),
+    (
+      "plan plant.json --trials 0 --budget 0 --interval 1000",
+      "Cleaning every 1,000 days runs out of money, and leaves out 1 cleaning.",
+    ),
+  )
+  with_tool(() => {
+    // A fits no shutdown, and B takes one day.
+    write_pair("", [
+      ("2027-04-29", "2031-04-29"),
+      (`"cleaning_days": 3`, `"cleaning_days": 9`),
+      (`"cleaning_days": 2`, `"cleaning_days": 1`),
+    ])
+    expect run_command(command).stdout.contains("0.\n{line}\nOn its worst day")
+  })
+}
+
 // The rest of this file reads what the commands print and write for drawn plants, as a user would,
 // and holds it to the model's rules and figures.
 
