@@ -80,6 +80,17 @@ fn follow(train: Train, booked: Calendar, routine: Routine, limit: Amount?) -> B
     result.forecast.calendar == calendar_for(booked, routine)
   }
 
+  // Each cleaning that's missing is counted, and some are just when the budget is too small.
+  claim if succeeds {
+    result.forecast.calendar.cleanings.size + result.left_out
+      == calendar_for(booked, routine).cleanings.size
+  }
+
+  claim if succeeds {
+    (result.left_out > 0)
+      == not budget.is_within(train.plant, calendar_for(booked, routine).cleanings, limit)
+  }
+
   var calendar = calendar_for(booked, routine), left_out = 0
   while not budget.fits(train.plant, calendar, limit) {
     latest = calendar.new_cleanings().find_max_by(each => (each.span.start, each.unit))

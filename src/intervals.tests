@@ -1,9 +1,9 @@
 import json
 import random
-import time
 import ./drawn
-import ./model { Booking, Site }
+import ./model { Site }
 import ./plant
+import ./priced { calendar_of, train_of }
 import ./samples { unbooked }
 
 // The calendar that has all the crews to draw on, and every turn.
@@ -118,8 +118,6 @@ test "the example's fixed intervals cost no more with three crews than with one"
   expect costs[1] <= costs[0]
 }
 
-fn train_of(site: Site) -> Train { Train(plant.parse(json.encode_deep(site))) }
-
 test "another crew never makes the fixed intervals cost more" (seed: Int) {
   var rng = random.new(seed)
   site = drawn.restricted_site(edit rng)
@@ -135,41 +133,6 @@ test "another crew never makes the fixed intervals cost more" (seed: Int) {
   }
 }
 
-fn calendar_of(site: Site, train: Train, bookings: [Booking]) -> Calendar {
-  var calendar = unbooked(train)
-  for each in bookings {
-    unit = site.position_of(each.unit)
-    start = time.days_between(site.period.first, each.first_day)
-    expect (if each.is_new { calendar.book(unit, start) } else { calendar.confirm(unit, start) })
-      is none
-  }
-
-  calendar
-}
-
-// Prices each of the model's fixed calendars, in the order that settles a tie.
-fn model_baselines(
-  site: Site,
-  booked: [Booking],
-  intervals: [Length],
-  limit: Int,
-) -> List<Baseline> {
-  train = train_of(site)
-  var tried = List<Baseline>()
-  for interval in intervals {
-    for crews in min(site.crews, 1)..=site.crews {
-      for keeps_late in [true, false] {
-        fixed = site.fixed_bookings(booked, interval, crews, keeps_late)
-        paid = site.until_spent(fixed, limit)
-        forecast = Forecast(train, calendar_of(site, train, paid))
-        tried.push(Baseline { interval, forecast, left_out: fixed.size - paid.size })
-      }
-    }
-  }
-
-  tried.sorted_by(each => each.left_out)
-}
-
 test "the fixed intervals are the cheapest of the model's, and the first of any that tie" (
   seed: Int,
 ) {
@@ -183,12 +146,10 @@ test "the fixed intervals are the cheapest of the model's, and the first of any 
 
   given = Length.of(each(0..=drawn.days))  // At 0, none is given.
   booked = drawn.booked(site, edit rng)
-  intervals: List<Length> = if given is some(interval) { [interval] } else { [7, 14] }
   train = train_of(site)
   for limit in [none, Amount.of(drawn.budget(site, booked, edit rng))] {
-    tried = model_baselines(site, booked, intervals, limit else Int.max_value())
-    expected = tried.min_by(each => each.forecast.costs.total()) else panic("one is tried")
-    expect baseline(train, calendar_of(site, train, booked), given, limit) == expected
+    expect baseline(train, calendar_of(site, train, booked), given, limit)
+      == priced.cheapest_fixed(site, booked, given, limit)
   }
 }
 

@@ -6,6 +6,7 @@ import time { Date }
 import server/scenarios { CommandResult, read_file, run_command, write_file }
 import ./drawn
 import ./model { Booking, Site }
+import ./priced
 import ./samples
 
 fn with_tool(scene: fn()) {
@@ -1396,7 +1397,8 @@ test "a plan keeps within its budget, and is assessed just as it was planned" (s
   site = drawn.restricted_site(edit rng)
   booked = drawn.booked(site, edit rng)
   limit = drawn.budget(site, booked, edit rng)
-  interval = if rng.chance(0.7) { " --interval {rng.between(1, 9)}" } else { "" }
+  given = if rng.chance(0.7) { Length.of(rng.between(1, 9)) } else { none }
+  interval = if given is some(days) { " --interval {days}" } else { "" }
   options = "--booked booked.csv --daily daily.csv{interval}"
   with_tool(() => {
     write_file("site.json", json.encode_deep(site))
@@ -1412,9 +1414,20 @@ test "a plan keeps within its budget, and is assessed just as it was planned" (s
     spent = site.spending(bookings)
     expect spent <= limit and figures(planned.stdout, "Cleaning cost")[1] <= F64(limit)
     line = "Cleanings use {spent.with_commas()} of the budget of {limit.with_commas()}."
-    expect planned.stdout.contains(".\n{line}\nOn its worst day")
     totals = figures(planned.stdout, "Total cost")
     expect totals[0] <= totals[1] and totals[0] <= totals[2]
+
+    // The next line says that the fixed intervals were cut short, if they were and only then.
+    fixed = priced.cheapest_fixed(site, booked, given, limit)
+    expect totals[1] == F64(fixed.forecast.costs.total())
+    every_days = if fixed.interval == 1 { "1 day" } else { "{fixed.interval} days" }
+    shortfall = match fixed.left_out {
+      0 => ""
+      1 => "Cleaning every {every_days} runs out of money, and leaves out 1 cleaning.\n"
+      else => "Cleaning every {every_days} runs out of money, and leaves out {fixed.left_out} cleanings.\n"
+    }
+
+    expect planned.stdout.contains(".\n{line}\n{shortfall}On its worst day")
 
     assess_within = "assess site.json plan.csv {options} --budget"
     expect run_command("{assess_within} {limit}") == planned

@@ -1,0 +1,45 @@
+// Prices the model's calendars by the program's forecast, so that costs can be compared exactly.
+import json
+import time
+import ./budget { Amount }
+import ./calendar { Calendar, Length }
+import ./forecast { Forecast }
+import ./intervals { Baseline }
+import ./model { Booking, Site }
+import ./plant
+import ./train { Train }
+
+pub fn train_of(site: Site) -> Train { Train(plant.parse(json.encode_deep(site))) }
+
+pub fn calendar_of(site: Site, train: Train, bookings: [Booking]) -> Calendar {
+  var calendar = Calendar(train.plant.rules)
+  for each in bookings {
+    unit = site.position_of(each.unit)
+    start = time.days_between(site.period.first, each.first_day)
+    expect (if each.is_new { calendar.book(unit, start) } else { calendar.confirm(unit, start) })
+      is none
+  }
+
+  calendar
+}
+
+// Returns the cheapest of the model's fixed calendars for a drawn plant. They're listed in the
+// order that settles a tie between two that leave out as many cleanings.
+pub fn cheapest_fixed(site: Site, booked: [Booking], given: Length?, limit: Amount?) -> Baseline {
+  train = train_of(site)
+  lengths: List<Length> = if given is some(interval) { [interval] } else { [7, 14] }
+  var tried = List<Baseline>()
+  for interval in lengths {
+    for crews in min(site.crews, 1)..=site.crews {
+      for keeps_late in [true, false] {
+        fixed = site.fixed_bookings(booked, interval, crews, keeps_late)
+        paid = site.until_spent(fixed, limit else Int.max_value())
+        forecast = Forecast(train, calendar_of(site, train, paid))
+        tried.push(Baseline { interval, forecast, left_out: fixed.size - paid.size })
+      }
+    }
+  }
+
+  tried.sorted_by(each => each.left_out).min_by(each => each.forecast.costs.total())
+    else panic("one is tried")
+}
