@@ -24,6 +24,7 @@ None.
 13. A saved plan, assessed with the same `--budget`, `--booked` and `--interval`, gives the same report.
 14. No fixed calendar that's tried, followed until its money runs out, costs less than the one in the
     report.
+15. The report says so whenever the budget cut its fixed calendar short, and only then.
 
 These are rules about the days of the period. A booking that's under way needs no shutdown, and breaks
 no blackout, on its days before the period.

@@ -115,10 +115,12 @@ without one. With 800,000:
 
     This calendar saves 401,684 (1.8%) against cleaning every 238 days.
     Cleanings use 785,000 of the budget of 800,000.
+    Cleaning every 238 days runs out of money, and leaves out 5 cleanings.
 
 - `plan` looks for the lowest total cost within the budget, and needn't spend it all. A few seeds are worth
   trying: here `--seed 2` is about 56,000 cheaper.
-- The fixed intervals keep to the budget too, and stop when the money runs out.
+- The fixed intervals keep to the budget too, and stop when the money runs out. If that leaves cleanings
+  out of the calendar that's shown, the report says how many. The savings are against what's left of it.
 - To see what the budget itself costs, compare the total with that of a plan without one.
 - Each booking counts once and at its whole cost, even if it's under way. A skipped row doesn't count.
 - Both commands refuse if the bookings alone are over the budget, and so does `assess` if its calendar is,
@@ -239,6 +241,8 @@ as the dates, the statuses, "Next", the savings and the refusals.
 - The fixed intervals cost no more than any fixed calendar that's tried, followed until its money runs out.
   Which calendars are tried, the days on which they clean, where they stop and how ties are settled are
   only tested.
+- The count of cleanings left out is the number missing from the whole fixed calendar, and is above 0 just
+  when that calendar is over the budget.
 - `balance` uses today's deposits, with every unit in service.
 
 **Checked on every simulated day** that the plant runs. If one of these can't be met, the command
@@ -264,6 +268,7 @@ must match to within one part in a million, plus one watt.
 - The search, which finds the cheapest of all calendars in a two-week case, with and without a budget,
   and that a plan never costs more than cleaning nothing new.
 - The fixed intervals. For the random plants they're the cheapest of the calendars that the model
-  places, and another crew never makes them cost more, with or without a budget.
+  places, and another crew never makes them cost more, with or without a budget. The report says that
+  they ran out of money just when the model's did, and with its count.
 - The warnings, which for those plants name just the units that cool the crude in the model.
 - That an output never replaces an input.

@@ -69,14 +69,20 @@ pub fn comparison(
     {schedule(plant, chosen.calendar, shows_bookings)}
     {figure_table(rows)}
     This calendar {verdict} against cleaning every {interval}.
-    {budget_line(chosen, limit)}On its worst day, heat given up and heat gained differ by {imbalance} W.
+    {budget_lines(chosen, fixed, limit)}On its worst day, heat given up and heat gained differ by {imbalance} W.
 
     """
 }
 
-fn budget_line(chosen: Forecast, limit: Amount?) -> Text {
+fn budget_lines(chosen: Forecast, fixed: Baseline, limit: Amount?) -> Text {
   most = limit else return ""
-  "Cleanings use {chosen.costs.cleaning.with_commas()} of the budget of {most.with_commas()}.\n"
+  used =
+    "Cleanings use {chosen.costs.cleaning.with_commas()} of the budget of {most.with_commas()}.\n"
+  if fixed.left_out == 0 { return used }
+
+  interval = fixed.interval.with_noun("day", "days")
+  left_out = fixed.left_out.with_noun("cleaning", "cleanings")
+  "{used}Cleaning every {interval} runs out of money, and leaves out {left_out}.\n"
 }
 
 // Has a line for each unit that cools the crude.

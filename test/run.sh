@@ -41,3 +41,4 @@ grep -q '^E5  *2027-04-02  2027-04-07 .* booked$' planned
 cmp planned assessed
 grep -q '^Cleanings use 785,000 of the budget of 800,000\.$' planned
 grep -q '^This calendar saves [0-9,]* (1\.8%) against cleaning every 238 days' planned
+grep -q '^Cleaning every 238 days runs out of money, and leaves out 5 cleanings\.$' planned
