@@ -268,3 +268,20 @@ test "a second crew whose calendar fits the budget doesn't displace a cheaper on
   expect Forecast(two, in_full(unbooked(two), 4)).costs.total() > least
   expect baseline(two, unbooked(two), 4, 2002).forecast.costs.total() <= least
 }
+
+test "replanning the example just before its shutdown, the fixed intervals use that shutdown" {
+  var site = json.decode<Site>(samples.edited(samples.refinery, [
+    ("2027-02-01", "2028-09-01"),
+    ("2030-01-31", "2031-08-31"),
+  ]))
+
+  // These are that day's in the daily file of a plan from 2027.
+  deposits = [
+    0.00047697, 0.00045592, 0.00051593, 0.00035160, 0.00048903, 0.00122217, 0.00515855, 0.00294226,
+  ]
+  for at, deposit in deposits { site.units[at].deposit_m2k_w = deposit }
+
+  train = train_of(site)
+  found = baseline(train, unbooked(train), each(Length.of(154), none))
+  expect (found.interval, found.forecast.costs.total()) == (154, 23_592_485)
+}

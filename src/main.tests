@@ -1145,6 +1145,76 @@ test "a plan's report counts what's left out with commas, and 1 day in the singu
   })
 }
 
+test "an early turn uses a shutdown at the front of the period" with scenarios {
+  expected = """
+    Next: clean A, starting 2027-03-03.
+
+    Unit  First day   Last day     Cost  Plant
+    A     2027-03-03  2027-03-05  4,000  shut down
+    B     2027-03-18  2027-03-19  3,000  running
+    A     2027-03-31  2027-04-02  4,000  shut down
+    B     2027-04-10  2027-04-11  3,000  running
+
+    2027-03-01 to 2027-04-29  This calendar  Every 28 days  No cleaning
+    Cleanings                             4              3            0
+    Fuel (MWh)                       22,859         23,386       28,201
+    Lost heat (MWh)                   3,311          3,733        7,585
+    Lost production (t)                   0              0            0
+    Days at furnace limit                 0              0            0
+    Fuel cost                       685,762        701,581      846,028
+    Lost production cost                  0              0            0
+    Cleaning cost                    14,000         11,000            0
+    Total cost                      699,762        712,581      846,028
+
+    This calendar saves 12,819 (1.8%) against cleaning every 28 days.
+    On its worst day, heat given up and heat gained differ by 0.000 W.
+
+    """
+  with_tool(() => {
+    write_pair("", [
+      (`"shutdowns": [`, `"shutdowns": [{"first": "2027-03-03", "last": "2027-03-06"}, `),
+      (`"name": "A",`, `"name": "A", "deposit_m2k_w": 0.005,`),
+    ])
+    write_rows("mine.csv", "A,2027-03-03\nB,2027-03-18\nA,2027-03-31\nB,2027-04-10\n")
+    expect run_command("assess plant.json mine.csv --interval 28")
+      == CommandResult { stdout: expected }
+  })
+}
+
+test "an early turn is dropped when it doesn't pay" with scenarios {
+  expected = """
+    Next: clean B, starting 2027-03-18.
+
+    Unit  First day   Last day     Cost  Plant
+    B     2027-03-18  2027-03-19  3,000  running
+    A     2027-03-31  2027-04-02  4,000  shut down
+    B     2027-04-10  2027-04-11  3,000  running
+
+    2027-03-01 to 2027-04-29  This calendar  Every 28 days  No cleaning
+    Cleanings                             3              2            0
+    Fuel (MWh)                       22,809         23,366       25,254
+    Lost heat (MWh)                   3,271          3,717        5,227
+    Lost production (t)                   0              0            0
+    Days at furnace limit                 0              0            0
+    Fuel cost                       684,265        700,972      757,623
+    Lost production cost                  0              0            0
+    Cleaning cost                    10,000          7,000            0
+    Total cost                      694,265        707,972      757,623
+
+    This calendar saves 13,707 (1.9%) against cleaning every 28 days.
+    On its worst day, heat given up and heat gained differ by 0.000 W.
+
+    """
+  with_tool(() => {
+    write_pair("", [
+      (`"shutdowns": [`, `"shutdowns": [{"first": "2027-03-01", "last": "2027-03-04"}, `),
+    ])
+    write_rows("mine.csv", "B,2027-03-18\nA,2027-03-31\nB,2027-04-10\n")
+    expect run_command("assess plant.json mine.csv --interval 28")
+      == CommandResult { stdout: expected }
+  })
+}
+
 // The rest of this file reads what the commands print and write for drawn plants, as a user would,
 // and holds it to the model's rules and figures.
 
