@@ -109,6 +109,24 @@ test "turns are taken within half an interval, that far apart, and missed only f
 
 fn is_near(day: Int, due: Int, interval: Int) -> Bool { 2 * (day - due).abs() <= interval }
 
+test "no shutdown before the last turn is out of reach of every calendar that's tried" (seed: Int) {
+  var rng = random.new(seed)
+  rules = plant.parse(json.encode_deep(drawn.restricted_site(edit rng))).rules
+  interval: Length = each(1..=2 * drawn.days)
+  last_due = (rules.days - 1) / interval * interval
+  tried = routines(rules, interval).map(routine => calendar_for(Calendar(rules), routine))
+
+  // This unit chooses first, so no other can be in its way.
+  unit = rules.jobs.find_where(job => not job.has_bypass) else return
+  for day in 0..=last_due + interval / 2 {
+    var alone = Calendar(rules)
+    if alone.book(unit, day) is not none { continue }
+    expect tried.any(calendar => calendar.cleanings.any(each => {
+      each.unit == unit and (each.span.start - day).abs() <= max(interval, rules.jobs[unit].days)
+    }))
+  }
+}
+
 test "the example's fixed intervals cost no more with three crews than with one" {
   costs = [1, 3].map(crews => {
     train = Train(samples.refinery_with([(`"crews": 1`, "\"crews\": {crews}")]))

@@ -248,13 +248,14 @@ fn Site.is_crew_free(self, bookings: [Booking], wanted: Booking, crews: Int) -> 
 
 // The booked cleanings, and then those at a fixed interval, as if the plant had this many crews. A
 // turn is late if the days from its due day to the period's last day, counting both, are fewer than
-// half the interval.
+// half the interval. In an early turn, the units without a bypass fall due on the first day too.
 pub fn Site.fixed_bookings(
   self,
   booked: [Booking],
   interval: Int,
   crews: Int,
   keeps_late: Bool,
+  has_early: Bool,
 ) -> List<Booking> {
   dates = @period.first.through(@period.last)
   days = List.filled_by(dates.size, day => Int(day))
@@ -270,7 +271,7 @@ pub fn Site.fixed_bookings(
     }))
 
     var starts = List<Int>()
-    for due in turns {
+    for due in if has_early and not unit.has_bypass { [0] + turns } else { turns } {
       if near_booking.has(due) { continue }
       open = days.filter(day => {
         wanted = Booking { unit: unit.name, first_day: dates[day] }

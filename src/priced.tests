@@ -31,8 +31,8 @@ pub fn cheapest_fixed(site: Site, booked: [Booking], given: Length?, limit: Amou
   var tried = List<Baseline>()
   for interval in lengths {
     for crews in min(site.crews, 1)..=site.crews {
-      for keeps_late in [true, false] {
-        fixed = site.fixed_bookings(booked, interval, crews, keeps_late)
+      for (keeps_late, has_early) in [(true, false), (true, true), (false, false), (false, true)] {
+        fixed = site.fixed_bookings(booked, interval, crews, keeps_late, has_early)
         paid = site.until_spent(fixed, limit else Int.max_value())
         forecast = Forecast(train, calendar_of(site, train, paid))
         tried.push(Baseline { interval, forecast, left_out: fixed.size - paid.size })
