@@ -35,10 +35,11 @@ no blackout, on its days before the period.
 - Only whole weeks are tried as fixed intervals, even where a day between two would be cheaper.
 - There's no bypass without a cleaning. So a plan may clean a unit that cools the crude back to back,
   just to keep it out, and lost heat can be negative.
-- At fixed intervals, every unit first falls due one interval into the period, whatever its deposit.
-  It's cleaned on the nearest day that the rules allow, at least half an interval after its last
-  cleaning began, and misses its turn if there's none within half an interval. Units without a bypass
-  choose first, and go to the front of the shutdown.
+- At fixed intervals, every unit first falls due one interval into the period, whatever its deposit,
+  unless it has an early turn. It's cleaned on the nearest day that the rules allow, at least half an
+  interval after its last cleaning began, and misses its turn if there's none within half an interval.
+  Units without a bypass choose first, and go to the front of the shutdown. Otherwise they choose in the
+  order of `units`, each for all its turns, so that order can change the savings.
 - The bookings are placed before any fixed cleaning. A unit skips a turn that's less than half an
   interval from the first day of one of its bookings, and starts no fixed cleaning that near to one.
   Just half an interval away is far enough.

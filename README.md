@@ -132,19 +132,21 @@ without one. With 800,000:
 The savings are measured against the cheapest of these ways to clean at a fixed interval:
 
 - The intervals are whole weeks, since plants schedule by the week: every one up to a year, and then
-  steps of about 4%. `--interval` names a single one, of any number of days.
+  steps of about 4%, until one is as long as the period. `--interval` names a single one, of any number of days.
 - Each is tried as if the plant had one crew, then two, and so on up to its own number, or to its
   number of units if that's fewer.
 - A turn is late if the days from its due day to the period's last day, counting both, are fewer than
   half the interval. For each number of crews, an interval is tried both with its late turn and as if
   that turn never fell due, for all the units together.
+- Each of those is also tried with an early turn, in which all the units without a bypass fall due on the
+  period's first day too. It's placed like any other, so it can use a shutdown in the first half interval.
 - The bookings are placed first, and all stay however few crews are tried. A unit skips a turn that's
   less than half an interval from the first day of one of its bookings, and starts no fixed cleaning
   that near to one. Fixed cleanings are new, so they keep to the blackouts and the notice.
 - With `--budget`, each calendar is followed until the money runs out, with the bookings paid first.
 
 Ties go to the calendar from which the budget leaves out fewest cleanings, then to the shorter interval,
-then to fewer crews, and then to keeping the late turn.
+then to fewer crews, then to keeping the late turn, and last to doing without the early turn.
 
 ## The plant file
 

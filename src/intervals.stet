@@ -9,8 +9,9 @@ import ./train { Train }
 pub data Baseline { interval: Length, forecast: Forecast, left_out: Int }
 
 // One way to clean at a fixed interval: as if the plant had just this many crews, and as if each
-// unit fell due just this many times.
-data Routine { interval: Length, crews: Size, turns: Int }
+// unit fell due just this many times. With an early turn, the units without a bypass fall due on
+// the first day too.
+data Routine { interval: Length, crews: Size, turns: Int, has_early_turn: Bool = false }
 
 // Forecasts the cheapest routine around the bookings and within the budget, at the interval that's
 // given or else at any on the ladder.
@@ -117,19 +118,28 @@ fn routines(rules: Rules, given: Length?) -> List<Routine> {
   for interval in intervals {
     turns = (rules.days - 1) / interval
     is_last_late = turns > 0 and 2 * (rules.days - turns * interval) < interval
+    can_start_early = reaches_shutdown_early(rules, interval)
     for crews in min(most_crews, 1)..=most_crews {
-      found.push(Routine { interval, crews, turns })
-
       // A turn with less than half an interval left to run may not pay for itself.
-      if is_last_late { found.push(Routine { interval, crews, turns: turns - 1 }) }
+      for dropped in 0..=Int(is_last_late) {
+        routine = Routine { interval, crews, turns: turns - dropped }
+        found.push(routine)
+        if can_start_early { found.push(Routine { ..routine, has_early_turn: true }) }
+      }
     }
   }
 
   found
 }
 
-// Returns every whole number of weeks up to a year, and then steps of about 4%, until one is too
-// long for any cleaning to fall due.
+// If this is false an early turn would clean nothing, so there's no need to forecast it.
+fn reaches_shutdown_early(rules: Rules, interval: Length) -> Bool {
+  rules.jobs.any(job => not job.has_bypass)
+    and rules.shutdowns.any(shutdown => shutdown.end > 0 and shutdown.start <= interval / 2)
+}
+
+// Returns every whole number of weeks up to a year, and then steps of about 4%, until one is at
+// least as long as the period.
 fn ladder(days: Size) -> List<Length> {
   var intervals: List<Length> = [7], weeks = 1
   while weeks * 7 < days {
@@ -179,10 +189,16 @@ fn book_every(edit calendar: Calendar, unit: Size, routine: Routine) {
   }
 
   (reach, gap) = (routine.interval / 2, routine.interval.ceil_div(2))
+  is_early = routine.has_early_turn and not calendar.rules.jobs[unit].has_bypass
+  first_turn = if is_early { 0 } else { 1 }
   var earliest = 0
-  for turn in 1..=routine.turns {
+  for turn in first_turn..=routine.turns {
     due = turn * routine.interval
-    near = Span { start: max(due - reach, earliest), end: due + reach + 1 }
+    near = Span {
+      start: max(due - reach, earliest),
+      end: min(due + reach + 1, calendar.rules.days),
+    }
+
     allowed = clear_of_bookings(near, calendar.confirmed, unit, due, gap) else continue
     if calendar.book_near(unit, due, allowed, routine.crews) is some(start) {
       earliest = start + gap

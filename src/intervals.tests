@@ -44,7 +44,7 @@ test "a unit misses its turn if no shutdown is within half an interval, before o
   expect starts(short, 19) == [(1, 19)]
 }
 
-test "an interval as long as the period cleans nothing" {
+test "without an early turn, an interval as long as the period cleans nothing" {
   expect starts([], each(60, Int.max_value())) == []
 }
 
@@ -162,7 +162,7 @@ test "the fixed intervals are the cheapest of the model's, and the first of any 
     for edit unit in site.units { unit.cleaning_cost = 0 }
   }
 
-  given = Length.of(each(0..=drawn.days))  // At 0, none is given.
+  given = Length.of(each(0..=2 * drawn.days))  // At 0, none is given.
   booked = drawn.booked(site, edit rng)
   train = train_of(site)
   for limit in [none, Amount.of(drawn.budget(site, booked, edit rng))] {
@@ -196,7 +196,22 @@ test "over 60 days, the turn of a 41-day interval is late, and that of a 40-day 
   rules = plant.parse(samples.pair).rules
   expect routines(rules, 40).map(routine => routine.turns) == [1]
   expect routines(rules, 41).map(routine => routine.turns) == [1, 0]
-  expect routines(rules, each(60, Int.max_value())).map(routine => routine.turns) == [0]
+  expect routines(rules, each(60, Int.max_value())).map(routine => routine.turns) == [0, 0]
+}
+
+test "an early turn is taken half an interval in, however long that is, or missed if there's no room" {
+  (fields, interval, expected) = each(
+    (`"crews"`, 59, "[]"),
+    (`"crews"`, 60, "[30]"),
+    (`"crews"`, Int.max_value(), "[30]"),
+    (`"notice_days": 31, "crews"`, 61, "[]"),
+    (`"notice_days": 31, "crews"`, 62, "[31]"),
+    (`"notice_days": 32, "crews"`, Int.max_value(), "[]"),
+  )
+  rules = samples.pair_with([(`"crews"`, fields)]).rules
+  early =
+    calendar_for(Calendar(rules), Routine { interval, crews: 1, turns: 0, has_early_turn: true })
+  expect "{early.cleanings.map(each => each.span.start)}" == expected
 }
 
 test "the example's cheapest interval is 154 days, with one, two or three crews" {

@@ -869,17 +869,17 @@ test "a plan needn't spend its whole budget" with scenarios {
     B     2027-03-31  2027-04-01  3,000  shut down
 
     2027-03-01 to 2027-04-29  This calendar  Every 60 days  No cleaning
-    Cleanings                             2              0            0
-    Fuel (MWh)                       26,309         28,559       28,559
-    Lost heat (MWh)                   4,343          6,143        6,143
+    Cleanings                             2              1            0
+    Fuel (MWh)                       26,309         27,600       28,559
+    Lost heat (MWh)                   4,343          5,376        6,143
     Lost production (t)                   0              0            0
     Days at furnace limit                 0              0            0
-    Fuel cost                       789,268        856,763      856,763
+    Fuel cost                       789,268        828,002      856,763
     Lost production cost                  0              0            0
-    Cleaning cost                     6,000              0            0
-    Total cost                      795,268        856,763      856,763
+    Cleaning cost                     6,000          4,000            0
+    Total cost                      795,268        832,002      856,763
 
-    This calendar saves 61,495 (7.2%) against cleaning every 60 days.
+    This calendar saves 36,734 (4.4%) against cleaning every 60 days.
     Cleanings use 6,000 of the budget of 6,999.
     On its worst day, heat given up and heat gained differ by 0.000 W.
 
