@@ -1215,6 +1215,55 @@ test "an early turn is dropped when it doesn't pay" with scenarios {
   })
 }
 
+test "one big unit takes a shutdown from four small ones that are ahead of it" with scenarios {
+  expected = """
+    Next: clean BIG, starting 2027-03-21.
+
+    Unit  First day   Last day     Cost  Plant
+    BIG   2027-03-21  2027-03-24  4,000  shut down
+
+    2027-03-01 to 2027-04-29  This calendar  Every 20 days  No cleaning
+    Cleanings                             1              4            0
+    Fuel (MWh)                       25,145         29,288       31,789
+    Lost heat (MWh)                   5,153          8,467       10,468
+    Lost production (t)                   0              0            0
+    Days at furnace limit                 0              0            0
+    Fuel cost                       754,349        878,642      953,678
+    Lost production cost                  0              0            0
+    Cleaning cost                     4,000          2,000            0
+    Total cost                      758,349        880,642      953,678
+
+    This calendar saves 122,293 (13.9%) against cleaning every 20 days.
+    On its worst day, heat given up and heat gained differ by 0.000 W.
+
+    """
+  var site = json.decode<Site>(samples.edited(samples.pair, [
+    (`"capacity_mw": 17`, `"capacity_mw": 35`),
+    ("2027-03-31", "2027-03-21"),
+    ("2027-04-03", "2027-03-24"),
+    (`"deposition_m2k_w_day": 40`, `"deposition_m2k_w_day": 1`),
+    (`"name": "A",`, `"name": "A", "deposit_m2k_w": 0.004,`),
+  ]))
+
+  big = model.Unit { ..site.units[0], name: "BIG", area_m2: 300.0, cleaning_days: 4 }
+  small = List.filled_by(4, at => {
+    model.Unit { ..big, name: "S{at + 1}", area_m2: 40.0, cleaning_days: 1, cleaning_cost: 500 }
+  })
+
+  site.units = small + [big]
+  steps = site.units.map(unit => model.Step.unit(unit.name))
+  site.crude.route = steps
+  site.hot_streams = [
+    model.Stream { ..site.hot_streams[0], inlet_c: 200.0, route: steps[..4].reversed() },
+    model.Stream { ..site.hot_streams[0], route: [steps[4]] },
+  ]
+
+  with_tool(() => {
+    write_file("plant.json", json.encode_deep(site))
+    expect run_command("plan plant.json --interval 20") == CommandResult { stdout: expected }
+  })
+}
+
 // The rest of this file reads what the commands print and write for drawn plants, as a user would,
 // and holds it to the model's rules and figures.
 
