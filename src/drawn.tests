@@ -53,6 +53,32 @@ pub fn restricted_site(edit rng: Rng) -> Site {
   drawn
 }
 
+// Units without a bypass, which compete for one early shutdown. One or two of them are large, and
+// need most of it. It may be listed in two parts that touch.
+pub fn contested_site(edit rng: Rng) -> Site {
+  var drawn = restricted_site(edit rng)
+  while drawn.units.size < 3 { drawn = restricted_site(edit rng) }
+
+  (first, length) = (rng.between(1, 4), rng.between(3, 5))
+  cuts = [first, first + rng.below(length), first + length]
+  drawn.shutdowns = []
+  for at in 0..2 {
+    if cuts[at] == cuts[at + 1] { continue }
+    drawn.shutdowns.push(Dates { first: date_of(cuts[at]), last: date_of(cuts[at + 1] - 1) })
+  }
+
+  drawn.crews = rng.between(1, 2)
+  large = [rng.below(drawn.units.size), rng.below(drawn.units.size)]
+  for at, edit each in drawn.units {
+    each.has_bypass = false
+    each.cleaning_days = if large.has(at) { length - rng.below(2) } else { 1 }
+    each.area_m2 *= F64(each.cleaning_days) / 4.0
+    each.cleaning_cost = each.cleaning_cost * each.cleaning_days / 4
+  }
+
+  drawn
+}
+
 // A row for a booked file, which may break any rule, or be over before the period.
 pub fn booked_row(site: Site, edit rng: Rng) -> Booking {
   unit = site.units[rng.below(site.units.size)].name

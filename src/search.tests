@@ -1,4 +1,7 @@
+import random
+import ./drawn
 import ./plant
+import ./priced
 import ./samples { unbooked }
 
 // Returns the least cost of all the calendars that add cleanings to this one, from `day` on,
@@ -48,6 +51,39 @@ test "over two weeks, the search finds the cheapest of all calendars within a bu
   most = spent + each(0, 2999, 3000, 4000, 6999, 7000, 10_000)
   expect plan(train, booked, none, 400, 1, most).chosen.costs.total()
     == least_cost(train, booked, 0, most)
+}
+
+// Returns the least cost of all the ways to share out a shutdown, within the budget. The days that
+// a unit gets there make no difference, so each in turn takes the first that are free.
+fn least_by_sharing(train: Train, calendar: Calendar, most: Int) -> Int {
+  costs = Forecast(train, calendar).costs
+  if costs.cleaning > most { return Int.max_value() }
+
+  var least = costs.total()
+  for unit in 0..calendar.rules.jobs.size {
+    if calendar.new_cleanings().any(each => each.unit == unit) { continue }
+    var fuller = copy calendar
+    for start in 0..calendar.rules.days {
+      if fuller.book(unit, start) is not none { continue }
+      least = min(least, least_by_sharing(train, fuller, most))
+      break
+    }
+  }
+
+  least
+}
+
+test "a shutdown goes to the units that save most, in either order of the file" (seed: Int) {
+  var rng = random.new(seed)
+  var site = drawn.contested_site(edit rng)
+  bookings = if rng.chance(0.3) { drawn.booked(site, edit rng) } else { [] }
+  most = if rng.chance(0.3) { drawn.budget(site, bookings, edit rng) } else { Int.max_value() }
+  if each(false, true) { site.units.reverse() }
+
+  train = priced.train_of(site)
+  booked = priced.calendar_of(site, train, bookings)
+  expect plan(train, booked, none, 1000, 1, most).chosen.costs.total()
+    == least_by_sharing(train, booked, most)
 }
 
 test "a plan within a budget costs no more than fixed intervals that would overspend it" {
