@@ -26,30 +26,31 @@ Both `plan` and `assess` compare with the cheapest fixed interval that they find
 code is 1 for a wrong plant, calendar or booking, or for going over the budget, and 2 for a wrong command
 or a file that can't be used. A command that gives an option twice is wrong, even with the same value.
 
-    Next: clean E7, starting 2027-03-08.
+    Next: clean E7, starting 2027-02-05.
 
     Unit  First day   Last day      Cost  Plant
-    E7    2027-03-08  2027-03-13  55,000  running
-    E5    2027-04-02  2027-04-07  45,000  running
-    E2    2027-06-25  2027-06-27  25,000  running
+    E7    2027-02-05  2027-02-10  55,000  running
+    E7    2027-05-08  2027-05-13  55,000  running
+    E4A   2027-05-22  2027-05-25  30,000  running
     ...
 
     2027-02-01 to 2030-01-31  This calendar  Every 154 days  No cleaning
     Cleanings                            26              38            0
-    Fuel (MWh)                      655,689         653,334      725,710
-    Lost heat (MWh)                  88,967          87,209      207,451
-    Lost production (t)               4,937          12,453    1,363,428
-    Days at furnace limit                18              24          880
-    Fuel cost                    20,982,056      20,906,691   23,222,718
-    Lost production cost            138,238         348,692   38,175,988
-    Cleaning cost                 1,055,000       1,355,000            0
-    Total cost                   22,175,294      22,610,383   61,398,706
+    Fuel (MWh)                      652,718         653,334      725,710
+    Lost heat (MWh)                  86,473          87,209      207,451
+    Lost production (t)               7,818          12,453    1,363,428
+    Days at furnace limit                21              24          880
+    Fuel cost                    20,886,972      20,906,691   23,222,718
+    Lost production cost            218,900         348,692   38,175,988
+    Cleaning cost                 1,085,000       1,355,000            0
+    Total cost                   22,190,872      22,610,383   61,398,706
 
-    This calendar saves 435,089 (1.9%) against cleaning every 154 days.
+    This calendar saves 419,511 (1.9%) against cleaning every 154 days.
     On its worst day, heat given up and heat gained differ by 0.000 W.
 
-The search finds a good calendar, and not always the best. It puts no value on how clean the train
-is when the period ends, so plan well past the dates that you'll act on.
+The search finds a good calendar, and not always the best. When a shutdown can't hold every unit, it tries
+other ways to share it out, and cost decides. It puts no value on how clean the train is when the period
+ends, so plan well past the dates that you'll act on.
 
 The reports of `plan` and `assess` end with a line for each unit that takes more than 1 kW from the
 crude on any day, either under the printed calendar or with no cleaning. The lines are in the order
@@ -61,9 +62,9 @@ another stream cool the crude.
 ## Replanning each month
 
 `plan` and `assess` take `--booked FILE`, a calendar file of the cleanings that can no longer move.
-They're kept even if they lose money, and any other cleaning is new. Say that it's now 10 March, so E7
-is being cleaned, and that the contractor has confirmed E5 for April. Copy those two rows from the
-saved calendar, as in [examples/booked.csv](examples/booked.csv). Then start the period today, and
+They're kept even if they lose money, and any other cleaning is new. Say that it's now 10 March, that E7
+is being cleaned, and that the contractor has confirmed E5 for April. Write those two rows as a saved
+calendar has them, as in [examples/booked.csv](examples/booked.csv). Then start the period today, and
 enter today's deposits. This example keeps its old deposits, and adds 30 days' notice and a blackout:
 
     sed -e 's/2027-02-01/2027-03-10/' \
@@ -73,18 +74,18 @@ enter today's deposits. This example keeps its old deposits, and adds 30 days' n
 
 The report marks each cleaning, names the next new one, and prices the bookings alone in its last column:
 
-    Next: clean E2, starting 2027-07-16.
+    Next: clean E4A, starting 2027-07-16.
 
     Unit  First day   Last day      Cost  Plant             Status
     E7    2027-03-08  2027-03-13  55,000  running           under way
     E5    2027-04-02  2027-04-07  45,000  running           booked
-    E2    2027-07-16  2027-07-18  25,000  running           new
+    E4A   2027-07-16  2027-07-19  30,000  running           new
     ...
 
     2027-03-10 to 2030-01-31  This calendar  Every 210 days  Booked only
     Cleanings                            26              28            2
     ...
-    Total cost                   21,348,618      21,703,788   53,869,660
+    Total cost                   21,338,937      21,703,788   53,869,660
 
 - A booked row that ends before the period is skipped, so next month just add the rows that have been
   confirmed since. It must still name a unit, and any last day must be right.
@@ -99,26 +100,26 @@ The report marks each cleaning, names the next new one, and prices the bookings 
 ## Keeping within a budget
 
 `plan` and `assess` take `--budget AMOUNT`, the most that may be spent on cleanings in the whole period.
-It's a whole number, 0 or more, and limits the `Cleaning cost` alone. The example's plan spends 1,055,000
+It's a whole number, 0 or more, and limits the `Cleaning cost` alone. The example's plan spends 1,085,000
 without one. With 800,000:
 
     tmp/descale plan examples/refinery.json --budget 800000
 
-    Next: clean E7, starting 2027-05-06.
+    Next: clean E7, starting 2027-04-17.
     ...
 
     2027-02-01 to 2030-01-31  This calendar  Every 238 days  No cleaning
     Cleanings                            20              21            0
     ...
     Cleaning cost                   785,000         780,000            0
-    Total cost                   22,450,451      22,852,135   61,398,706
+    Total cost                   22,428,100      22,852,135   61,398,706
 
-    This calendar saves 401,684 (1.8%) against cleaning every 238 days.
+    This calendar saves 424,035 (1.9%) against cleaning every 238 days.
     Cleanings use 785,000 of the budget of 800,000.
     Cleaning every 238 days runs out of money, and leaves out 5 cleanings.
 
 - `plan` looks for the lowest total cost within the budget, and needn't spend it all. A few seeds are worth
-  trying: here `--seed 2` is about 56,000 cheaper.
+  trying: here `--seed 5` is about 111,000 cheaper.
 - The fixed intervals keep to the budget too, and stop when the money runs out. If that leaves cleanings
   out of the calendar that's shown, the report says how many. The savings are against what's left of it.
 - To see what the budget itself costs, compare the total with that of a plan without one.
@@ -269,6 +270,8 @@ must match to within one part in a million, plus one watt.
   model's. A saved plan is assessed just as it was planned.
 - The search, which finds the cheapest of all calendars in a two-week case, with and without a budget,
   and that a plan never costs more than cleaning nothing new.
+- Who gets a shutdown. For random plants of up to five units that compete for one, the plan is the cheapest
+  way to share it, with `units` in either order. The example's goes to E6 when it can't hold E3 too.
 - The fixed intervals. For the random plants they're the cheapest of the calendars that the model
   places, and another crew never makes them cost more, with or without a budget. The report says that
   they ran out of money just when the model's did, and with its count.

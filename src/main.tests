@@ -112,14 +112,15 @@ test "plan names the next cleaning, and what the calendar saves" with scenarios 
   with_tool(() => {
     planned = run_command("plan pair.json --trials 200 --interval 25")
     expect planned.exit_code == 0 and planned.stdout.starts_with("""
-      Next: clean A, starting 2027-03-31.
+      Next: clean B, starting 2027-03-08.
 
       Unit  First day   Last day     Cost  Plant
+      B     2027-03-08  2027-03-09  3,000  running
       A     2027-03-31  2027-04-02  4,000  shut down
       B     2027-04-03  2027-04-04  3,000  partly shut down
       """)
     expect planned.stdout.contains(
-      "This calendar saves 19,056 (2.4%) against cleaning every 25 days."
+      "This calendar saves 23,389 (3.0%) against cleaning every 25 days."
     )
 
     write_file("idle.json", samples.edited(samples.pair, [(`"crews": 1`, `"crews": 0`)]))

@@ -2,7 +2,7 @@
 // cleanings, so whatever they come up with keeps the rules and the planner's bookings.
 import random { Rng }
 import ./budget { Amount }
-import ./calendar { Calendar, Cleaning, Span }
+import ./calendar { Calendar, Cleaning, Rules, Span }
 import ./plant { Plant }
 
 table Move      | weight: F64 {
@@ -89,17 +89,57 @@ fn exchange(edit calendar: Calendar, edit rng: Rng) {
   place(edit calendar, first.unit, second.span.start)
 }
 
-// Moves the unit's nearest cleaning to a shutdown, where it loses no heat. A random day would
-// seldom land there.
+// Empties a shutdown, where a cleaning loses no heat, and gives the first choice of its days to
+// this unit, or else to some that have no bypass. Those that had it then take what's left. One
+// cleaning at a time, a long one could seldom displace several short ones, nor they it.
 fn into_shutdown(edit calendar: Calendar, unit: Size, edit rng: Rng) {
-  within =
-    calendar.rules.shutdowns.filter(span => span.end > 0 and span.start < calendar.rules.days)
-  shutdown = rng.choice(within) else return
-  if starts_of(calendar, unit).min_by(start => (start - shutdown.start).abs()) is some(nearest) {
+  shutdown = any_shutdown(calendar.rules, edit rng) else return
+  var favored: List<Size> = [unit]
+  if rng.chance(0.5) {
+    favored = some_without_bypass(calendar.rules, edit rng)
+  } else if starts_of(calendar, unit).min_by(start => (start - shutdown.start).abs())
+      is some(nearest) {
     cancel_start(edit calendar, unit, nearest)
   }
 
-  place(edit calendar, unit, shutdown.start)
+  var displaced = calendar.new_cleanings().filter(each => {
+    each.span.start < shutdown.end and shutdown.start < each.span.end
+  })
+
+  for each in displaced { cancel_start(edit calendar, each.unit, each.span.start) }
+  for each in favored {
+    _ = calendar.book_near(each, shutdown.start, shutdown, calendar.rules.crews)
+  }
+
+  // Units without a bypass choose first. Half the time they can go on to another shutdown.
+  displaced.retain(each => not favored.has(each.unit))
+  rng.shuffle(edit displaced)
+  for each in displaced.sorted_by(each => calendar.rules.jobs[each.unit].has_bypass) {
+    if calendar.rules.jobs[each.unit].has_bypass or rng.chance(0.5) {
+      place(edit calendar, each.unit, each.span.start)
+    } else {
+      _ = calendar.book_near(each.unit, shutdown.start, shutdown, calendar.rules.crews)
+    }
+  }
+}
+
+// Returns a shutdown's days in the period, together with those of any that it touches.
+fn any_shutdown(rules: Rules, edit rng: Rng) -> Span? {
+  within = rules.shutdowns.filter(span => span.end > 0 and span.start < rules.days)
+  listed = try rng.choice(within)
+  var start = max(listed.start, 0), end = start
+  while start > 0 and rules.is_shut_down(start - 1) { start -= 1 }
+  while end < rules.days and rules.is_shut_down(end) { end += 1 }
+  Span { start, end }
+}
+
+// Returns from one of them to all, in a random order. Each order of magnitude is as likely.
+fn some_without_bypass(rules: Rules, edit rng: Rng) -> List<Size> {
+  var units = List.filled_by(rules.jobs.size, unit => Size(unit))
+  units.retain(unit => not rules.jobs[unit].has_bypass)
+  rng.shuffle(edit units)
+  units.truncate(F64(units.size + 1).pow(rng.float()).to_int() else panic("it's a count of units"))
+  units
 }
 
 // Takes two of the unit's cleanings, or the period's ends, and spreads its cleanings evenly between

@@ -73,7 +73,7 @@ fn least_by_sharing(train: Train, calendar: Calendar, most: Int) -> Int {
   least
 }
 
-test "a shutdown goes to the units that save most, in either order of the file" (seed: Int) {
+fn check_sharing(seed: Int) {
   var rng = random.new(seed)
   var site = drawn.contested_site(edit rng)
   bookings = if rng.chance(0.3) { drawn.booked(site, edit rng) } else { [] }
@@ -84,6 +84,14 @@ test "a shutdown goes to the units that save most, in either order of the file" 
   booked = priced.calendar_of(site, train, bookings)
   expect plan(train, booked, none, 1000, 1, most).chosen.costs.total()
     == least_by_sharing(train, booked, most)
+}
+
+test "a shutdown goes to the units that save most, in either order of the file" (seed: Int) {
+  check_sharing(seed)
+}
+
+test "a drawn shutdown that the fixed intervals share out badly is shared out afresh" {
+  check_sharing(-10_851)
 }
 
 test "a plan within a budget costs no more than fixed intervals that would overspend it" {

@@ -31,7 +31,7 @@ sed -e 's/2027-02-01/2027-03-10/' \
 "$PROGRAM" plan march.json --booked "$booked" --save march.csv > planned
 "$PROGRAM" assess march.json march.csv --booked "$booked" > assessed
 cmp planned assessed
-grep -q '^Next: clean E2, starting 2027-07-16\.$' planned
+grep -q '^Next: clean E4A, starting 2027-07-16\.$' planned
 grep -q '^E7  *2027-03-08  2027-03-13 .* under way$' planned
 grep -q '^E5  *2027-04-02  2027-04-07 .* booked$' planned
 
@@ -40,5 +40,5 @@ grep -q '^E5  *2027-04-02  2027-04-07 .* booked$' planned
 "$PROGRAM" assess "$refinery" within.csv --budget 800000 > assessed
 cmp planned assessed
 grep -q '^Cleanings use 785,000 of the budget of 800,000\.$' planned
-grep -q '^This calendar saves [0-9,]* (1\.8%) against cleaning every 238 days' planned
+grep -q '^This calendar saves [0-9,]* (1\.9%) against cleaning every 238 days' planned
 grep -q '^Cleaning every 238 days runs out of money, and leaves out 5 cleanings\.$' planned
