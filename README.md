@@ -105,21 +105,21 @@ without one. With 800,000:
 
     tmp/descale plan examples/refinery.json --budget 800000
 
-    Next: clean E7, starting 2027-04-17.
+    Next: clean E4B, starting 2027-04-13.
     ...
 
     2027-02-01 to 2030-01-31  This calendar  Every 238 days  No cleaning
     Cleanings                            20              21            0
     ...
-    Cleaning cost                   785,000         780,000            0
-    Total cost                   22,428,100      22,852,135   61,398,706
+    Cleaning cost                   800,000         780,000            0
+    Total cost                   22,352,060      22,852,135   61,398,706
 
-    This calendar saves 424,035 (1.9%) against cleaning every 238 days.
-    Cleanings use 785,000 of the budget of 800,000.
+    This calendar saves 500,075 (2.2%) against cleaning every 238 days.
+    Cleanings use 800,000 of the budget of 800,000.
     Cleaning every 238 days runs out of money, and leaves out 5 cleanings.
 
 - `plan` looks for the lowest total cost within the budget, and needn't spend it all. A few seeds are worth
-  trying: here `--seed 5` is about 111,000 cheaper.
+  trying: here `--seed 2` is about 40,000 cheaper.
 - The fixed intervals keep to the budget too, and stop when the money runs out. If that leaves cleanings
   out of the calendar that's shown, the report says how many. The savings are against what's left of it.
 - To see what the budget itself costs, compare the total with that of a plan without one.

@@ -12,10 +12,6 @@ import ./train { Train }
 // cores.
 const round_size = 8
 
-// At first the search may step to a calendar that's dearer by this fraction, to get out of a dead
-// end. The allowance fades to nothing as the trials run out.
-const first_allowance = 0.001
-
 pub data Plan { chosen: Forecast, fixed: Baseline }
 
 // Finds a calendar around the bookings and within the budget, and the fixed intervals to compare it
@@ -64,11 +60,29 @@ pub fn plan(
 
   is_cheaper = fixed.forecast.costs.total() < cheapest.forecast.costs.total()
   start = if is_cheaper { fixed.forecast } else { cheapest.forecast }
-  Plan { chosen: improve(train, start, trials, seed, limit), fixed }
+  Plan { chosen: improve(train, start, trials, seed, limit, allowance_for(cheapest)), fixed }
+}
+
+// At first the search may step to a calendar that's dearer by this fraction, to get out of a dead
+// end. The allowance fades to nothing as the trials run out.
+fn allowance_for(cheapest: Baseline) -> F64 {
+  usual = 0.001
+  if cheapest.left_out == 0 { return usual }
+
+  // When the money runs out, a unit gains a cleaning only if another loses one. So the dead ends
+  // are deeper, the more so the fewer cleanings there are. These figures were found by trial.
+  (0.13 / F64(cheapest.forecast.calendar.cleanings.size)).clamp(usual, 0.006)
 }
 
 // Returns the cheapest calendar that it comes across.
-fn improve(train: Train, start: Forecast, trials: Size, seed: Int, limit: Amount?) -> Forecast {
+fn improve(
+  train: Train,
+  start: Forecast,
+  trials: Size,
+  seed: Int,
+  limit: Amount?,
+  first_allowance: F64,
+) -> Forecast {
   proved require start.calendar.rules == train.plant.rules
   proved require budget.is_within(train.plant, start.calendar.cleanings, limit)
   proved require if limit is some(most) { start.costs.cleaning <= most }

@@ -39,6 +39,6 @@ grep -q '^E5  *2027-04-02  2027-04-07 .* booked$' planned
 "$PROGRAM" plan "$refinery" --budget 800000 --save within.csv > planned
 "$PROGRAM" assess "$refinery" within.csv --budget 800000 > assessed
 cmp planned assessed
-grep -q '^Cleanings use 785,000 of the budget of 800,000\.$' planned
-grep -q '^This calendar saves [0-9,]* (1\.9%) against cleaning every 238 days' planned
+grep -q '^Cleanings use 800,000 of the budget of 800,000\.$' planned
+grep -q '^This calendar saves [0-9,]* (2\.2%) against cleaning every 238 days' planned
 grep -q '^Cleaning every 238 days runs out of money, and leaves out 5 cleanings\.$' planned
