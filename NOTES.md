@@ -1,7 +1,9 @@
 # Notes
 
 ## Open questions about the spec
-None.
+- Should the intervals that are tried go on past the period's length? They stop at the first that's as long,
+  as they did before the early turn. A longer `--interval` can now be cheaper than any of them, if its early
+  turn reaches a shutdown in the second half of the period and no other cleaning pays.
 
 ## Rules that must always hold
 1. A unit without a bypass is cleaned only while the plant is in a listed shutdown.

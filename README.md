@@ -15,8 +15,8 @@ against cleaning at fixed intervals.
 - `balance` shows each unit's temperatures with today's deposits, to compare with the real plant.
 - `plan` searches for a calendar. `--trials N` (10,000) sets how long, and `--seed N` tries another
   search. The example takes a few seconds, and 40 units over ten years take a minute or two on four
-  cores, plus about four seconds for each crew up to the number of units. `assess` takes those
-  seconds too, unless it's given `--interval`.
+  cores, plus about four seconds for each crew up to the number of units. A shutdown near the start or
+  a tight budget can double those seconds. `assess` takes them too, unless it's given `--interval`.
 - `assess` checks and prices a calendar of your own: a CSV file with the columns `unit`, `first_day`
   and, if you like, `last_day`. `plan --save` writes one. Other columns are skipped, but a file that
   has any must have `last_day` too, even if its cells are empty.
