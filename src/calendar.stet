@@ -192,7 +192,7 @@ pub fn Calendar.confirm(edit self, unit: Size, start: Int) -> Refusal? {
 }
 
 // Adds a new cleaning, or leaves the calendar as it was and says why not.
-pub fn Calendar.book(edit self, unit: Size, start: Int) -> Refusal? {
+pub fn Calendar.add(edit self, unit: Size, start: Int) -> Refusal? {
   require unit < @rules.jobs.size
 
   // A cleaning is refused only if it would break a rule.
@@ -213,11 +213,11 @@ pub fn Calendar.book(edit self, unit: Size, start: Int) -> Refusal? {
   none
 }
 
-// Books the unit to start as near to `wanted` as the rules allow, on one of the days in `allowed`,
-// and as if there were just this many crews. Returns that day, or none if there's no room. A unit
-// without a bypass goes to the front of the free part of its shutdown, so that the rest stays in
-// one piece for other units.
-pub fn Calendar.book_near(edit self, unit: Size, wanted: Int, allowed: Span, crews: Size) -> Int? {
+// Adds a new cleaning that starts as near to `wanted` as the rules allow, on one of the days in
+// `allowed`, and as if there were just this many crews. Returns that day, or none if there's no
+// room. A unit without a bypass goes to the front of the free part of its shutdown, so that the
+// rest stays in one piece for other units.
+pub fn Calendar.add_near(edit self, unit: Size, wanted: Int, allowed: Span, crews: Size) -> Int? {
   require unit < @rules.jobs.size and crews <= @rules.crews
 
   claim @rules == old @rules and @confirmed == old @confirmed
@@ -235,7 +235,7 @@ pub fn Calendar.book_near(edit self, unit: Size, wanted: Int, allowed: Span, cre
     while allowed.covers(start - 1) and @refusal(unit, start - 1, crews) is none { start -= 1 }
   }
 
-  if @book(unit, start) is not none { panic("that day was just found to have room") }
+  if @add(unit, start) is not none { panic("that day was just found to have room") }
   start
 }
 

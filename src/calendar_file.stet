@@ -42,7 +42,7 @@ pub fn parse(plant: Plant, booked: Booked, text: Str) -> Calendar {
   rows = decode(text)
   var calendar = copy booked.calendar
   for row in rows.filter(row => not is_repeat(plant, booked, row)) {
-    if book_row(edit calendar, plant, row, :new) is some(problem) { fail refused(row, problem) }
+    if add_row(edit calendar, plant, row, :new) is some(problem) { fail refused(row, problem) }
   }
 
   calendar
@@ -62,7 +62,7 @@ pub fn parse_booked(plant: Plant, text: Str) -> Booked {
   rows = decode(text)
   var calendar = Calendar(plant.rules)
   for row in rows.filter(row => not is_over(plant, row)) {
-    if book_row(edit calendar, plant, row, :confirmed) is some(problem) {
+    if add_row(edit calendar, plant, row, :confirmed) is some(problem) {
       fail refused(row, problem)
     }
   }
@@ -117,7 +117,7 @@ spec fn is_of_unit(plant: Plant, row: Row, at: Int) -> Bool {
 }
 
 // Whether the row is written rightly, and breaks no rule.
-spec fn can_book(calendar: Calendar, plant: Plant, row: Row, kind: Kind) -> Bool {
+spec fn can_add(calendar: Calendar, plant: Plant, row: Row, kind: Kind) -> Bool {
   start = plant.period.number_of(row.first_day)
   any at in 0..plant.units.size {
     is_of_unit(plant, row, at) and match kind {
@@ -138,13 +138,13 @@ fn reading_of(text: Str) -> csv.RecordOptions {
   if has_third { with_last_day } else { without_last_day }
 }
 
-// Returns what's wrong with the row, if it can't be booked.
-fn book_row(edit calendar: Calendar, plant: Plant, row: Row, kind: Kind) -> Text? {
+// Returns what's wrong with the row, if it can't be added.
+fn add_row(edit calendar: Calendar, plant: Plant, row: Row, kind: Kind) -> Text? {
   proved require calendar.rules == plant.rules
   proved require kind is :new or calendar.cleanings == calendar.confirmed
 
   // A row is refused only if something is wrong with it.
-  claim (result is none) == can_book(old calendar, plant, row, kind)
+  claim (result is none) == can_add(old calendar, plant, row, kind)
   claim calendar.rules == plant.rules
   claim calendar.confirmed
     == if kind is :confirmed { calendar.cleanings } else { old calendar.confirmed }
@@ -162,7 +162,7 @@ fn book_row(edit calendar: Calendar, plant: Plant, row: Row, kind: Kind) -> Text
   start = plant.period.day_of(row.first_day)
   refusal = try match kind {
     :confirmed => calendar.confirm(unit, start)
-    :new => calendar.book(unit, start)
+    :new => calendar.add(unit, start)
   }
 
   "{refusal.message}"

@@ -13,27 +13,28 @@ fn complaint(rows: Str) -> Text {
 
 test "a calendar is written in date order" {
   pair = plant.parse(samples.pair)
-  expect write(pair, samples.booked(pair, [(1, 58), (0, 30)]))
+  expect write(pair, samples.with_new(pair, [(1, 58), (0, 30)]))
     == "unit,first_day,last_day\nA,2027-03-31,2027-04-02\nB,2027-04-28,2027-04-29\n"
 }
 
 test "a calendar reads back, whatever its units are named" {
   name = each(`"B"`, `"=B, \"hot\""`, `"007"`, `"'tis"`, `"1e5"`, `"Ø-1"`)
   pair = samples.pair_with([(`"B"`, name)])
-  calendar = samples.booked(pair, [(1, 0), (0, 30), (1, 58)])
+  calendar = samples.with_new(pair, [(1, 0), (0, 30), (1, 58)])
   expect parse_alone(pair, write(pair, calendar)).cleanings == calendar.cleanings
 }
 
 test "the last day may be left out" {
   pair = plant.parse(samples.pair)
   text = each("unit, first_day\r\nB, 2027-03-02\r\n", "unit,first_day,last_day\nB,2027-03-02,")
-  expect parse_alone(pair, text).cleanings == samples.booked(pair, [(1, 1)]).cleanings
+  expect parse_alone(pair, text).cleanings == samples.with_new(pair, [(1, 1)]).cleanings
 }
 
-test "every row is booked, in any order, and a third crew is used if there is one" {
+test "every row is added, in any order, and a third crew is used if there is one" {
   refinery = samples.refinery_with([(`"crews": 1`, `"crews": 3`)])
   text = "unit,first_day\nE7,2027-02-03\nE3,2028-09-04\nE1,2027-02-01\nE4B,2027-02-02\n"
-  expect parse_alone(refinery, text) == samples.booked(refinery, [(7, 2), (2, 581), (0, 0), (4, 1)])
+  expect parse_alone(refinery, text)
+    == samples.with_new(refinery, [(7, 2), (2, 581), (0, 0), (4, 1)])
   expect parse_alone(refinery, "{text}E2,2027-02-03\n") fails Invalid {
     message: "can't clean E2 from 2027-02-03: no crew is free on every day of it",
   }
@@ -90,7 +91,7 @@ test "notes are skipped beside a last_day column, and so are empty columns" {
     "unit,first_day,last_day,note\nB,2027-03-02,,ask Jo\n",
     "unit,first_day,,\nB,2027-03-02,,\n",
   )
-  expect parse_alone(pair, text).cleanings == samples.booked(pair, [(1, 1)]).cleanings
+  expect parse_alone(pair, text).cleanings == samples.with_new(pair, [(1, 1)]).cleanings
 }
 
 fn booked_complaint(rows: Str) -> Text {
@@ -151,7 +152,7 @@ test "a calendar's row is passed over if the booked file has it, even as a skipp
   booked = parse_booked(pair, rows)
   repeats = "B,2027-02-01,2027-02-02\nB,2027-02-28,\n"
   expect parse(pair, booked, "{rows}B,2027-03-11,\n{repeats}").cleanings
-    == booked.calendar.cleanings + samples.booked(pair, [(1, 10)]).cleanings
+    == booked.calendar.cleanings + samples.with_new(pair, [(1, 10)]).cleanings
 
   // Each of these is nearly a repeat.
   (row, message) = each(

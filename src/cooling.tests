@@ -13,7 +13,7 @@ fn with_b_at(inlet_c: F64, edits: [(Str, Str)]) -> Plant {
 }
 
 fn cools(site: Plant, cleanings: [(Size, Int)]) -> List<Bool> {
-  find(Train(site), samples.booked(site, cleanings))
+  find(Train(site), samples.with_new(site, cleanings))
 }
 
 test "a unit is found if it takes just over 1 kW, on just the first day" {

@@ -2,7 +2,7 @@ import ./samples
 
 test "there's a row for each day, whether the plant runs, cleans or is shut down" {
   train = Train(samples.pair_with([(`"crews": 1`, `"crews": 2`)]))
-  calendar = samples.booked(train.plant, [(1, 1), (0, 30), (1, 30)])
+  calendar = samples.with_new(train.plant, [(1, 1), (0, 30), (1, 30)])
   rows = csv.rows(write(train, calendar), ',').map(cells => cells.join(","))
   expect rows.size == 61
   expect rows[0].ends_with(",heat_gained_mw,deposit_A,deposit_B")

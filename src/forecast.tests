@@ -11,13 +11,13 @@ const no_fouling = [
 
 fn days_of(train: Train, cleanings: [(Size, Int)]) -> List<Day> {
   var days = List<Day>()
-  _ = run(train, samples.booked(train.plant, cleanings), day => days.push(day))
+  _ = run(train, samples.with_new(train.plant, cleanings), day => days.push(day))
   days
 }
 
 test "a train that stays clean burns the same fuel each day, and none in a shutdown" {
   train = Train(samples.pair_with(no_fouling))
-  forecast = Forecast(train, samples.booked(train.plant, []))
+  forecast = Forecast(train, samples.no_cleanings(train))
   expect forecast.totals.fuel_mwh.is_near(56.0 * 24.0 * 12.0 / 0.8, 1e-6)
   expect forecast.totals.lost_heat_mwh == 0.0
   expect forecast.costs == Costs { fuel: 604_800, lost_production: 0, cleaning: 0 }
@@ -26,7 +26,7 @@ test "a train that stays clean burns the same fuel each day, and none in a shutd
 test "a cleaning costs its price, and the heat that's lost while the unit is out" {
   // Without B the crude gets 13.5 MW in place of 18. A is cleaned in the shutdown, and loses none.
   train = Train(samples.pair_with(no_fouling))
-  forecast = Forecast(train, samples.booked(train.plant, [(1, 5), (0, 30)]))
+  forecast = Forecast(train, samples.with_new(train.plant, [(1, 5), (0, 30)]))
   expect forecast.totals.lost_heat_mwh.is_near(2.0 * 24.0 * 4.5, 1e-6)
   expect forecast.costs == Costs { fuel: 604_800 + 8_100, lost_production: 0, cleaning: 7_000 }
 }
@@ -61,7 +61,7 @@ test "heat isn't lost while the crude still needs no fuel" {
   // last 15.
   train =
     Train(samples.pair_with([no_fouling[0], no_fouling[1], (`"outlet_c": 350`, `"outlet_c": 200`)]))
-  totals = Forecast(train, samples.booked(train.plant, [(1, 5)])).totals
+  totals = Forecast(train, samples.with_new(train.plant, [(1, 5)])).totals
   expect totals.lost_heat_mwh.is_near(2.0 * 24.0 * 1.5, 1e-6)
   expect totals.fuel_mwh.is_near(totals.lost_heat_mwh / 0.8, 1e-6)
 }
@@ -72,7 +72,7 @@ test "the worst imbalance is that of the worst day" {
   gaps = days_of(train, [])
     .filter_map(day => day.operation)
     .map(operation => (operation.balance.given_w - operation.balance.gained_w).abs())
-  worst = Forecast(train, samples.booked(train.plant, [])).totals.worst_imbalance_w
+  worst = Forecast(train, samples.no_cleanings(train)).totals.worst_imbalance_w
   expect worst > 0.001 and gaps.has(worst) and gaps.all(gap => gap <= worst)
   expect gaps.first() != worst and gaps.last() != worst
 }
@@ -80,15 +80,15 @@ test "the worst imbalance is that of the worst day" {
 test "a deposit that overflows fails, and isn't reported as infinite" {
   law = `"deposition_m2k_w_day": 1e308, "activation_kj_mol": 0`
   train = Train(samples.pair_with([(`"deposition_m2k_w_day": 40, "activation_kj_mol": 48`, law)]))
-  expect Forecast(train, samples.booked(train.plant, [])) fails Unbalanced {}
+  expect Forecast(train, samples.no_cleanings(train)) fails Unbalanced {}
 }
 
 test "cleaning costs add up exactly, or fail" {
   train =
     Train(samples.pair_with([(`"cleaning_cost": 3000`, `"cleaning_cost": 30000000000000001`)]))
-  twice = Forecast(train, samples.booked(train.plant, [(1, 0), (1, 2)]))
+  twice = Forecast(train, samples.with_new(train.plant, [(1, 0), (1, 2)]))
   expect twice.costs.cleaning == 60_000_000_000_000_002
-  expect Forecast(train, samples.booked(train.plant, [
+  expect Forecast(train, samples.with_new(train.plant, [
     (1, 0),
     (1, 2),
     (1, 4),
@@ -97,7 +97,7 @@ test "cleaning costs add up exactly, or fail" {
 
 test "a cost that can't be counted fails" {
   train = Train(samples.pair_with([(`"fuel_price_per_mwh": 30`, `"fuel_price_per_mwh": 1e300`)]))
-  expect Forecast(train, samples.booked(train.plant, [])) fails CostTooLarge {}
+  expect Forecast(train, samples.no_cleanings(train)) fails CostTooLarge {}
 }
 
 // A slow model of examples/pair.json, written from the README's formulas and calling none of the
@@ -169,8 +169,8 @@ type Start = Int where 0 <= it < 60
 
 test "the forecast agrees with a slow model" (wanted: List<(Unit, Start)>, cleans_a: Bool) {
   train = Train(plant.parse(samples.pair))
-  var calendar = samples.booked(train.plant, if cleans_a { [(0, 31)] } else { [] })
-  for (unit, start) in wanted { _ = calendar.book(unit, start) }
+  var calendar = samples.with_new(train.plant, if cleans_a { [(0, 31)] } else { [] })
+  for (unit, start) in wanted { _ = calendar.add(unit, start) }
 
   forecast = Forecast(train, calendar)
   expected = model_totals(calendar.cleanings.map(cleaning => (cleaning.unit, cleaning.span.start)))
@@ -189,7 +189,7 @@ fn check_against_model(source: [u8], wanted: [(Size, Int)]) -> List<model.Day> {
   site = json.decode<model.Site>(source)
   var calendar = Calendar(train.plant.rules), bookings = List<model.Booking>()
   for (unit, start) in wanted {
-    if calendar.book(unit, start) is not none { continue }
+    if calendar.add(unit, start) is not none { continue }
     first_day = site.period.first.plus_days(start) else panic("it's in the period")
     bookings.push(model.Booking { unit: site.units[unit].name, first_day })
   }

@@ -161,7 +161,7 @@ fn calendar_for(booked: Calendar, routine: Routine) -> Calendar {
   // Units without a bypass have the fewest days to choose from, so they choose first.
   for has_bypass in [false, true] {
     for unit, job in booked.rules.jobs {
-      if job.has_bypass == has_bypass { book_every(edit calendar, unit, routine) }
+      if job.has_bypass == has_bypass { add_turns(edit calendar, unit, routine) }
     }
   }
 
@@ -182,7 +182,7 @@ spec fn is_clear_of_bookings(calendar: Calendar, interval: Int) -> Bool {
 // The unit falls due after each interval, and is cleaned on the nearest day that the rules allow.
 // It misses its turn if there's none within half an interval. Its cleanings also stay that far
 // apart, or two turns could fall in one shutdown.
-fn book_every(edit calendar: Calendar, unit: Size, routine: Routine) {
+fn add_turns(edit calendar: Calendar, unit: Size, routine: Routine) {
   claim calendar.rules == old calendar.rules and calendar.confirmed == old calendar.confirmed
   claim if is_clear_of_bookings(old calendar, routine.interval) {
     is_clear_of_bookings(calendar, routine.interval)
@@ -200,7 +200,7 @@ fn book_every(edit calendar: Calendar, unit: Size, routine: Routine) {
     }
 
     allowed = clear_of_bookings(near, calendar.confirmed, unit, due, gap) else continue
-    if calendar.book_near(unit, due, allowed, routine.crews) is some(start) {
+    if calendar.add_near(unit, due, allowed, routine.crews) is some(start) {
       earliest = start + gap
     }
   }

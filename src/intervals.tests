@@ -4,7 +4,7 @@ import ./drawn
 import ./model { Site }
 import ./plant
 import ./priced { calendar_of, train_of }
-import ./samples { unbooked }
+import ./samples { no_cleanings }
 
 // The calendar that has all the crews to draw on, and every turn.
 fn in_full(booked: Calendar, interval: Length) -> Calendar {
@@ -64,9 +64,9 @@ test "the ladder has every week of the first year, and then steps of at most 4%"
 test "the baseline is the cheapest interval, unless one is given" {
   train = Train(plant.parse(samples.pair))
   weeks = each(1..=9)
-  given = baseline(train, unbooked(train), weeks * 7)
+  given = baseline(train, no_cleanings(train), weeks * 7)
   expect given.interval == weeks * 7
-  expect baseline(train, unbooked(train), none).forecast.costs.total()
+  expect baseline(train, no_cleanings(train), none).forecast.costs.total()
     <= given.forecast.costs.total()
 }
 
@@ -101,7 +101,7 @@ test "turns are taken within half an interval, that far apart, and missed only f
         is_too_soon = taken.any(start => start < day and 2 * (day - start) < interval)
         if is_too_soon or not is_near(day, due, interval) { continue }
         var fuller = copy calendar
-        expect fuller.book(unit, day) is not none
+        expect fuller.add(unit, day) is not none
       }
     }
   }
@@ -120,7 +120,7 @@ test "no shutdown before the last turn is out of reach of every calendar that's 
   unit = rules.jobs.find_where(job => not job.has_bypass) else return
   for day in 0..=last_due + interval / 2 {
     var alone = Calendar(rules)
-    if alone.book(unit, day) is not none { continue }
+    if alone.add(unit, day) is not none { continue }
     expect tried.any(calendar => calendar.cleanings.any(each => {
       each.unit == unit and (each.span.start - day).abs() <= max(interval, rules.jobs[unit].days)
     }))
@@ -130,7 +130,7 @@ test "no shutdown before the last turn is out of reach of every calendar that's 
 test "the example's fixed intervals cost no more with three crews than with one" {
   costs = [1, 3].map(crews => {
     train = Train(samples.refinery_with([(`"crews": 1`, "\"crews\": {crews}")]))
-    baseline(train, unbooked(train), none).forecast.costs.total()
+    baseline(train, no_cleanings(train), none).forecast.costs.total()
   })
 
   expect costs[1] <= costs[0]
@@ -173,7 +173,7 @@ test "the fixed intervals are the cheapest of the model's, and the first of any 
 
 test "no --interval in whole weeks costs less than the cheapest, whatever the budget" {
   train = Train(plant.parse(samples.pair))
-  booked = each(unbooked(train), samples.confirmed(train.plant, [(1, 24)]))
+  booked = each(no_cleanings(train), samples.confirmed(train.plant, [(1, 24)]))
   limit = Int(budget.spending(train.plant, booked)) + 1000 * each(0..=16)
   cheapest = baseline(train, booked, none, limit).forecast.costs.total()
   for weeks in 1..=9 {
@@ -189,7 +189,7 @@ test "crews beyond the number of units add nothing to try" {
 
 test "the example isn't charged for a round of cleanings in its last month" {
   train = Train(plant.parse(samples.refinery))
-  expect baseline(train, unbooked(train), 182).forecast.costs.total() == 22_702_002
+  expect baseline(train, no_cleanings(train), 182).forecast.costs.total() == 22_702_002
 }
 
 test "over 60 days, the turn of a 41-day interval is late, and that of a 40-day one isn't" {
@@ -216,7 +216,7 @@ test "an early turn is taken half an interval in, however long that is, or misse
 
 test "the example's cheapest interval is 154 days, with one, two or three crews" {
   train = Train(samples.refinery_with([(`"crews": 1`, "\"crews\": {each(1..=3)}")]))
-  found = baseline(train, unbooked(train), none)
+  found = baseline(train, no_cleanings(train), none)
   expect (found.interval, found.forecast.calendar.cleanings.size) == (154, 38)
   expect found.forecast.costs.total() == 22_610_383
 }
@@ -261,17 +261,18 @@ test "with fewer crews than the bookings use, they all stay and no fixed cleanin
 
 test "the example's fixed intervals stay if they fit the budget, and otherwise stop short" {
   train = Train(plant.parse(samples.refinery))
-  expect baseline(train, unbooked(train), none, 1_355_000) == baseline(train, unbooked(train), none)
+  expect baseline(train, no_cleanings(train), none, 1_355_000)
+    == baseline(train, no_cleanings(train), none)
 
-  tight = baseline(train, unbooked(train), none, 1_354_999)
+  tight = baseline(train, no_cleanings(train), none, 1_354_999)
   expect (tight.interval, tight.left_out) == (154, 1) and tight.forecast.costs.cleaning < 1_355_000
-  expect tight == baseline(train, unbooked(train), tight.interval, 1_354_999)
+  expect tight == baseline(train, no_cleanings(train), tight.interval, 1_354_999)
 }
 
 test "under a budget, the example's cheapest interval is one that runs out of money" {
   (limit, interval, total) = each((200_000, 693, 38_630_482), (800_000, 238, 22_852_135))
   train = Train(plant.parse(samples.refinery))
-  found = baseline(train, unbooked(train), none, limit)
+  found = baseline(train, no_cleanings(train), none, limit)
   expect (found.interval, found.forecast.costs.total()) == (interval, total)
 }
 
@@ -294,12 +295,12 @@ test "a second crew whose calendar fits the budget doesn't displace a cheaper on
   var rng = random.new(1831)
   site = drawn.restricted_site(edit rng)
   (one, two) = (train_of(Site { ..site, crews: 1 }), train_of(Site { ..site, crews: 2 }))
-  expect not budget.fits(one.plant, in_full(unbooked(one), 4), 2002)
-  expect budget.fits(two.plant, in_full(unbooked(two), 4), 2002)
+  expect not budget.fits(one.plant, in_full(no_cleanings(one), 4), 2002)
+  expect budget.fits(two.plant, in_full(no_cleanings(two), 4), 2002)
 
-  least = baseline(one, unbooked(one), 4, 2002).forecast.costs.total()
-  expect Forecast(two, in_full(unbooked(two), 4)).costs.total() > least
-  expect baseline(two, unbooked(two), 4, 2002).forecast.costs.total() <= least
+  least = baseline(one, no_cleanings(one), 4, 2002).forecast.costs.total()
+  expect Forecast(two, in_full(no_cleanings(two), 4)).costs.total() > least
+  expect baseline(two, no_cleanings(two), 4, 2002).forecast.costs.total() <= least
 }
 
 test "replanning the example just before its shutdown, the fixed intervals use that shutdown" {
@@ -315,6 +316,6 @@ test "replanning the example just before its shutdown, the fixed intervals use t
   for at, deposit in deposits { site.units[at].deposit_m2k_w = deposit }
 
   train = train_of(site)
-  found = baseline(train, unbooked(train), each(Length.of(154), none))
+  found = baseline(train, no_cleanings(train), each(Length.of(154), none))
   expect (found.interval, found.forecast.costs.total()) == (154, 23_592_485)
 }

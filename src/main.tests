@@ -156,7 +156,7 @@ test "the report gives the worst imbalance of the calendar that it prints" with 
     (`"cleaning_days": 2`, `"cleaning_days": 60`),
   ])
   huge = Train(plant.parse(source))
-  worst = Forecast(huge, samples.booked(huge.plant, [])).totals.worst_imbalance_w
+  worst = Forecast(huge, samples.no_cleanings(huge)).totals.worst_imbalance_w
   expect worst > 0.001
 
   // With both units out all the time there's no heat to round, unlike in the other two columns.

@@ -1,4 +1,4 @@
-// Random changes to a calendar, for the search to try. They can only book and cancel new
+// Random changes to a calendar, for the search to try. They can only add and cancel new
 // cleanings, so whatever they come up with keeps the rules and the planner's bookings.
 import random { Rng }
 import ./budget { Amount }
@@ -66,7 +66,7 @@ fn apply(kind: Move, edit calendar: Calendar, edit rng: Rng) {
 // If the unit fits nowhere, the move goes on without it.
 fn place(edit calendar: Calendar, unit: Size, wanted: Int) {
   period = Span { start: 0, end: calendar.rules.days }
-  _ = calendar.book_near(unit, wanted, period, calendar.rules.crews)
+  _ = calendar.add_near(unit, wanted, period, calendar.rules.crews)
 }
 
 fn cancel_any(edit calendar: Calendar, edit rng: Rng) -> Cleaning {
@@ -108,7 +108,7 @@ fn into_shutdown(edit calendar: Calendar, unit: Size, edit rng: Rng) {
 
   for each in displaced { cancel_start(edit calendar, each.unit, each.span.start) }
   for each in favored {
-    _ = calendar.book_near(each, shutdown.start, shutdown, calendar.rules.crews)
+    _ = calendar.add_near(each, shutdown.start, shutdown, calendar.rules.crews)
   }
 
   // Units without a bypass choose first. Half the time they can go on to another shutdown.
@@ -118,7 +118,7 @@ fn into_shutdown(edit calendar: Calendar, unit: Size, edit rng: Rng) {
     if calendar.rules.jobs[each.unit].has_bypass or rng.chance(0.5) {
       place(edit calendar, each.unit, each.span.start)
     } else {
-      _ = calendar.book_near(each.unit, shutdown.start, shutdown, calendar.rules.crews)
+      _ = calendar.add_near(each.unit, shutdown.start, shutdown, calendar.rules.crews)
     }
   }
 }

@@ -16,7 +16,7 @@ test "the moves reach every day on which a unit may start, and no other" {
 }
 
 test "respacing spreads a unit's cleanings evenly" {
-  bunched = samples.booked(plant.parse(samples.pair), [(1, 1), (1, 3)])
+  bunched = samples.with_new(plant.parse(samples.pair), [(1, 1), (1, 3)])
   var rng = random.new(1), seen = Set<List<Int>>()
   for _ in 0..100 {
     var calendar = copy bunched
@@ -57,7 +57,7 @@ test "the moves leave the bookings alone, and reach every day around them" {
 
 test "respacing spreads a unit's cleanings on one side of its booking" {
   var bunched = samples.confirmed(plant.parse(samples.pair), [(1, -1), (1, 24)])
-  expect bunched.book(1, 1) is none and bunched.book(1, 26) is none
+  expect bunched.add(1, 1) is none and bunched.add(1, 26) is none
   var rng = random.new(1), seen = Set<List<Int>>()
   for _ in 0..200 {
     var calendar = copy bunched

@@ -32,7 +32,7 @@ pub fn pair_with(edits: [(Str, Str)]) -> Plant { plant.parse(edited(pair, edits)
 
 pub fn refinery_with(edits: [(Str, Str)]) -> Plant { plant.parse(edited(refinery, edits)) }
 
-pub fn unbooked(train: Train) -> Calendar { Calendar(train.plant.rules) }
+pub fn no_cleanings(train: Train) -> Calendar { Calendar(train.plant.rules) }
 
 // Returns a calendar with just these bookings, each a unit and its first day.
 pub fn confirmed(site: Plant, bookings: [(Size, Int)]) -> Calendar {
@@ -45,10 +45,10 @@ pub fn confirmed(site: Plant, bookings: [(Size, Int)]) -> Calendar {
 }
 
 // Returns a calendar with these new cleanings, each a unit and its first day.
-pub fn booked(site: Plant, cleanings: [(Size, Int)]) -> Calendar {
+pub fn with_new(site: Plant, cleanings: [(Size, Int)]) -> Calendar {
   var result = Calendar(site.rules)
   for (unit, start) in cleanings {
-    if result.book(unit, start) is not none { panic("the test's calendar breaks a rule") }
+    if result.add(unit, start) is not none { panic("the test's calendar breaks a rule") }
   }
 
   result

@@ -2,7 +2,7 @@ import random
 import ./drawn
 import ./plant
 import ./priced
-import ./samples { unbooked }
+import ./samples { no_cleanings }
 
 // Returns the least cost of all the calendars that add cleanings to this one, from `day` on,
 // and spend at most `most`.
@@ -14,7 +14,7 @@ fn least_cost(train: Train, calendar: Calendar, day: Int, most: Int) -> Int {
   for start in day..calendar.rules.days {
     for unit in 0..2 {
       var fuller = copy calendar
-      if fuller.book(unit, start) is none {
+      if fuller.add(unit, start) is none {
         least = min(least, least_cost(train, fuller, start + 1, most))
       }
     }
@@ -38,7 +38,7 @@ fn two_weeks() -> Train {
 
 test "over two weeks, the search finds the cheapest of all calendars" {
   train = two_weeks()
-  booked = each(unbooked(train), samples.confirmed(train.plant, [(1, -1), (1, 4)]))
+  booked = each(no_cleanings(train), samples.confirmed(train.plant, [(1, -1), (1, 4)]))
   found = plan(train, booked, none, 400, 1)
   expect found.chosen.costs.total() == least_cost(train, booked, 0, Int.max_value())
   expect not found.chosen.calendar.new_cleanings().is_empty()
@@ -47,7 +47,7 @@ test "over two weeks, the search finds the cheapest of all calendars" {
 test "over two weeks, the search finds the cheapest of all calendars within a budget" {
   train = two_weeks()
   (booked, spent) =
-    each((unbooked(train), 0), (samples.confirmed(train.plant, [(1, -1), (1, 4)]), 6000))
+    each((no_cleanings(train), 0), (samples.confirmed(train.plant, [(1, -1), (1, 4)]), 6000))
   most = spent + each(0, 2999, 3000, 4000, 6999, 7000, 10_000)
   expect plan(train, booked, none, 400, 1, most).chosen.costs.total()
     == least_cost(train, booked, 0, most)
@@ -64,7 +64,7 @@ fn least_by_sharing(train: Train, calendar: Calendar, most: Int) -> Int {
     if calendar.new_cleanings().any(each => each.unit == unit) { continue }
     var fuller = copy calendar
     for start in 0..calendar.rules.days {
-      if fuller.book(unit, start) is not none { continue }
+      if fuller.add(unit, start) is not none { continue }
       least = min(least, least_by_sharing(train, fuller, most))
       break
     }
@@ -96,43 +96,43 @@ test "a drawn shutdown that the fixed intervals share out badly is shared out af
 
 test "a plan within a budget costs no more than fixed intervals that would overspend it" {
   train = Train(plant.parse(samples.pair))
-  found = plan(train, unbooked(train), each(Length.of(20), none), each(0, 50), 1, 3000)
+  found = plan(train, no_cleanings(train), each(Length.of(20), none), each(0, 50), 1, 3000)
   expect found.chosen.costs.cleaning <= 3000 and found.fixed.forecast.costs.cleaning <= 3000
   expect found.chosen.costs.total() <= found.fixed.forecast.costs.total()
 }
 
 test "a budget that's never reached changes no plan" {
   train = Train(plant.parse(samples.pair))
-  expect plan(train, unbooked(train), 25, 200, 7, 1_000_000)
-    == plan(train, unbooked(train), 25, 200, 7)
+  expect plan(train, no_cleanings(train), 25, 200, 7, 1_000_000)
+    == plan(train, no_cleanings(train), 25, 200, 7)
 }
 
 test "a cleaning that's free is planned with a budget of 0" {
   train = Train(samples.pair_with([("4000", "0")]))
-  expect plan(train, unbooked(train), none, 100, 1, 0).chosen.calendar.cleanings
+  expect plan(train, no_cleanings(train), none, 100, 1, 0).chosen.calendar.cleanings
       .map(each => each.unit)
     == [0]
 }
 
 test "a plan beats fixed intervals, repeats, and has its own calendar's figures" {
   train = Train(plant.parse(samples.pair))
-  found = plan(train, unbooked(train), 25, 200, 7)
+  found = plan(train, no_cleanings(train), 25, 200, 7)
   expect found.fixed.interval == 25
   expect found.chosen.costs.total() < found.fixed.forecast.costs.total()
-  expect found.chosen == plan(train, unbooked(train), 25, 200, 7).chosen
+  expect found.chosen == plan(train, no_cleanings(train), 25, 200, 7).chosen
   expect found.chosen == Forecast(train, found.chosen.calendar)
 }
 
 test "with no trials, the plan is the cheapest fixed interval" {
   train = Train(plant.parse(samples.pair))
-  expect plan(train, unbooked(train), 1, 0, 1).chosen
-    == intervals.baseline(train, unbooked(train), none).forecast
+  expect plan(train, no_cleanings(train), 1, 0, 1).chosen
+    == intervals.baseline(train, no_cleanings(train), none).forecast
 }
 
 test "nothing is cleaned when it can't pay, or when there's no crew" {
   edit_made = each((`"cleaning_cost": `, `"cleaning_cost": 900`), (`"crews": 1`, `"crews": 0`))
   train = Train(samples.pair_with([edit_made]))
-  expect plan(train, unbooked(train), 10, 100, 1).chosen.calendar.cleanings == []
+  expect plan(train, no_cleanings(train), 10, 100, 1).chosen.calendar.cleanings == []
 }
 
 test "a booking that loses money stays in the plan and in the fixed intervals" {
