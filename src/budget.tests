@@ -3,7 +3,7 @@ import ./samples
 
 test "a calendar may spend exactly the budget, and a booking that's under way counts in full" {
   pair = plant.parse(samples.pair)
-  var calendar = samples.confirmed(pair, [(1, -1)])
+  var calendar = samples.with_bookings(pair, [(1, -1)])
   expect calendar.add(0, 30) is none
   expect spending(pair, calendar) == 7000
   expect fits(pair, calendar, 7000) and fits(pair, calendar, none)

@@ -41,15 +41,15 @@ pub table Refusal     | message: Str {
   no_crew             | "no crew is free on every day of it"
 }
 
-// The confirmed cleanings are the planner's bookings, and any other is new. The cleanings begin
-// with those, and are otherwise in no particular order.
+// A booking is a cleaning that can't move, and any other is new. The cleanings begin with the
+// bookings, and are otherwise in no particular order.
 pub type Calendar {
   pub readonly rules: Rules,
-  pub readonly confirmed: List<Cleaning>,
+  pub readonly bookings: List<Cleaning>,
   pub readonly cleanings: List<Cleaning>,
 }
   // Every booking is kept, on its own days.
-  claim @confirmed.is_prefix_of(@cleanings)
+  claim @bookings.is_prefix_of(@cleanings)
   // Each cleaning takes its full number of days, and ends within the period.
   claim every cleaning in @cleanings { is_complete(@rules, cleaning) }
   // A unit without a bypass is cleaned only during a listed shutdown.
@@ -57,7 +57,7 @@ pub type Calendar {
   // No cleaning has a day in a blackout.
   claim every cleaning in @cleanings { avoids_blackouts(@rules, cleaning) }
   // No new cleaning starts before the period, or within the notice.
-  claim every at in @confirmed.size..@cleanings.size {
+  claim every at in @bookings.size..@cleanings.size {
     @cleanings[at].span.start >= @rules.notice_days
   }
   // Simultaneous cleanings never outnumber the crews.
@@ -99,10 +99,10 @@ spec fn clash(a: Cleaning, b: Cleaning) -> Bool {
 }
 
 pub spec fn Calendar.has_room(self, unit: Int, start: Int) -> Bool {
-  start >= @rules.notice_days and @has_room_if_confirmed(unit, start)
+  start >= @rules.notice_days and @has_room_for_booking(unit, start)
 }
 
-pub spec fn Calendar.has_room_if_confirmed(self, unit: Int, start: Int) -> Bool {
+pub spec fn Calendar.has_room_for_booking(self, unit: Int, start: Int) -> Bool {
   job = @rules.jobs.get(unit) else return false
   end = start + job.days
   0 < end <= @rules.days and every day in max(start, 0)..end {
@@ -120,10 +120,10 @@ pub spec fn is_being_cleaned(cleanings: [Cleaning], unit: Int, day: Int) -> Bool
 }
 
 pub fn Calendar.new(take rules: Rules) -> Calendar {
-  Calendar { rules, confirmed: [], cleanings: [] }
+  Calendar { rules, bookings: [], cleanings: [] }
 }
 
-pub fn Calendar.new_cleanings(self) -> [Cleaning] { @cleanings[@confirmed.size..] }
+pub fn Calendar.new_cleanings(self) -> [Cleaning] { @cleanings[@bookings.size..] }
 
 // Returns the reason why the unit's new cleaning can't start on that day, if there is one. It can't
 // use a day on which `crews` are already at work.
@@ -169,24 +169,24 @@ fn Calendar.obstacle(self, unit: Size, start: Int, crews: Size) -> Refusal? {
 
 // Adds a booking, which needs no notice and may be under way, or says why it can't. Bookings are
 // placed before any new cleaning.
-pub fn Calendar.confirm(edit self, unit: Size, start: Int) -> Refusal? {
-  require unit < @rules.jobs.size and @cleanings.size == @confirmed.size
+pub fn Calendar.book(edit self, unit: Size, start: Int) -> Refusal? {
+  require unit < @rules.jobs.size and @cleanings.size == @bookings.size
 
   // A booking is refused only if it would break a rule.
-  claim (result is none) == (old self).has_room_if_confirmed(unit, start)
-  claim @rules == old @rules and @cleanings == @confirmed
+  claim (result is none) == (old self).has_room_for_booking(unit, start)
+  claim @rules == old @rules and @cleanings == @bookings
   claim if result is none {
-    @confirmed.last() is some(added)
-      and @confirmed == old @confirmed + [added]
+    @bookings.last() is some(added)
+      and @bookings == old @bookings + [added]
       and added.unit == unit
       and added.span.start == start
   } else {
-    @confirmed == old @confirmed
+    @bookings == old @bookings
   }
 
   if @obstacle(unit, start, @rules.crews) is some(reason) { return reason }
   booking = Cleaning { unit, span: Span { start, end: start + @rules.jobs[unit].days } }
-  @confirmed.push(booking)
+  @bookings.push(booking)
   @cleanings.push(booking)
   none
 }
@@ -197,7 +197,7 @@ pub fn Calendar.add(edit self, unit: Size, start: Int) -> Refusal? {
 
   // A cleaning is refused only if it would break a rule.
   claim (result is none) == (old self).has_room(unit, start)
-  claim @rules == old @rules and @confirmed == old @confirmed
+  claim @rules == old @rules and @bookings == old @bookings
   claim if result is none {
     @cleanings.size == (old @cleanings).size + 1
       and (old @cleanings).is_prefix_of(@cleanings)
@@ -220,7 +220,7 @@ pub fn Calendar.add(edit self, unit: Size, start: Int) -> Refusal? {
 pub fn Calendar.add_near(edit self, unit: Size, wanted: Int, allowed: Span, crews: Size) -> Int? {
   require unit < @rules.jobs.size and crews <= @rules.crews
 
-  claim @rules == old @rules and @confirmed == old @confirmed
+  claim @rules == old @rules and @bookings == old @bookings
   claim if result is none {
     @cleanings == old @cleanings
   } else {
@@ -251,9 +251,9 @@ fn Calendar.nearest_room(self, unit: Size, wanted: Int, allowed: Span, crews: Si
 
 // `at` is a position among the new cleanings, since a booking can't be canceled.
 pub fn Calendar.cancel(edit self, at: Size) -> Cleaning {
-  require at < @cleanings.size - @confirmed.size
+  require at < @cleanings.size - @bookings.size
 
-  @cleanings.remove(@confirmed.size + at)
+  @cleanings.remove(@bookings.size + at)
 }
 
 // Returns, for each unit, whether it's out of service that day.

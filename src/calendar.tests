@@ -95,14 +95,14 @@ test "a cleaning may start on the day after the notice, and no sooner" {
 test "a booking needs no notice, and may be under way, but must end within the period" {
   var calendar = month_with([], 30)
   start = each(-4, -3, -2, 0, 27, 28, Int.max_value(), Int.min_value())
-  expect calendar.confirm(0, start) == if -2 <= start <= 27 { none } else { Refusal.outside_period }
+  expect calendar.book(0, start) == if -2 <= start <= 27 { none } else { Refusal.outside_period }
 }
 
 test "a booking that's under way holds its unit and a crew until its last day" {
   var calendar = empty_month(1)
-  expect calendar.confirm(1, -3) is none
-  expect calendar.confirm(0, -2) == :no_crew
-  expect calendar.confirm(1, -4) == :already_out
+  expect calendar.book(1, -3) is none
+  expect calendar.book(0, -2) == :no_crew
+  expect calendar.book(1, -4) == :already_out
   expect calendar.units_out(1) == [false, true, false]
   expect calendar.add(0, 1) == :no_crew
   expect calendar.add(0, 2) is none
@@ -115,14 +115,14 @@ test "a booking needs a shutdown, and breaks a blackout, only on its days in the
     blackouts: [Span { start: -9, end: 0 }, Span { start: 3, end: 4 }],
   })
 
-  expect calendar.confirm(2, -1) == :needs_shutdown
-  expect calendar.confirm(1, -1) == :blackout
-  expect calendar.confirm(2, -2) is none
+  expect calendar.book(2, -1) == :needs_shutdown
+  expect calendar.book(1, -1) == :blackout
+  expect calendar.book(2, -2) is none
 }
 
 test "only a new cleaning can be canceled" {
   var calendar = empty_month(1)
-  expect calendar.confirm(0, 20) is none and calendar.add(1, 3) is none
+  expect calendar.book(0, 20) is none and calendar.add(1, 3) is none
   expect calendar.cancel(0).unit == 1
-  expect calendar.new_cleanings().is_empty() and calendar.cleanings == calendar.confirmed
+  expect calendar.new_cleanings().is_empty() and calendar.cleanings == calendar.bookings
 }

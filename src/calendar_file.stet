@@ -8,7 +8,7 @@ import ./plant { Invalid, Plant }
 data Row { unit: Text, first_day: Date, last_day: Date? }
 Row is csv.Csv
 
-type Kind = confirmed | new
+type Kind = booking | new
 type Lookup = unit(Size) | mistake(Text)
 
 const with_last_day = csv.RecordOptions { trim_cells: true, unescape_formulas: true }
@@ -16,7 +16,7 @@ const without_last_day = csv.RecordOptions { ..with_last_day, allow_missing: ["l
 
 // A calendar of just the bookings, and all the rows of their file, even those that were skipped.
 pub type Booked { pub readonly calendar: Calendar, rows: List<Row> }
-  claim @calendar.cleanings == @calendar.confirmed
+  claim @calendar.cleanings == @calendar.bookings
 
 pub fn Booked.nothing(plant: Plant) -> Booked {
   Booked { calendar: Calendar(plant.rules), rows: [] }
@@ -28,7 +28,7 @@ pub fn parse(plant: Plant, booked: Booked, text: Str) -> Calendar {
   // The calendar is the bookings and the file's other rows, no more and no fewer, under this
   // plant's rules.
   claim if succeeds {
-    result.rules == plant.rules and result.confirmed == booked.calendar.confirmed
+    result.rules == plant.rules and result.bookings == booked.calendar.bookings
   }
 
   claim if succeeds {
@@ -56,15 +56,13 @@ pub fn parse_booked(plant: Plant, text: Str) -> Booked {
   }
 
   claim if succeeds {
-    are_rows(result.calendar.confirmed, plant, decode(text).filter(row => not is_over(plant, row)))
+    are_rows(result.calendar.bookings, plant, decode(text).filter(row => not is_over(plant, row)))
   }
 
   rows = decode(text)
   var calendar = Calendar(plant.rules)
   for row in rows.filter(row => not is_over(plant, row)) {
-    if add_row(edit calendar, plant, row, :confirmed) is some(problem) {
-      fail refused(row, problem)
-    }
+    if add_row(edit calendar, plant, row, :booking) is some(problem) { fail refused(row, problem) }
   }
 
   Booked { calendar, rows }
@@ -121,7 +119,7 @@ spec fn can_add(calendar: Calendar, plant: Plant, row: Row, kind: Kind) -> Bool 
   start = plant.period.number_of(row.first_day)
   any at in 0..plant.units.size {
     is_of_unit(plant, row, at) and match kind {
-      :confirmed => calendar.has_room_if_confirmed(at, start)
+      :booking => calendar.has_room_for_booking(at, start)
       :new => calendar.has_room(at, start)
     }
   }
@@ -141,13 +139,13 @@ fn reading_of(text: Str) -> csv.RecordOptions {
 // Returns what's wrong with the row, if it can't be added.
 fn add_row(edit calendar: Calendar, plant: Plant, row: Row, kind: Kind) -> Text? {
   proved require calendar.rules == plant.rules
-  proved require kind is :new or calendar.cleanings == calendar.confirmed
+  proved require kind is :new or calendar.cleanings == calendar.bookings
 
   // A row is refused only if something is wrong with it.
   claim (result is none) == can_add(old calendar, plant, row, kind)
   claim calendar.rules == plant.rules
-  claim calendar.confirmed
-    == if kind is :confirmed { calendar.cleanings } else { old calendar.confirmed }
+  claim calendar.bookings
+    == if kind is :booking { calendar.cleanings } else { old calendar.bookings }
   claim if result is none {
     calendar.cleanings.last() is some(added)
       and is_row(added, plant, row)
@@ -161,7 +159,7 @@ fn add_row(edit calendar: Calendar, plant: Plant, row: Row, kind: Kind) -> Text?
 
   start = plant.period.day_of(row.first_day)
   refusal = try match kind {
-    :confirmed => calendar.confirm(unit, start)
+    :booking => calendar.book(unit, start)
     :new => calendar.add(unit, start)
   }
 

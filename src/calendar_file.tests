@@ -106,7 +106,7 @@ test "a booked row that ends before the period is skipped, whatever rule it brok
   pair = plant.parse(samples.pair)
   over = "A,2027-02-26\nA,2027-02-26\nB,2027-02-27\nB,0001-01-01\n"
   expect parse_booked(pair, "unit,first_day\nB,2027-03-09\n{over}B,2027-02-28\n").calendar
-    == samples.confirmed(pair, [(1, 8), (1, -1)])
+    == samples.with_bookings(pair, [(1, 8), (1, -1)])
 }
 
 test "a skipped row must still name a unit, and have the right last day" {
@@ -141,7 +141,7 @@ test "a booking that begins before the period and outlasts it is refused" {
 test "a cleaning that's under way is written with its true dates, and is only taken as a booking" {
   pair = plant.parse(samples.pair)
   row = "B,2027-02-28,2027-03-01\n"
-  expect write(pair, samples.confirmed(pair, [(1, -1)])) == "unit,first_day,last_day\n{row}"
+  expect write(pair, samples.with_bookings(pair, [(1, -1)])) == "unit,first_day,last_day\n{row}"
   expect complaint(row)
     == "can't clean B from 2027-02-28: it doesn't fit inside the planning period"
 }

@@ -20,7 +20,7 @@ pub fn baseline(train: Train, booked: Calendar, given: Length?, limit: Amount? =
 
   claim if succeeds and given is some(asked) { result.interval == asked }
   claim if succeeds { result.forecast.calendar.rules == train.plant.rules }
-  claim if succeeds { result.forecast.calendar.confirmed == booked.confirmed }
+  claim if succeeds { result.forecast.calendar.bookings == booked.bookings }
   claim if succeeds {
     budget.is_within(train.plant, result.forecast.calendar.cleanings, limit)
   }
@@ -63,11 +63,11 @@ fn follow(train: Train, booked: Calendar, routine: Routine, limit: Amount?) -> B
   claim if succeeds {
     result.interval == routine.interval
       and result.forecast.calendar.rules == booked.rules
-      and result.forecast.calendar.confirmed == booked.confirmed
+      and result.forecast.calendar.bookings == booked.bookings
       and identical(result.forecast, Forecast(train, result.forecast.calendar))
   }
 
-  claim if succeeds and booked.cleanings == booked.confirmed {
+  claim if succeeds and booked.cleanings == booked.bookings {
     is_clear_of_bookings(result.forecast.calendar, routine.interval)
   }
 
@@ -153,8 +153,8 @@ fn ladder(days: Size) -> List<Length> {
 fn calendar_for(booked: Calendar, routine: Routine) -> Calendar {
   require routine.crews <= booked.rules.crews
 
-  claim result.rules == booked.rules and result.confirmed == booked.confirmed
-  claim if booked.cleanings == booked.confirmed { is_clear_of_bookings(result, routine.interval) }
+  claim result.rules == booked.rules and result.bookings == booked.bookings
+  claim if booked.cleanings == booked.bookings { is_clear_of_bookings(result, routine.interval) }
 
   var calendar = copy booked
 
@@ -171,8 +171,8 @@ fn calendar_for(booked: Calendar, routine: Routine) -> Calendar {
 // No new cleaning starts less than half an interval from the first day of one of its unit's
 // bookings.
 spec fn is_clear_of_bookings(calendar: Calendar, interval: Int) -> Bool {
-  every at in calendar.confirmed.size..calendar.cleanings.size {
-    every booking in calendar.confirmed {
+  every at in calendar.bookings.size..calendar.cleanings.size {
+    every booking in calendar.bookings {
       booking.unit != calendar.cleanings[at].unit
         or 2 * (booking.span.start - calendar.cleanings[at].span.start).abs() >= interval
     }
@@ -183,7 +183,7 @@ spec fn is_clear_of_bookings(calendar: Calendar, interval: Int) -> Bool {
 // It misses its turn if there's none within half an interval. Its cleanings also stay that far
 // apart, or two turns could fall in one shutdown.
 fn add_turns(edit calendar: Calendar, unit: Size, routine: Routine) {
-  claim calendar.rules == old calendar.rules and calendar.confirmed == old calendar.confirmed
+  claim calendar.rules == old calendar.rules and calendar.bookings == old calendar.bookings
   claim if is_clear_of_bookings(old calendar, routine.interval) {
     is_clear_of_bookings(calendar, routine.interval)
   }
@@ -199,7 +199,7 @@ fn add_turns(edit calendar: Calendar, unit: Size, routine: Routine) {
       end: min(due + reach + 1, calendar.rules.days),
     }
 
-    allowed = clear_of_bookings(near, calendar.confirmed, unit, due, gap) else continue
+    allowed = clear_of_bookings(near, calendar.bookings, unit, due, gap) else continue
     if calendar.add_near(unit, due, allowed, routine.crews) is some(start) {
       earliest = start + gap
     }

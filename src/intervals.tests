@@ -13,7 +13,7 @@ fn in_full(booked: Calendar, interval: Length) -> Calendar {
 }
 
 fn starts(edits: [(Str, Str)], interval: Length, booked: [(Size, Int)] = []) -> List<(Int, Int)> {
-  calendar = in_full(samples.confirmed(samples.pair_with(edits), booked), interval)
+  calendar = in_full(samples.with_bookings(samples.pair_with(edits), booked), interval)
   calendar.in_order().map(cleaning => (Int(cleaning.unit), cleaning.span.start))
 }
 
@@ -173,7 +173,7 @@ test "the fixed intervals are the cheapest of the model's, and the first of any 
 
 test "no --interval in whole weeks costs less than the cheapest, whatever the budget" {
   train = Train(plant.parse(samples.pair))
-  booked = each(no_cleanings(train), samples.confirmed(train.plant, [(1, 24)]))
+  booked = each(no_cleanings(train), samples.with_bookings(train.plant, [(1, 24)]))
   limit = Int(budget.spending(train.plant, booked)) + 1000 * each(0..=16)
   cheapest = baseline(train, booked, none, limit).forecast.costs.total()
   for weeks in 1..=9 {
@@ -252,10 +252,10 @@ test "a fixed cleaning that has to move doesn't come within half an interval of 
 
 test "with fewer crews than the bookings use, they all stay and no fixed cleaning joins them" {
   pair = samples.pair_with([(`"crews": 1`, `"crews": 2`)])
-  booked = samples.confirmed(pair, [(0, 30), (1, 32)])
+  booked = samples.with_bookings(pair, [(0, 30), (1, 32)])
   (crews, start) = each((1, 27), (2, 29))
   fixed = calendar_for(booked, Routine { interval: 1, crews, turns: 30 })
-  expect fixed.confirmed == booked.cleanings
+  expect fixed.bookings == booked.cleanings
   expect fixed.new_cleanings().last()?.span.start == start
 }
 
@@ -278,7 +278,7 @@ test "under a budget, the example's cheapest interval is one that runs out of mo
 
 test "an interval that's given stops when the money runs out, and keeps a later booking" {
   train = Train(plant.parse(samples.pair))
-  booked = samples.confirmed(train.plant, [(1, 58)])
+  booked = samples.with_bookings(train.plant, [(1, 58)])
   (limit, expected) = each(
     (13_000, `[20, 30, 40, 58]`),
     (12_999, `[20, 30, 58]`),

@@ -242,8 +242,8 @@ fn compare(
       and most == limit
   }
 
-  idle = Forecast(preheat, booked)
-  report.comparison(preheat.plant, chosen, fixed, idle, shows_bookings, limit)
+  booked_only = Forecast(preheat, booked)
+  report.comparison(preheat.plant, chosen, fixed, booked_only, shows_bookings, limit)
     + report.warnings(preheat.plant, cooling.find(preheat, chosen.calendar))
 }
 

@@ -17,7 +17,7 @@ table Move      | weight: F64 {
 
 // Makes one change, or sometimes several, since some only pay together.
 pub fn vary(take calendar: Calendar, edit rng: Rng) -> Calendar {
-  claim result.rules == old calendar.rules and result.confirmed == old calendar.confirmed
+  claim result.rules == old calendar.rules and result.bookings == old calendar.bookings
 
   loop {
     choice = rng.weighted(Move.all.map(each => each.weight)) else panic("the moves have weights")
@@ -33,7 +33,7 @@ pub fn vary(take calendar: Calendar, edit rng: Rng) -> Calendar {
 // Gives up new cleanings until the calendar is within the budget, so that a move which spends more
 // becomes a trade.
 pub fn economize(edit calendar: Calendar, plant: Plant, limit: Amount?, edit rng: Rng) {
-  claim calendar.rules == old calendar.rules and calendar.confirmed == old calendar.confirmed
+  claim calendar.rules == old calendar.rules and calendar.bookings == old calendar.bookings
   claim budget.is_within(plant, calendar.cleanings, limit)
 
   // A calendar that's within the budget is left alone, and so are the random numbers to come.
@@ -146,7 +146,7 @@ fn some_without_bypass(rules: Rules, edit rng: Rng) -> List<Size> {
 // them, with perhaps one more or one fewer. Adding or dropping one seldom pays unless the rest
 // move. A booking can't move, so one may be at either end, but never between.
 fn respace(edit calendar: Calendar, unit: Size, edit rng: Rng) {
-  booked = calendar.confirmed.filter(each => each.unit == unit and each.span.start > 0)
+  booked = calendar.bookings.filter(each => each.unit == unit and each.span.start > 0)
   stops = booked.map(each => each.span.start) + [Int(calendar.rules.days)]
   posts = ([0] + starts_of(calendar, unit) + stops).sorted()
   low = rng.below(posts.size - 1)

@@ -44,7 +44,7 @@ test "the moves cope with plants that leave little or no room" (seed: u16) {
 }
 
 test "the moves leave the bookings alone, and reach every day around them" {
-  booked = samples.confirmed(plant.parse(samples.pair), [(1, -1), (1, 20), (0, 31)])
+  booked = samples.with_bookings(plant.parse(samples.pair), [(1, -1), (1, 20), (0, 31)])
   var rng = random.new(1), calendar = copy booked, seen = Set<Int>()
   for _ in 0..3000 {
     calendar = vary(calendar, edit rng)
@@ -56,7 +56,7 @@ test "the moves leave the bookings alone, and reach every day around them" {
 }
 
 test "respacing spreads a unit's cleanings on one side of its booking" {
-  var bunched = samples.confirmed(plant.parse(samples.pair), [(1, -1), (1, 24)])
+  var bunched = samples.with_bookings(plant.parse(samples.pair), [(1, -1), (1, 24)])
   expect bunched.add(1, 1) is none and bunched.add(1, 26) is none
   var rng = random.new(1), seen = Set<List<Int>>()
   for _ in 0..200 {

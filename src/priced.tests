@@ -16,7 +16,7 @@ pub fn calendar_of(site: Site, train: Train, bookings: [Booking]) -> Calendar {
   for each in bookings {
     unit = site.position_of(each.unit)
     start = time.days_between(site.period.first, each.first_day)
-    expect (if each.is_new { calendar.add(unit, start) } else { calendar.confirm(unit, start) })
+    expect (if each.is_new { calendar.add(unit, start) } else { calendar.book(unit, start) })
       is none
   }
 

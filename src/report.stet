@@ -45,7 +45,7 @@ pub fn comparison(
   plant: Plant,
   chosen: Forecast,
   fixed: Baseline,
-  idle: Forecast,
+  booked_only: Forecast,
   shows_bookings: Bool,
   limit: Amount?,
 ) -> Text {
@@ -60,7 +60,7 @@ pub fn comparison(
   ]
 
   for figure in Figure.all {
-    rows.push([figure.label, figure.of(chosen), figure.of(fixed.forecast), figure.of(idle)])
+    rows.push([figure.label, figure.of(chosen), figure.of(fixed.forecast), figure.of(booked_only)])
   }
 
   verdict = savings(chosen.costs.total(), fixed.forecast.costs.total())
@@ -118,7 +118,7 @@ fn schedule(plant: Plant, calendar: Calendar, shows_bookings: Bool) -> Text {
   }
 
   listing = unicode.format_table(rows, [:left, :left, :left, :right])
-  "Next: {next_step(plant, cleanings.filter(each => not calendar.confirmed.has(each)))}.\n\n{listing}"
+  "Next: {next_step(plant, cleanings.filter(each => not calendar.bookings.has(each)))}.\n\n{listing}"
 }
 
 // Names the earliest of the new cleanings, which are in date order.
@@ -131,7 +131,7 @@ fn next_step(plant: Plant, cleanings: [Cleaning]) -> Text {
 }
 
 fn booking_status(calendar: Calendar, cleaning: Cleaning) -> Str {
-  if not calendar.confirmed.has(cleaning) { return "new" }
+  if not calendar.bookings.has(cleaning) { return "new" }
   if cleaning.span.start < 0 { "under way" } else { "booked" }
 }
 

@@ -35,10 +35,10 @@ pub fn refinery_with(edits: [(Str, Str)]) -> Plant { plant.parse(edited(refinery
 pub fn no_cleanings(train: Train) -> Calendar { Calendar(train.plant.rules) }
 
 // Returns a calendar with just these bookings, each a unit and its first day.
-pub fn confirmed(site: Plant, bookings: [(Size, Int)]) -> Calendar {
+pub fn with_bookings(site: Plant, bookings: [(Size, Int)]) -> Calendar {
   var result = Calendar(site.rules)
   for (unit, start) in bookings {
-    if result.confirm(unit, start) is not none { panic("the test's bookings break a rule") }
+    if result.book(unit, start) is not none { panic("the test's bookings break a rule") }
   }
 
   result

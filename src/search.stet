@@ -29,7 +29,7 @@ pub fn plan(
   // The plan keeps this plant's rules and these bookings, and never costs more than the fixed
   // intervals.
   claim if succeeds { result.chosen.calendar.rules == train.plant.rules }
-  claim if succeeds { result.chosen.calendar.confirmed == booked.confirmed }
+  claim if succeeds { result.chosen.calendar.bookings == booked.bookings }
   claim if succeeds {
     result.chosen.costs.total() <= result.fixed.forecast.costs.total()
   }
@@ -94,17 +94,17 @@ fn improve(
   claim if succeeds and limit is some(most) { result.costs.cleaning <= most }
   claim if succeeds { result.costs.total() <= start.costs.total() }
   claim if succeeds { result.calendar.rules == start.calendar.rules }
-  claim if succeeds { result.calendar.confirmed == start.calendar.confirmed }
+  claim if succeeds { result.calendar.bookings == start.calendar.bookings }
   claim if succeeds {
     identical(result, start) or identical(result, Forecast(train, result.calendar))
   }
 
   spec rules = start.calendar.rules
-  spec confirmed = start.calendar.confirmed
+  spec bookings = start.calendar.bookings
   var rng = random.new(seed), current = copy start, best = copy start
   for done in 0..trials by round_size {
     invariant best.calendar.rules == rules and current.calendar.rules == rules
-    invariant best.calendar.confirmed == confirmed and current.calendar.confirmed == confirmed
+    invariant best.calendar.bookings == bookings and current.calendar.bookings == bookings
     invariant identical(best, start) or identical(best, Forecast(train, best.calendar))
     invariant budget.is_within(train.plant, best.calendar.cleanings, limit)
     invariant if limit is some(most) { best.costs.cleaning <= most }
@@ -113,7 +113,7 @@ fn improve(
     for _ in 0..min(round_size, trials - done) {
       invariant every calendar in calendars {
         calendar.rules == rules
-          and calendar.confirmed == confirmed
+          and calendar.bookings == bookings
           and budget.is_within(train.plant, calendar.cleanings, limit)
       }
 
@@ -127,7 +127,7 @@ fn improve(
     var bar = F64(current.costs.total())
     for trial in parallel.map(calendars, calendar => Forecast(train, calendar)) {
       invariant best.calendar.rules == rules and current.calendar.rules == rules
-      invariant best.calendar.confirmed == confirmed and current.calendar.confirmed == confirmed
+      invariant best.calendar.bookings == bookings and current.calendar.bookings == bookings
       invariant identical(best, start) or identical(best, Forecast(train, best.calendar))
       invariant budget.is_within(train.plant, best.calendar.cleanings, limit)
       invariant if limit is some(most) { best.costs.cleaning <= most }

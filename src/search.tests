@@ -38,7 +38,7 @@ fn two_weeks() -> Train {
 
 test "over two weeks, the search finds the cheapest of all calendars" {
   train = two_weeks()
-  booked = each(no_cleanings(train), samples.confirmed(train.plant, [(1, -1), (1, 4)]))
+  booked = each(no_cleanings(train), samples.with_bookings(train.plant, [(1, -1), (1, 4)]))
   found = plan(train, booked, none, 400, 1)
   expect found.chosen.costs.total() == least_cost(train, booked, 0, Int.max_value())
   expect not found.chosen.calendar.new_cleanings().is_empty()
@@ -47,7 +47,7 @@ test "over two weeks, the search finds the cheapest of all calendars" {
 test "over two weeks, the search finds the cheapest of all calendars within a budget" {
   train = two_weeks()
   (booked, spent) =
-    each((no_cleanings(train), 0), (samples.confirmed(train.plant, [(1, -1), (1, 4)]), 6000))
+    each((no_cleanings(train), 0), (samples.with_bookings(train.plant, [(1, -1), (1, 4)]), 6000))
   most = spent + each(0, 2999, 3000, 4000, 6999, 7000, 10_000)
   expect plan(train, booked, none, 400, 1, most).chosen.costs.total()
     == least_cost(train, booked, 0, most)
@@ -137,7 +137,7 @@ test "nothing is cleaned when it can't pay, or when there's no crew" {
 
 test "a booking that loses money stays in the plan and in the fixed intervals" {
   train = Train(samples.pair_with([(`"cleaning_cost": `, `"cleaning_cost": 900`)]))
-  booked = samples.confirmed(train.plant, [(1, 58), (1, -1)])
+  booked = samples.with_bookings(train.plant, [(1, 58), (1, -1)])
   found = plan(train, booked, none, 100, 1)
   expect found.chosen.calendar == booked and found.fixed.forecast.calendar == booked
   expect found.chosen.costs.cleaning == 2 * 9_003_000
