@@ -1,7 +1,7 @@
 // Draws small plants at random, in the model's terms, to compare the program with the model.
 import random { Rng }
 import time { Date }
-import ./model { Booking, Branch, Dates, Fouling, Furnace, Site, Split, Step, Stream, Unit }
+import ./model { Branch, Cleaning, Dates, Fouling, Furnace, Site, Split, Step, Stream, Unit }
 
 pub const days = 14
 
@@ -80,15 +80,15 @@ pub fn contested_site(edit rng: Rng) -> Site {
 }
 
 // A row for a booked file, which may break any rule, or be over before the period.
-pub fn booked_row(site: Site, edit rng: Rng) -> Booking {
+pub fn booked_row(site: Site, edit rng: Rng) -> Cleaning {
   unit = site.units[rng.below(site.units.size)].name
   day = if rng.chance(0.3) { rng.between(-3, 0) } else { rng.between(1, days) }
-  Booking { unit, first_day: date_of(day), is_new: false }
+  Cleaning { unit, first_day: date_of(day), is_new: false }
 }
 
 // Bookings that keep the plant's rules. There's often none.
-pub fn booked(site: Site, edit rng: Rng) -> List<Booking> {
-  var kept = List<Booking>()
+pub fn booked(site: Site, edit rng: Rng) -> List<Cleaning> {
+  var kept = List<Cleaning>()
   for _ in 0..rng.below(10) {
     row = booked_row(site, edit rng)
     if site.allows(kept + [row]) { kept.push(row) }
@@ -99,7 +99,7 @@ pub fn booked(site: Site, edit rng: Rng) -> List<Booking> {
 
 // A budget that covers the bookings. It's often just what some more cleanings would cost, or 1
 // less.
-pub fn budget(site: Site, bookings: [Booking], edit rng: Rng) -> Int {
+pub fn budget(site: Site, bookings: [Cleaning], edit rng: Rng) -> Int {
   more = List.filled_by(rng.below(8), _ => booked_row(site, edit rng))
   site.spending(bookings) + max(site.spending(more) - rng.below(2), 0)
 }

@@ -187,14 +187,14 @@ test "the model's plant reaches its furnace's limit" { expect model_totals([]).l
 fn check_against_model(source: [u8], wanted: [(Size, Int)]) -> List<model.Day> {
   train = Train(plant.parse(source))
   site = json.decode<model.Site>(source)
-  var calendar = Calendar(train.plant.rules), bookings = List<model.Booking>()
+  var calendar = Calendar(train.plant.rules), cleanings = List<model.Cleaning>()
   for (unit, start) in wanted {
     if calendar.add(unit, start) is not none { continue }
     first_day = site.period.first.plus_days(start) else panic("it's in the period")
-    bookings.push(model.Booking { unit: site.units[unit].name, first_day })
+    cleanings.push(model.Cleaning { unit: site.units[unit].name, first_day })
   }
 
-  expected = site.run(bookings)
+  expected = site.run(cleanings)
   var days = List<Day>()
   totals = run(train, calendar, day => days.push(day))
   expect days.size == expected.size

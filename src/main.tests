@@ -5,7 +5,7 @@ import random
 import time { Date }
 import server/scenarios { CommandResult, read_file, run_command, write_file }
 import ./drawn
-import ./model { Booking, Site }
+import ./model { Cleaning, Site }
 import ./priced
 import ./samples
 
@@ -1281,45 +1281,45 @@ fn figures(output: Str, label: Str) -> List<F64> {
 }
 
 // Returns the cleanings that the report lists, after checking the rest of each one's line.
-fn printed_bookings(output: Str, site: Site, has_status: Bool = false) -> List<Booking> {
-  var bookings = List<Booking>()
+fn printed_cleanings(output: Str, site: Site, has_status: Bool = false) -> List<Cleaning> {
+  var cleanings = List<Cleaning>()
   for line in output.lines() {
     [name, first, last, cost, ..] = line.words().list() else continue
     unit = site.units.first_where(each => each.name == name) else continue
     first_day = Date.parse(first) else panic("it's a date")
-    booking = Booking { unit: name, first_day, is_new: not has_status or line.ends_with("  new") }
-    dates = site.dates_of(booking)
+    cleaning = Cleaning { unit: name, first_day, is_new: not has_status or line.ends_with("  new") }
+    dates = site.dates_of(cleaning)
     expect last == "{dates.last}" and cost == unit.cleaning_cost.with_commas()
 
     old_status = if first_day < site.period.first { "  under way" } else { "  booked" }
-    status = if not has_status { "" } else if booking.is_new { "  new" } else { old_status }
+    status = if not has_status { "" } else if cleaning.is_new { "  new" } else { old_status }
     before_status = line.strip_suffix(status) else panic("the status is right")
     rest = if has_status { before_status.trim_end() } else { line }
-    stopped = site.dates_in_period(booking).map(date => site.is_shut_down(date))
+    stopped = site.dates_in_period(cleaning).map(date => site.is_shut_down(date))
     expect rest.ends_with("  running") == not stopped.has(true)
     expect rest.ends_with("  shut down") == not stopped.has(false)
-    bookings.push(booking)
+    cleanings.push(cleaning)
   }
 
-  expect bookings.map(each => each.first_day).is_sorted()
-  added = bookings.filter(each => each.is_new)
+  expect cleanings.map(each => each.first_day).is_sorted()
+  added = cleanings.filter(each => each.is_new)
   if added.first() is some(next) {
     names = added.filter(each => each.first_day == next.first_day).map(each => each.unit)
     expect output.starts_with("Next: clean {names.join(" and ")}, starting {next.first_day}.")
-  } else if not bookings.is_empty() {
+  } else if not cleanings.is_empty() {
     expect output.starts_with("Next: nothing new to book.\n")
   }
 
-  bookings
+  cleanings
 }
 
-fn check_column(output: Str, column: Size, site: Site, bookings: [Booking]) {
-  days = site.run(bookings)
+fn check_column(output: Str, column: Size, site: Site, cleanings: [Cleaning]) {
+  days = site.run(cleanings)
   fuel_mwh = days.sum(day => day.fuel_mwh)
   lost_tonnes = days.sum(day => day.lost_tonnes)
-  cleaning = bookings.sum(each => site.units[site.position_of(each.unit)].cleaning_cost)
+  cleaning = cleanings.sum(each => site.units[site.position_of(each.unit)].cleaning_cost)
   for (label, expected, tolerance) in [
-    ("Cleanings", F64(bookings.size), 0.0),
+    ("Cleanings", F64(cleanings.size), 0.0),
     ("Fuel (MWh)", fuel_mwh, 0.51),
     ("Lost heat (MWh)", days.sum(day => day.lost_heat_mwh), 0.51),
     ("Lost production (t)", lost_tonnes, 0.51),
@@ -1332,22 +1332,22 @@ fn check_column(output: Str, column: Size, site: Site, bookings: [Booking]) {
   }
 }
 
-fn check_report(output: Str, site: Site, bookings: [Booking]) {
-  check_column(output, 0, site, bookings)
-  check_column(output, 2, site, bookings.filter(each => not each.is_new))
+fn check_report(output: Str, site: Site, cleanings: [Cleaning]) {
+  check_column(output, 0, site, cleanings)
+  check_column(output, 2, site, cleanings.filter(each => not each.is_new))
   costs =
     ["Fuel cost", "Lost production cost", "Cleaning cost"].map(label => figures(output, label))
   expect figures(output, "Total cost") == [0, 1, 2].map(column => costs.sum(row => row[column]))
 
   // The warnings, and nothing else, follow the line about the heat balance.
-  warnings = site.cooling_units(bookings)
+  warnings = site.cooling_units(cleanings)
     .map(name => "Warning: {name} cools the crude. Check its hot stream.\n")
   expect output.ends_with(" W.\n{warnings.join("")}")
 }
 
-fn check_daily_file(site: Site, bookings: [Booking]) {
+fn check_daily_file(site: Site, cleanings: [Cleaning]) {
   rows = csv.rows(read_file("daily.csv") else panic("the command writes it"), ',')
-  days = site.run(bookings)
+  days = site.run(cleanings)
   expect rows.size == days.size + 1
   expect rows[0][..10].join(",")
     == "date,cleaning,fuel_mwh,lost_heat_mwh,lost_tonnes,throughput,furnace_inlet_c,furnace_mw,heat_given_mw,heat_gained_mw"
@@ -1409,14 +1409,14 @@ test "a plan keeps the file's rules, and has the figures of the calendar that's 
     planned = run_command("plan site.json {options}")
     expect planned.exit_code == 0
 
-    bookings = printed_bookings(planned.stdout, site)
-    expect site.allows(bookings)
-    check_report(planned.stdout, site, bookings)
-    check_daily_file(site, bookings)
+    cleanings = printed_cleanings(planned.stdout, site)
+    expect site.allows(cleanings)
+    check_report(planned.stdout, site, cleanings)
+    check_daily_file(site, cleanings)
 
     totals = figures(planned.stdout, "Total cost")
     expect totals[0] <= totals[1] and totals[0] <= totals[2]
-    rows = bookings.map(each => "{each.unit},{each.first_day},{site.dates_of(each).last}\n")
+    rows = cleanings.map(each => "{each.unit},{each.first_day},{site.dates_of(each).last}\n")
     expect read_file("plan.csv") == "unit,first_day,last_day\n{rows.join("")}"
   })
 }
@@ -1429,30 +1429,30 @@ test "assess takes just the calendars that keep the file's rules, and prices the
     write_file("site.json", json.encode_deep(site))
 
     // Each try adds a row to those that have been taken so far.
-    var taken = List<Booking>()
+    var taken = List<Cleaning>()
     for _ in 0..6 {
       unit = site.units[rng.below(site.units.size)].name
-      bookings = taken + [Booking { unit, first_day: drawn.date_of(rng.between(-1, drawn.days)) }]
-      rows = bookings.map(each => "{each.unit},{each.first_day}\n")
+      cleanings = taken + [Cleaning { unit, first_day: drawn.date_of(rng.between(-1, drawn.days)) }]
+      rows = cleanings.map(each => "{each.unit},{each.first_day}\n")
       write_file("mine.csv", "unit,first_day\n{rows.join("")}")
       assessed = run_command("assess site.json mine.csv --daily daily.csv")
-      expect assessed.exit_code == if site.allows(bookings) { 0 } else { 1 }
+      expect assessed.exit_code == if site.allows(cleanings) { 0 } else { 1 }
       if assessed.exit_code != 0 { continue }
 
-      listed = printed_bookings(assessed.stdout, site)
-      expect listed.size == bookings.size and bookings.all(each => listed.has(each))
-      check_report(assessed.stdout, site, bookings)
-      check_daily_file(site, bookings)
-      taken = bookings
+      listed = printed_cleanings(assessed.stdout, site)
+      expect listed.size == cleanings.size and cleanings.all(each => listed.has(each))
+      check_report(assessed.stdout, site, cleanings)
+      check_daily_file(site, cleanings)
+      taken = cleanings
     }
   })
 }
 
-fn write_bookings(name: Str, bookings: [Booking]) {
-  write_rows(name, bookings.map(each => "{each.unit},{each.first_day}\n").join(""))
+fn write_cleanings(name: Str, cleanings: [Cleaning]) {
+  write_rows(name, cleanings.map(each => "{each.unit},{each.first_day}\n").join(""))
 }
 
-fn are_same(listed: [Booking], expected: [Booking]) -> Bool {
+fn are_same(listed: [Cleaning], expected: [Cleaning]) -> Bool {
   listed.size == expected.size and expected.all(each => listed.has(each))
 }
 
@@ -1464,18 +1464,18 @@ test "a plan keeps each booking once, and is assessed just as it was planned" (s
   options = "--booked booked.csv --interval {rng.between(2, 9)} --daily daily.csv"
   with_tool(() => {
     write_file("site.json", json.encode_deep(site))
-    write_bookings("booked.csv", booked)
+    write_cleanings("booked.csv", booked)
     planned = run_command("plan site.json --trials 24 --save plan.csv {options}")
     expect planned.exit_code == 0
 
-    bookings = printed_bookings(planned.stdout, site, has_status: true)
-    expect site.allows(bookings) and are_same(bookings.filter(each => not each.is_new), booked)
-    check_report(planned.stdout, site, bookings)
-    check_daily_file(site, bookings)
+    cleanings = printed_cleanings(planned.stdout, site, has_status: true)
+    expect site.allows(cleanings) and are_same(cleanings.filter(each => not each.is_new), booked)
+    check_report(planned.stdout, site, cleanings)
+    check_daily_file(site, cleanings)
 
     totals = figures(planned.stdout, "Total cost")
     expect totals[0] <= totals[1] and totals[0] <= totals[2]
-    rows = bookings.map(each => "{each.unit},{each.first_day},{site.dates_of(each).last}\n")
+    rows = cleanings.map(each => "{each.unit},{each.first_day},{site.dates_of(each).last}\n")
     expect read_file("plan.csv") == "unit,first_day,last_day\n{rows.join("")}"
     expect run_command("assess site.json plan.csv {options}") == planned
   })
@@ -1490,22 +1490,22 @@ test "assess takes just the bookings and new rows that keep the rules, and price
     write_file("site.json", json.encode_deep(site))
 
     // Each try adds a row to one of the two files, and the calendar may also repeat a booked row.
-    var taken = List<Booking>()
+    var taken = List<Cleaning>()
     for _ in 0..6 {
-      rows = taken + [Booking { ..drawn.booked_row(site, edit rng), is_new: rng.chance(0.4) }]
+      rows = taken + [Cleaning { ..drawn.booked_row(site, edit rng), is_new: rng.chance(0.4) }]
       booked = rows.filter(row => not row.is_new)
-      write_bookings("booked.csv", booked)
-      write_bookings("mine.csv", rows.filter(row => row.is_new or rng.chance(0.5)))
+      write_cleanings("booked.csv", booked)
+      write_cleanings("mine.csv", rows.filter(row => row.is_new or rng.chance(0.5)))
       assessed = run_command("assess site.json mine.csv --booked booked.csv --daily daily.csv")
 
-      bookings = booked.filter(row => site.dates_of(row).last >= site.period.first)
-        + rows.filter(row => row.is_new and not booked.has(Booking { ..row, is_new: false }))
-      expect assessed.exit_code == if site.allows(bookings) { 0 } else { 1 }
+      cleanings = booked.filter(row => site.dates_of(row).last >= site.period.first)
+        + rows.filter(row => row.is_new and not booked.has(Cleaning { ..row, is_new: false }))
+      expect assessed.exit_code == if site.allows(cleanings) { 0 } else { 1 }
       if assessed.exit_code != 0 { continue }
 
-      expect are_same(printed_bookings(assessed.stdout, site, has_status: true), bookings)
-      check_report(assessed.stdout, site, bookings)
-      check_daily_file(site, bookings)
+      expect are_same(printed_cleanings(assessed.stdout, site, has_status: true), cleanings)
+      check_report(assessed.stdout, site, cleanings)
+      check_daily_file(site, cleanings)
       taken = rows
     }
   })
@@ -1522,16 +1522,16 @@ test "a plan keeps within its budget, and is assessed just as it was planned" (s
   options = "--booked booked.csv --daily daily.csv{interval}"
   with_tool(() => {
     write_file("site.json", json.encode_deep(site))
-    write_bookings("booked.csv", booked)
+    write_cleanings("booked.csv", booked)
     planned = run_command("plan site.json --trials 24 --save plan.csv {options} --budget {limit}")
     expect planned.exit_code == 0
 
-    bookings = printed_bookings(planned.stdout, site, has_status: true)
-    expect site.allows(bookings) and are_same(bookings.filter(each => not each.is_new), booked)
-    check_report(planned.stdout, site, bookings)
-    check_daily_file(site, bookings)
+    cleanings = printed_cleanings(planned.stdout, site, has_status: true)
+    expect site.allows(cleanings) and are_same(cleanings.filter(each => not each.is_new), booked)
+    check_report(planned.stdout, site, cleanings)
+    check_daily_file(site, cleanings)
 
-    spent = site.spending(bookings)
+    spent = site.spending(cleanings)
     expect spent <= limit and figures(planned.stdout, "Cleaning cost")[1] <= F64(limit)
     line = "Cleanings use {spent.with_commas()} of the budget of {limit.with_commas()}."
     totals = figures(planned.stdout, "Total cost")

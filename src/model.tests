@@ -199,8 +199,8 @@ fn Unit.growth(self, crude: Side, throughput: F64) -> F64 {
   max(laid - @fouling.suppression_m2k_w_day * speed.pow(0.8), 0.0)
 }
 
-// One that isn't from the booked file is new.
-pub data Booking { unit: Text, first_day: Date, is_new: Bool = true }
+// One that's from the booked file is a booking, and any other is new.
+pub data Cleaning { unit: Text, first_day: Date, is_new: Bool = true }
 
 // There's no heat in a shutdown.
 pub data Day {
@@ -215,26 +215,29 @@ pub data Day {
 
 pub fn Day.is_limited(self) -> Bool { @heat is some(heat) and heat.throughput < 1.0 }
 
-pub fn Site.dates_of(self, booking: Booking) -> Dates {
-  days = @units[@position_of(booking.unit)].cleaning_days
-  last = booking.first_day.plus_days(days - 1) else panic("the tests' dates are ordinary")
-  Dates { first: booking.first_day, last }
+pub fn Site.dates_of(self, cleaning: Cleaning) -> Dates {
+  days = @units[@position_of(cleaning.unit)].cleaning_days
+  last = cleaning.first_day.plus_days(days - 1) else panic("the tests' dates are ordinary")
+  Dates { first: cleaning.first_day, last }
 }
 
-pub fn Site.dates_in_period(self, booking: Booking) -> List<Date> {
-  booking.first_day.through(@dates_of(booking).last).filter(date => @period.has(date))
+pub fn Site.dates_in_period(self, cleaning: Cleaning) -> List<Date> {
+  cleaning.first_day.through(@dates_of(cleaning).last).filter(date => @period.has(date))
 }
 
 // The spec's rules, a date at a time.
-pub fn Site.allows(self, bookings: [Booking]) -> Bool {
-  for booking in bookings {
-    is_too_soon = @period.first.through(booking.first_day).size <= @notice_days
-    if (booking.is_new and is_too_soon) or not @period.has(@dates_of(booking).last) { return false }
-    for date in @dates_in_period(booking) {
+pub fn Site.allows(self, cleanings: [Cleaning]) -> Bool {
+  for cleaning in cleanings {
+    is_too_soon = @period.first.through(cleaning.first_day).size <= @notice_days
+    if (cleaning.is_new and is_too_soon) or not @period.has(@dates_of(cleaning).last) {
+      return false
+    }
+
+    for date in @dates_in_period(cleaning) {
       if @blackouts.any(blackout => blackout.has(date)) { return false }
-      at_once = bookings.filter(other => @dates_of(other).has(date))
-      can_stop = @units[@position_of(booking.unit)].has_bypass or @is_shut_down(date)
-      is_twice = at_once.count(other => other.unit == booking.unit) > 1
+      at_once = cleanings.filter(other => @dates_of(other).has(date))
+      can_stop = @units[@position_of(cleaning.unit)].has_bypass or @is_shut_down(date)
+      is_twice = at_once.count(other => other.unit == cleaning.unit) > 1
       if not can_stop or at_once.size > @crews or is_twice { return false }
     }
   }
@@ -242,21 +245,21 @@ pub fn Site.allows(self, bookings: [Booking]) -> Bool {
   true
 }
 
-fn Site.is_crew_free(self, bookings: [Booking], wanted: Booking, crews: Int) -> Bool {
-  @dates_in_period(wanted).all(date => bookings.count(other => @dates_of(other).has(date)) < crews)
+fn Site.is_crew_free(self, cleanings: [Cleaning], wanted: Cleaning, crews: Int) -> Bool {
+  @dates_in_period(wanted).all(date => cleanings.count(other => @dates_of(other).has(date)) < crews)
 }
 
-// The booked cleanings, and then those at a fixed interval, as if the plant had this many crews. A
+// The bookings, and then the cleanings at a fixed interval, as if the plant had this many crews. A
 // turn is late if the days from its due day to the period's last day, counting both, are fewer than
 // half the interval. In an early turn, the units without a bypass fall due on the first day too.
-pub fn Site.fixed_bookings(
+pub fn Site.fixed_cleanings(
   self,
-  booked: [Booking],
+  booked: [Cleaning],
   interval: Int,
   crews: Int,
   keeps_late: Bool,
   has_early: Bool,
-) -> List<Booking> {
+) -> List<Cleaning> {
   dates = @period.first.through(@period.last)
   days = List.filled_by(dates.size, day => Int(day))
   var turns = days.filter(day => day > 0 and day % interval == 0)
@@ -264,7 +267,7 @@ pub fn Site.fixed_bookings(
     turns.retain(due => F64(dates[due].through(@period.last).size) >= F64(interval) / 2.0)
   }
 
-  var bookings = copy booked
+  var cleanings = copy booked
   for unit in @units.sorted_by(each => each.has_bypass) {
     near_booking = days.filter(day => booked.any(each => {
       each.unit == unit.name and 2 * time.days_between(each.first_day, dates[day]).abs() < interval
@@ -274,54 +277,56 @@ pub fn Site.fixed_bookings(
     for due in if has_early and not unit.has_bypass { [0] + turns } else { turns } {
       if near_booking.has(due) { continue }
       open = days.filter(day => {
-        wanted = Booking { unit: unit.name, first_day: dates[day] }
+        wanted = Cleaning { unit: unit.name, first_day: dates[day] }
         2 * (day - due).abs() <= interval
           and starts.all(start => 2 * (day - start) >= interval)
           and not near_booking.has(day)
-          and @is_crew_free(bookings, wanted, crews)
-          and @allows(bookings + [wanted])
+          and @is_crew_free(cleanings, wanted, crews)
+          and @allows(cleanings + [wanted])
       })
 
       var chosen = open.min_by(day => (day - due).abs()) else continue
       while not unit.has_bypass and open.has(chosen - 1) { chosen -= 1 }
       starts.push(chosen)
-      bookings.push(Booking { unit: unit.name, first_day: dates[chosen] })
+      cleanings.push(Cleaning { unit: unit.name, first_day: dates[chosen] })
     }
   }
 
-  bookings
+  cleanings
 }
 
-pub fn Site.spending(self, bookings: [Booking]) -> Int {
-  bookings.sum(each => @units[@position_of(each.unit)].cleaning_cost)
+pub fn Site.spending(self, cleanings: [Cleaning]) -> Int {
+  cleanings.sum(each => @units[@position_of(each.unit)].cleaning_cost)
 }
 
-// Keeps the booked cleanings, and pays for the new ones in date order until one is too dear.
-pub fn Site.until_spent(self, bookings: [Booking], budget: Int) -> List<Booking> {
-  paid_in_turn = bookings.sorted_by(each => (each.is_new, each.first_day, @position_of(each.unit)))
-  var kept = List<Booking>()
-  for booking in paid_in_turn {
-    if @spending(kept + [booking]) > budget { break }
-    kept.push(booking)
+// Keeps the bookings, and pays for the new cleanings in date order until one is too dear.
+pub fn Site.until_spent(self, cleanings: [Cleaning], budget: Int) -> List<Cleaning> {
+  paid_in_turn = cleanings.sorted_by(each => (each.is_new, each.first_day, @position_of(each.unit)))
+  var kept = List<Cleaning>()
+  for cleaning in paid_in_turn {
+    if @spending(kept + [cleaning]) > budget { break }
+    kept.push(cleaning)
   }
 
-  bookings.filter(each => kept.has(each))
+  cleanings.filter(each => kept.has(each))
 }
 
 pub fn Site.is_shut_down(self, date: Date) -> Bool {
   @shutdowns.any(shutdown => shutdown.has(date))
 }
 
-pub fn Site.run(self, bookings: [Booking]) -> List<Day> {
+pub fn Site.run(self, cleanings: [Cleaning]) -> List<Day> {
   clean = @operate(@units.map(_ => 0.0), @units.map(_ => false))
   var deposits = @units.map(unit => unit.deposit_m2k_w), days = List<Day>()
   for date in @period.first.through(@period.last) {
-    for booking in bookings {
-      if @dates_in_period(booking).first() == date { deposits[@position_of(booking.unit)] = 0.0 }
+    for cleaning in cleanings {
+      if @dates_in_period(cleaning).first() == date { deposits[@position_of(cleaning.unit)] = 0.0 }
     }
 
     is_out = @units.map(
-      unit => bookings.any(booking => booking.unit == unit.name and @dates_of(booking).has(date))
+      unit => cleanings.any(
+        cleaning => cleaning.unit == unit.name and @dates_of(cleaning).has(date)
+      )
     )
     var day = Day { date, is_out, deposits }
     if not @is_shut_down(date) {
@@ -343,8 +348,8 @@ pub fn Site.run(self, bookings: [Booking]) -> List<Day> {
 }
 
 // The units that take more than 1 kW from the crude on any day, with these cleanings or with none.
-pub fn Site.cooling_units(self, bookings: [Booking]) -> List<Text> {
-  heats = (@run(bookings) + @run([])).filter_map(day => day.heat)
+pub fn Site.cooling_units(self, cleanings: [Cleaning]) -> List<Text> {
+  heats = (@run(cleanings) + @run([])).filter_map(day => day.heat)
   @units.map(unit => unit.name).filter(name => heats.any(heat => {
     crude = heat.crude[@position_of(name)]
     crude.rate * (crude.in_c - crude.out_c) > 1000.0
