@@ -3,8 +3,13 @@ import ./samples
 
 fn parse_alone(site: Plant, text: Str) -> Calendar { parse(site, Booked.nothing(site), text) }
 
-fn complaint(rows: Str) -> Text {
-  _ = parse_alone(plant.parse(samples.pair), "unit,first_day,last_day\n{rows}") catch e {
+// Returns why the pair refuses a file of these rows, as bookings or as new cleanings.
+fn complaint(kind: Kind, rows: Str) -> Text {
+  (pair, text) = (plant.parse(samples.pair), "unit,first_day,last_day\n{rows}")
+  _ = match kind {
+    :booking => parse_booked(pair, text).calendar
+    :new => parse_alone(pair, text)
+  } catch e {
     return e.message
   }
 
@@ -41,20 +46,20 @@ test "every row is added, in any order, and a third crew is used if there is one
 }
 
 test "a row that breaks a rule is refused, with the rule" {
-  expect complaint("A,2027-04-02,")
+  expect complaint(:new, "A,2027-04-02,")
     == "can't clean A from 2027-04-02: the unit has no bypass, so every day of it must be in a listed shutdown"
-  expect complaint("A,2027-03-31,\nB,2027-04-02,")
+  expect complaint(:new, "A,2027-03-31,\nB,2027-04-02,")
     == "can't clean B from 2027-04-02: no crew is free on every day of it"
-  expect complaint("B,2027-03-05,2027-03-05")
+  expect complaint(:new, "B,2027-03-05,2027-03-05")
     == "can't clean B from 2027-03-05: it takes 2 days, so it doesn't end on 2027-03-05"
-  expect complaint("B,2027-03-05,2027-03-07")
+  expect complaint(:new, "B,2027-03-05,2027-03-07")
     == "can't clean B from 2027-03-05: it takes 2 days, so it doesn't end on 2027-03-07"
-  expect complaint("B,2027-04-29,")
+  expect complaint(:new, "B,2027-04-29,")
     == "can't clean B from 2027-04-29: it doesn't fit inside the planning period"
-  expect complaint("B,2027-03-05,\nB,2027-03-05,")
+  expect complaint(:new, "B,2027-03-05,\nB,2027-03-05,")
     == "can't clean B from 2027-03-05: the unit is already being cleaned then"
-  expect complaint("C,2027-03-05,") == "can't clean C from 2027-03-05: there's no such unit"
-  expect complaint("B,soon,").contains("line 2")
+  expect complaint(:new, "C,2027-03-05,") == "can't clean C from 2027-03-05: there's no such unit"
+  expect complaint(:new, "B,soon,").contains("line 2")
 }
 
 test "a misspelled last_day heading doesn't let a wrong last day through" {
@@ -94,14 +99,6 @@ test "notes are skipped beside a last_day column, and so are empty columns" {
   expect parse_alone(pair, text).cleanings == samples.with_new(pair, [(1, 1)]).cleanings
 }
 
-fn booked_complaint(rows: Str) -> Text {
-  _ = parse_booked(plant.parse(samples.pair), "unit,first_day,last_day\n{rows}") catch e {
-    return e.message
-  }
-
-  "accepted"
-}
-
 test "a booked row that ends before the period is skipped, whatever rule it broke then" {
   pair = plant.parse(samples.pair)
   over = "A,2027-02-26\nA,2027-02-26\nB,2027-02-27\nB,0001-01-01\n"
@@ -110,22 +107,23 @@ test "a booked row that ends before the period is skipped, whatever rule it brok
 }
 
 test "a skipped row must still name a unit, and have the right last day" {
-  expect booked_complaint("C,2027-01-05,") == "can't clean C from 2027-01-05: there's no such unit"
-  expect booked_complaint("B,2027-01-05,2027-01-05")
+  expect complaint(:booking, "C,2027-01-05,")
+    == "can't clean C from 2027-01-05: there's no such unit"
+  expect complaint(:booking, "B,2027-01-05,2027-01-05")
     == "can't clean B from 2027-01-05: it takes 2 days, so it doesn't end on 2027-01-05"
-  expect booked_complaint("B,2027-02-28,2027-02-28")
+  expect complaint(:booking, "B,2027-02-28,2027-02-28")
     == "can't clean B from 2027-02-28: it takes 2 days, so it doesn't end on 2027-02-28"
 }
 
 test "any other booked row keeps the rules of a calendar" {
-  expect booked_complaint("A,2027-02-27,")
+  expect complaint(:booking, "A,2027-02-27,")
     == "can't clean A from 2027-02-27: the unit has no bypass, so every day of it must be in a listed shutdown"
-  expect booked_complaint("B,2027-03-05,\nB,2027-03-05,")
+  expect complaint(:booking, "B,2027-03-05,\nB,2027-03-05,")
     == "can't clean B from 2027-03-05: the unit is already being cleaned then"
-  expect booked_complaint("A,2027-03-31,\nB,2027-04-02,")
+  expect complaint(:booking, "A,2027-03-31,\nB,2027-04-02,")
     == "can't clean B from 2027-04-02: no crew is free on every day of it"
   date = each("2027-04-29", "2027-06-01")
-  expect booked_complaint("B,{date},")
+  expect complaint(:booking, "B,{date},")
     == "can't clean B from {date}: it doesn't fit inside the planning period"
 }
 
@@ -142,7 +140,7 @@ test "a cleaning that's under way is written with its true dates, and is only ta
   pair = plant.parse(samples.pair)
   row = "B,2027-02-28,2027-03-01\n"
   expect write(pair, samples.with_bookings(pair, [(1, -1)])) == "unit,first_day,last_day\n{row}"
-  expect complaint(row)
+  expect complaint(:new, row)
     == "can't clean B from 2027-02-28: it doesn't fit inside the planning period"
 }
 

@@ -5,10 +5,7 @@ import ./samples
 // the crude to 185 degrees, and a clean B passes 50 kW for each degree between its inlets.
 fn with_b_at(inlet_c: F64, edits: [(Str, Str)]) -> Plant {
   own = `"route": ["A"]}, {"flow_kg_s": 40, "heat_capacity_kj_kg_k": 2.5, "route": ["B"]`
-  source = samples.edited(samples.pair, [
-    (`"route": ["B", "A"]`, "{own}, \"inlet_c\": {inlet_c}"),
-    (`"capacity_mw": 17`, `"capacity_mw": 35`),
-  ])
+  source = samples.roomy_pair([(`"route": ["B", "A"]`, "{own}, \"inlet_c\": {inlet_c}")])
   plant.parse(samples.edited(source, edits))
 }
 

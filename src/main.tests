@@ -17,6 +17,23 @@ fn with_tool(scene: fn()) {
   })
 }
 
+// Writes plant.json, which is the pair with a furnace that's never full, and with these fields too.
+fn write_pair(edits: [(Str, Str)] = [], fields: Str = "") {
+  roomy = samples.roomy_pair([(`"crews"`, "{fields} \"crews\"")])
+  write_file("plant.json", samples.edited(roomy, edits))
+}
+
+// The same, but with a bypass on both units and no shutdown.
+fn write_bypassed_pair(edits: [(Str, Str)] = [], fields: Str = "") {
+  bypassed = [("false", "true"), (`{"first": "2027-03-31", "last": "2027-04-03"}`, "")]
+  write_pair(bypassed + edits, fields)
+}
+
+// Writes a calendar file.
+fn write_rows(name: Str, rows: Str, columns: Str = "unit,first_day") {
+  write_file(name, "{columns}\n{rows}")
+}
+
 fn failure(exit_code: Int, message: Str) -> CommandResult {
   CommandResult { exit_code, stderr: "descale: {message}\n" }
 }
@@ -93,7 +110,7 @@ test "assess prices a calendar beside fixed intervals" with scenarios {
 
     """
   with_tool(() => {
-    write_file("mine.csv", "unit,first_day\nA,2027-04-01\nB,2027-03-16\n")
+    write_rows("mine.csv", "A,2027-04-01\nB,2027-03-16\n")
     expect run_command("assess pair.json mine.csv --interval 25")
       == CommandResult { stdout: expected }
   })
@@ -101,7 +118,7 @@ test "assess prices a calendar beside fixed intervals" with scenarios {
 
 test "assess refuses a calendar that breaks a rule" with scenarios {
   with_tool(() => {
-    write_file("mine.csv", "unit,first_day\nA,2027-04-01\nB,2027-04-03\n")
+    write_rows("mine.csv", "A,2027-04-01\nB,2027-04-03\n")
     expect run_command("assess pair.json mine.csv")
       == failure(1, "mine.csv: can't clean B from 2027-04-03: no crew is free on every day of it")
     expect run_command("assess pair.json mine.csv --interval 0").exit_code == 2
@@ -163,7 +180,7 @@ test "the report gives the worst imbalance of the calendar that it prints" with 
   with_tool(() => {
     write_file("huge.json", source)
     for (rows, gap) in [("", worst), ("A,2027-03-01\nB,2027-03-01\n", 0.0)] {
-      write_file("mine.csv", "unit,first_day\n{rows}")
+      write_rows("mine.csv", rows)
       assessed = run_command("assess huge.json mine.csv --interval 60")
       expect assessed.stdout.ends_with("differ by {gap.to_fixed(3)} W.\n")
     }
@@ -184,7 +201,7 @@ test "a saved plan is assessed just as it was planned" with scenarios {
 
 test "an output never replaces an input or the other output" with scenarios {
   with_tool(() => {
-    write_file("mine.csv", "unit,first_day\n")
+    write_rows("mine.csv", "")
     for (command, name) in [
       ("plan pair.json --trials 0 --save ./pair.json", "./pair.json"),
       ("plan pair.json --trials 0 --daily pair.json", "pair.json"),
@@ -223,7 +240,7 @@ test "a command whose files clash changes none of them, and any other runs" with
   )
 
   with_tool(() => {
-    write_file("mine.csv", "unit,first_day\n")
+    write_rows("mine.csv", "")
     write_file("old.csv", "last month's")
     before = names.map(name => read_file(name))
     exit_code = run_command(command).exit_code
@@ -233,22 +250,6 @@ test "a command whose files clash changes none of them, and any other runs" with
       expect exit_code == 2
       expect names.map(name => read_file(name)) == before
     }
-  })
-}
-
-// Runs a command on the pair, with a furnace that's never full, a bypass on both units and no
-// shutdown. `edits` change that plant, and `rows` are those of mine.csv.
-fn check_case(command: Str, edits: [(Str, Str)], rows: Str, expected: Str) {
-  roomy = samples.edited(samples.pair, [
-    (`"capacity_mw": 17`, `"capacity_mw": 35`),
-    ("false", "true"),
-    (`{"first": "2027-03-31", "last": "2027-04-03"}`, ""),
-  ])
-
-  with_tool(() => {
-    write_file("plant.json", samples.edited(roomy, edits))
-    write_file("mine.csv", "unit,first_day\n{rows}")
-    expect run_command(command) == CommandResult { stdout: expected }
   })
 }
 
@@ -278,8 +279,12 @@ test "fixed intervals leave a second crew idle when that's cheaper" with scenari
     On its worst day, heat given up and heat gained differ by 0.000 W.
 
     """
-  edits = [(`"crews": 1`, `"crews": 2`)]
-  check_case("assess plant.json mine.csv --interval 20", edits, three_rows, expected)
+  with_tool(() => {
+    write_bypassed_pair([(`"crews": 1`, `"crews": 2`)])
+    write_rows("mine.csv", three_rows)
+    expect run_command("assess plant.json mine.csv --interval 20")
+      == CommandResult { stdout: expected }
+  })
 }
 
 test "with no trials and a thousand crews, the plan is the cheapest fixed calendar" with scenarios {
@@ -309,8 +314,10 @@ test "with no trials and a thousand crews, the plan is the cheapest fixed calend
     On its worst day, heat given up and heat gained differ by 0.000 W.
 
     """
-  edits = [(`"crews": 1`, `"crews": 1000`)]
-  check_case("plan plant.json --trials 0", edits, "", expected)
+  with_tool(() => {
+    write_bypassed_pair([(`"crews": 1`, `"crews": 1000`)])
+    expect run_command("plan plant.json --trials 0") == CommandResult { stdout: expected }
+  })
 }
 
 test "fixed intervals use a second crew when that's cheaper" with scenarios {
@@ -340,7 +347,12 @@ test "fixed intervals use a second crew when that's cheaper" with scenarios {
     ("true", "false"),
     ("[]", `[{"first": "2027-03-31", "last": "2027-04-03"}]`),
   ]
-  check_case("assess plant.json mine.csv --interval 30", edits, "B,2027-03-31\n", expected)
+  with_tool(() => {
+    write_bypassed_pair(edits)
+    write_rows("mine.csv", "B,2027-03-31\n")
+    expect run_command("assess plant.json mine.csv --interval 30")
+      == CommandResult { stdout: expected }
+  })
 }
 
 test "a late turn is dropped when it doesn't pay" with scenarios {
@@ -367,7 +379,12 @@ test "a late turn is dropped when it doesn't pay" with scenarios {
     On its worst day, heat given up and heat gained differ by 0.000 W.
 
     """
-  check_case("assess plant.json mine.csv --interval 29", [], three_rows, expected)
+  with_tool(() => {
+    write_bypassed_pair()
+    write_rows("mine.csv", three_rows)
+    expect run_command("assess plant.json mine.csv --interval 29")
+      == CommandResult { stdout: expected }
+  })
 }
 
 test "a late turn is kept when it pays" with scenarios {
@@ -394,8 +411,12 @@ test "a late turn is kept when it pays" with scenarios {
     On its worst day, heat given up and heat gained differ by 0.000 W.
 
     """
-  edits = [("2027-04-29", "2027-05-19"), ("4000", "500"), ("3000", "500")]
-  check_case("assess plant.json mine.csv --interval 55", edits, three_rows, expected)
+  with_tool(() => {
+    write_bypassed_pair([("2027-04-29", "2027-05-19"), ("4000", "500"), ("3000", "500")])
+    write_rows("mine.csv", three_rows)
+    expect run_command("assess plant.json mine.csv --interval 55")
+      == CommandResult { stdout: expected }
+  })
 }
 
 test "a turn with just half an interval left is kept, though it doesn't pay" with scenarios {
@@ -417,8 +438,12 @@ test "a turn with just half an interval left is kept, though it doesn't pay" wit
     On its worst day, heat given up and heat gained differ by 0.000 W.
 
     """
-  edits = [("4000", "40000"), ("3000", "40000")]
-  check_case("assess plant.json mine.csv --interval 40", edits, "", expected)
+  with_tool(() => {
+    write_bypassed_pair([("4000", "40000"), ("3000", "40000")])
+    write_rows("mine.csv", "")
+    expect run_command("assess plant.json mine.csv --interval 40")
+      == CommandResult { stdout: expected }
+  })
 }
 
 test "an interval whose only turn is late may clean nothing" with scenarios {
@@ -440,8 +465,12 @@ test "an interval whose only turn is late may clean nothing" with scenarios {
     On its worst day, heat given up and heat gained differ by 0.000 W.
 
     """
-  edits = [("4000", "40000"), ("3000", "40000")]
-  check_case("assess plant.json mine.csv --interval 41", edits, "", expected)
+  with_tool(() => {
+    write_bypassed_pair([("4000", "40000"), ("3000", "40000")])
+    write_rows("mine.csv", "")
+    expect run_command("assess plant.json mine.csv --interval 41")
+      == CommandResult { stdout: expected }
+  })
 }
 
 test "a unit that cools the crude is named, though the calendar keeps it out" with scenarios {
@@ -475,12 +504,12 @@ test "a unit that cools the crude is named, though the calendar keeps it out" wi
       `["A"]}, {"flow_kg_s": 40, "heat_capacity_kj_kg_k": 2.5, "inlet_c": 30, "route": ["B"]}`,
     ),
   ]
-  check_case(
-    "assess plant.json mine.csv --interval 7",
-    edits,
-    "B,2027-03-01\nB,2027-03-03\n",
-    expected,
-  )
+  with_tool(() => {
+    write_bypassed_pair(edits)
+    write_rows("mine.csv", "B,2027-03-01\nB,2027-03-03\n")
+    expect run_command("assess plant.json mine.csv --interval 7")
+      == CommandResult { stdout: expected }
+  })
 }
 
 test "a plan for the example with a cold pumparound ends by naming each unit that cools the crude"
@@ -499,15 +528,6 @@ test "a plan for the example with a cold pumparound ends by naming each unit tha
       """)
     expect not run_command("balance cold.json").stdout.contains("Warning")
   })
-}
-
-// Writes plant.json, which is the pair with a furnace that's never full, and with these fields too.
-fn write_pair(fields: Str, edits: [(Str, Str)] = []) {
-  roomy = samples.edited(samples.pair, [
-    (`"capacity_mw": 17`, `"capacity_mw": 35`),
-    (`"crews"`, "{fields} \"crews\""),
-  ])
-  write_file("plant.json", samples.edited(roomy, edits))
 }
 
 // Returns the plant file's field, given each blackout's first and last day in 2027.
@@ -541,7 +561,7 @@ test "the fixed intervals keep to the blackouts and the notice" with scenarios {
 
     """
   with_tool(() => {
-    write_pair(`"notice_days": 23, ` + blackouts([("03-29", "03-31"), ("04-10", "04-14")]))
+    write_pair(fields: `"notice_days": 23, ` + blackouts([("03-29", "03-31"), ("04-10", "04-14")]))
     expect run_command("plan plant.json --trials 0") == CommandResult { stdout: expected }
   })
 }
@@ -553,14 +573,12 @@ test "assess names the blackout or the notice that a row breaks" with scenarios 
     ("2027-03-15", "it has a day in a blackout"),
   )
   with_tool(() => {
-    write_pair(`"notice_days": 14, ` + blackouts([("03-15", "03-15")]))
-    write_file("mine.csv", "unit,first_day\nB,{date}\n")
+    write_pair(fields: `"notice_days": 14, ` + blackouts([("03-15", "03-15")]))
+    write_rows("mine.csv", "B,{date}\n")
     expect run_command("assess plant.json mine.csv")
       == failure(1, "mine.csv: can't clean B from {date}: {reason}")
   })
 }
-
-fn write_rows(name: Str, rows: Str) { write_file(name, "unit,first_day\n{rows}") }
 
 test "plan marks each cleaning as under way, booked or new, and saves them all" with scenarios {
   expected = """
@@ -589,7 +607,7 @@ test "plan marks each cleaning as under way, booked or new, and saves them all" 
 
     """
   with_tool(() => {
-    write_pair(`"notice_days": 10, ` + blackouts([("04-09", "04-13")]))
+    write_pair(fields: `"notice_days": 10, ` + blackouts([("04-09", "04-13")]))
     write_rows("booked.csv", "B,2027-02-28\nB,2027-03-09\n")
     expect run_command("plan plant.json --booked booked.csv --trials 0 --save saved.csv")
       == CommandResult { stdout: expected }
@@ -625,11 +643,14 @@ test "a plan with no room for anything new is just its bookings" with scenarios 
 
     """
   with_tool(() => {
-    write_pair(`"notice_days": 60,`, [
-      ("2027-03-31", "2027-03-01"),
-      ("2027-04-03", "2027-03-02"),
-      (`"name": "A",`, `"name": "A", "deposit_m2k_w": 0.004,`),
-    ])
+    write_pair(
+      edits: [
+        ("2027-03-31", "2027-03-01"),
+        ("2027-04-03", "2027-03-02"),
+        (`"name": "A",`, `"name": "A", "deposit_m2k_w": 0.004,`),
+      ],
+      fields: `"notice_days": 60,`,
+    )
     write_rows("booked.csv", "A,2027-02-27\nB,2027-04-28\n")
     expect run_command("plan plant.json --booked booked.csv") == CommandResult { stdout: expected }
   })
@@ -637,7 +658,7 @@ test "a plan with no room for anything new is just its bookings" with scenarios 
 
 test "a booking in a blackout is refused, even during a shutdown" with scenarios {
   with_tool(() => {
-    write_pair(blackouts([("04-02", "04-02")]))
+    write_pair(fields: blackouts([("04-02", "04-02")]))
     write_rows("booked.csv", "A,2027-03-31\n")
     expect run_command("plan plant.json --booked booked.csv")
       == failure(1, "booked.csv: can't clean A from 2027-03-31: it has a day in a blackout")
@@ -654,7 +675,7 @@ test "a booked file with nothing left in it changes just the report's headings" 
       == usual.replace("No cleaning", "Booked only").words().list()
     expect booked.contains("  Status\n")
 
-    write_pair(`"notice_days": 60,`)
+    write_pair(fields: `"notice_days": 60,`)
     expect run_command("plan plant.json --trials 0 --booked booked.csv").stdout
       .starts_with("Next: nothing. No unit is cleaned in this period.\n")
   })
@@ -663,7 +684,7 @@ test "a booked file with nothing left in it changes just the report's headings" 
 test "a unit that cools the crude is named, though its booking keeps it out" with scenarios {
   own = `["A"]}, {"flow_kg_s": 40, "heat_capacity_kj_kg_k": 2.5, "inlet_c": 30, "route": ["B"]}`
   with_tool(() => {
-    write_pair("", [(`["B", "A"]}`, own), (`"cleaning_days": 2`, `"cleaning_days": 61`)])
+    write_pair([(`["B", "A"]}`, own), (`"cleaning_days": 2`, `"cleaning_days": 61`)])
     write_rows("booked.csv", "B,2027-02-28\n")
     expect run_command("plan plant.json --trials 0 --booked booked.csv").stdout
       .ends_with("W.\nWarning: B cools the crude. Check its hot stream.\n")
@@ -696,17 +717,9 @@ test "assess prices the bookings together with its calendar's other rows" with s
 
     """
   with_tool(() => {
-    write_pair("")
-    write_file(
-      "booked.csv",
-      """
-        unit,first_day,last_day
-        A,2027-02-26,2027-02-28
-        B,2027-02-28,2027-03-01
-        B,2027-03-26,2027-03-27
-
-        """,
-    )
+    write_pair()
+    rows = "A,2027-02-26,2027-02-28\nB,2027-02-28,2027-03-01\nB,2027-03-26,2027-03-27\n"
+    write_rows("booked.csv", rows, columns: "unit,first_day,last_day")
     write_rows("mine.csv", "B,2027-03-26\nA,2027-03-31\nB,2027-04-12\n")
     expect run_command("assess plant.json mine.csv --booked booked.csv --interval 20")
       == CommandResult { stdout: expected }
@@ -738,11 +751,7 @@ test "fewer crews are tried around bookings that use both" with scenarios {
 
     """
   with_tool(() => {
-    write_pair(blackouts([("04-08", "04-17")]), [
-      (`"crews": 1`, `"crews": 2`),
-      ("false", "true"),
-      (`{"first": "2027-03-31", "last": "2027-04-03"}`, ""),
-    ])
+    write_bypassed_pair([(`"crews": 1`, `"crews": 2`)], fields: blackouts([("04-08", "04-17")]))
     write_rows("booked.csv", "A,2027-03-02\nB,2027-03-02\nB,2027-03-31\n")
     write_rows("mine.csv", "")
     expect run_command("assess plant.json mine.csv --booked booked.csv --interval 20")
@@ -752,7 +761,7 @@ test "fewer crews are tried around bookings that use both" with scenarios {
 
 test "a booking is exempt from the notice, and a new row isn't" with scenarios {
   with_tool(() => {
-    write_pair(`"notice_days": 14,`)
+    write_pair(fields: `"notice_days": 14,`)
     write_rows("booked.csv", "B,2027-03-03\n")
     write_rows("mine.csv", "B,2027-03-03\nB,2027-03-14\n")
     expect run_command("assess plant.json mine.csv --booked booked.csv")
@@ -764,7 +773,7 @@ test "a booking is exempt from the notice, and a new row isn't" with scenarios {
 // the first row is skipped, and mine.csv adds 6,000.
 fn with_budget_files(scene: fn()) {
   with_tool(() => {
-    write_pair("", [("2027-04-03", "2027-04-01"), (`"cleaning_days": 3`, `"cleaning_days": 2`)])
+    write_pair([("2027-04-03", "2027-04-01"), (`"cleaning_days": 3`, `"cleaning_days": 2`)])
     write_rows("booked.csv", "B,2027-02-09\nB,2027-02-28\nA,2027-03-31\n")
     write_rows("mine.csv", "B,2027-02-09\nA,2027-03-31\nB,2027-03-15\nB,2027-04-14\n")
     scene()
@@ -1005,7 +1014,7 @@ test "an option that's given twice is a wrong command, even with the same value"
     ("assess plant.json b.csv", "--daily", "out.csv", "other.csv"),
   )
   with_tool(() => {
-    write_pair("")
+    write_pair()
     write_rows("a.csv", "A,2027-03-31\n")
     write_rows("b.csv", "B,2027-03-10\n")
     for again in [" {second}", " {first}", "={first}"] {
@@ -1043,7 +1052,7 @@ test "the report says that the cheapest interval runs out of money" with scenari
 
     """
   with_tool(() => {
-    write_pair("")
+    write_pair()
     write_rows("mine.csv", "B,2027-03-14\nB,2027-04-02\n")
     expect run_command("assess plant.json mine.csv --budget 6000")
       == CommandResult { stdout: expected }
@@ -1077,7 +1086,7 @@ test "a named interval pays for a later booking before it runs out of money" wit
 
     """
   with_tool(() => {
-    write_pair("")
+    write_pair()
     write_rows("booked.csv", "A,2027-03-31\n")
     write_rows("mine.csv", "B,2027-03-18\nB,2027-04-10\n")
     expect run_command(
@@ -1112,7 +1121,7 @@ test "a budget that's 1 short leaves out 1 cleaning" with scenarios {
 
     """
   with_tool(() => {
-    write_pair("")
+    write_pair()
     write_rows("mine.csv", "B,2027-03-18\nA,2027-03-31\n")
     expect run_command("assess plant.json mine.csv --budget 9999 --interval 20")
       == CommandResult { stdout: expected }
@@ -1137,7 +1146,7 @@ test "a plan's report counts what's left out with commas, and 1 day in the singu
   )
   with_tool(() => {
     // A fits no shutdown, and B takes one day.
-    write_pair("", [
+    write_pair([
       ("2027-04-29", "2031-04-29"),
       (`"cleaning_days": 3`, `"cleaning_days": 9`),
       (`"cleaning_days": 2`, `"cleaning_days": 1`),
@@ -1172,7 +1181,7 @@ test "an early turn uses a shutdown at the front of the period" with scenarios {
 
     """
   with_tool(() => {
-    write_pair("", [
+    write_pair([
       (`"shutdowns": [`, `"shutdowns": [{"first": "2027-03-03", "last": "2027-03-06"}, `),
       (`"name": "A",`, `"name": "A", "deposit_m2k_w": 0.005,`),
     ])
@@ -1207,7 +1216,7 @@ test "an early turn is dropped when it doesn't pay" with scenarios {
 
     """
   with_tool(() => {
-    write_pair("", [
+    write_pair([
       (`"shutdowns": [`, `"shutdowns": [{"first": "2027-03-01", "last": "2027-03-04"}, `),
     ])
     write_rows("mine.csv", "B,2027-03-18\nA,2027-03-31\nB,2027-04-10\n")
@@ -1238,8 +1247,7 @@ test "one big unit takes a shutdown from four small ones that are ahead of it" w
     On its worst day, heat given up and heat gained differ by 0.000 W.
 
     """
-  var site = json.decode<Site>(samples.edited(samples.pair, [
-    (`"capacity_mw": 17`, `"capacity_mw": 35`),
+  var site = json.decode<Site>(samples.roomy_pair([
     ("2027-03-31", "2027-03-21"),
     ("2027-04-03", "2027-03-24"),
     (`"deposition_m2k_w_day": 40`, `"deposition_m2k_w_day": 1`),
@@ -1433,8 +1441,7 @@ test "assess takes just the calendars that keep the file's rules, and prices the
     for _ in 0..6 {
       unit = site.units[rng.below(site.units.size)].name
       cleanings = taken + [Cleaning { unit, first_day: drawn.date_of(rng.between(-1, drawn.days)) }]
-      rows = cleanings.map(each => "{each.unit},{each.first_day}\n")
-      write_file("mine.csv", "unit,first_day\n{rows.join("")}")
+      write_cleanings("mine.csv", cleanings)
       assessed = run_command("assess site.json mine.csv --daily daily.csv")
       expect assessed.exit_code == if site.allows(cleanings) { 0 } else { 1 }
       if assessed.exit_code != 0 { continue }

@@ -20,6 +20,11 @@ pub fn edited(source: [u8], edits: [(Str, Str)]) -> List<u8> {
   text
 }
 
+// The pair, with a furnace that's never full, and then these edits.
+pub fn roomy_pair(edits: [(Str, Str)]) -> List<u8> {
+  edited(edited(pair, [(`"capacity_mw": 17`, `"capacity_mw": 35`)]), edits)
+}
+
 // The pair, with a billion times the flows, areas and furnace.
 pub fn huge_pair() -> List<u8> {
   fields = [`"flow_kg_s": 50`, `"flow_kg_s": 40`, `"area_m2": 200`, `"capacity_mw": 17`]
