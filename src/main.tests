@@ -1407,54 +1407,6 @@ test "balance shows the model's temperatures, even with the furnace full" (seed:
   })
 }
 
-test "a plan keeps the file's rules, and has the figures of the calendar that's printed" (seed: Int)
-    with scenarios {
-  var rng = random.new(seed)
-  site = drawn.restricted_site(edit rng)
-  options = "--trials 24 --interval {rng.between(2, 9)} --save plan.csv --daily daily.csv"
-  with_tool(() => {
-    write_file("site.json", json.encode_deep(site))
-    planned = run_command("plan site.json {options}")
-    expect planned.exit_code == 0
-
-    cleanings = printed_cleanings(planned.stdout, site)
-    expect site.allows(cleanings)
-    check_report(planned.stdout, site, cleanings)
-    check_daily_file(site, cleanings)
-
-    totals = figures(planned.stdout, "Total cost")
-    expect totals[0] <= totals[1] and totals[0] <= totals[2]
-    rows = cleanings.map(each => "{each.unit},{each.first_day},{site.dates_of(each).last}\n")
-    expect read_file("plan.csv") == "unit,first_day,last_day\n{rows.join("")}"
-  })
-}
-
-test "assess takes just the calendars that keep the file's rules, and prices their rows" (seed: Int)
-    with scenarios {
-  var rng = random.new(seed)
-  site = drawn.restricted_site(edit rng)
-  with_tool(() => {
-    write_file("site.json", json.encode_deep(site))
-
-    // Each try adds a row to those that have been taken so far.
-    var taken = List<Cleaning>()
-    for _ in 0..6 {
-      unit = site.units[rng.below(site.units.size)].name
-      cleanings = taken + [Cleaning { unit, first_day: drawn.date_of(rng.between(-1, drawn.days)) }]
-      write_cleanings("mine.csv", cleanings)
-      assessed = run_command("assess site.json mine.csv --daily daily.csv")
-      expect assessed.exit_code == if site.allows(cleanings) { 0 } else { 1 }
-      if assessed.exit_code != 0 { continue }
-
-      listed = printed_cleanings(assessed.stdout, site)
-      expect listed.size == cleanings.size and cleanings.all(each => listed.has(each))
-      check_report(assessed.stdout, site, cleanings)
-      check_daily_file(site, cleanings)
-      taken = cleanings
-    }
-  })
-}
-
 fn write_cleanings(name: Str, cleanings: [Cleaning]) {
   write_rows(name, cleanings.map(each => "{each.unit},{each.first_day}\n").join(""))
 }
@@ -1463,29 +1415,81 @@ fn are_same(listed: [Cleaning], expected: [Cleaning]) -> Bool {
   listed.size == expected.size and expected.all(each => listed.has(each))
 }
 
+// Plans the site, around a file of these bookings unless they're none. Checks the report and both
+// files, and that plan.csv is assessed just as it was planned. Returns the report, and its
+// cleanings.
+fn check_plan(site: Site, booked: List<Cleaning>?, options: Str) -> (Text, List<Cleaning>) {
+  write_file("site.json", json.encode_deep(site))
+  var both = "--daily daily.csv {options}"
+  if booked is some(rows) {
+    write_cleanings("booked.csv", rows)
+    both += " --booked booked.csv"
+  }
+
+  planned = run_command("plan site.json --trials 24 --save plan.csv {both}")
+  expect planned.exit_code == 0
+
+  cleanings = printed_cleanings(planned.stdout, site, has_status: booked is not none)
+  expect site.allows(cleanings)
+  expect are_same(cleanings.filter(each => not each.is_new), booked else [])
+  check_report(planned.stdout, site, cleanings)
+  check_daily_file(site, cleanings)
+
+  totals = figures(planned.stdout, "Total cost")
+  expect totals[0] <= totals[1] and totals[0] <= totals[2]
+  rows = cleanings.map(each => "{each.unit},{each.first_day},{site.dates_of(each).last}\n")
+  expect read_file("plan.csv") == "unit,first_day,last_day\n{rows.join("")}"
+  expect run_command("assess site.json plan.csv {both}") == planned
+  (planned.stdout, cleanings)
+}
+
+// Assesses mine.csv, with booked.csv if `has_booked`, which together should give these cleanings.
+// Checks that they're taken just if they keep the rules, and then the report and the daily file.
+// Returns whether they were taken.
+fn check_assess(site: Site, cleanings: [Cleaning], has_booked: Bool) -> Bool {
+  write_file("site.json", json.encode_deep(site))
+  booked = if has_booked { " --booked booked.csv" } else { "" }
+  assessed = run_command("assess site.json mine.csv --daily daily.csv{booked}")
+  expect assessed.exit_code == if site.allows(cleanings) { 0 } else { 1 }
+  if assessed.exit_code != 0 { return false }
+
+  expect are_same(printed_cleanings(assessed.stdout, site, has_status: has_booked), cleanings)
+  check_report(assessed.stdout, site, cleanings)
+  check_daily_file(site, cleanings)
+  true
+}
+
+test "a plan keeps the file's rules, and has the figures of the calendar that's printed" (seed: Int)
+    with scenarios {
+  var rng = random.new(seed)
+  site = drawn.restricted_site(edit rng)
+  interval = rng.between(2, 9)
+  with_tool(() => { _ = check_plan(site, none, "--interval {interval}") })
+}
+
+test "assess takes just the calendars that keep the file's rules, and prices their rows" (seed: Int)
+    with scenarios {
+  var rng = random.new(seed)
+  site = drawn.restricted_site(edit rng)
+  with_tool(() => {
+    // Each try adds a row to those that have been taken so far.
+    var taken = List<Cleaning>()
+    for _ in 0..6 {
+      unit = site.units[rng.below(site.units.size)].name
+      rows = taken + [Cleaning { unit, first_day: drawn.date_of(rng.between(-1, drawn.days)) }]
+      write_cleanings("mine.csv", rows)
+      if check_assess(site, rows, has_booked: false) { taken = rows }
+    }
+  })
+}
+
 test "a plan keeps each booking once, and is assessed just as it was planned" (seed: Int)
     with scenarios {
   var rng = random.new(seed)
   site = drawn.restricted_site(edit rng)
   booked = drawn.booked(site, edit rng)
-  options = "--booked booked.csv --interval {rng.between(2, 9)} --daily daily.csv"
-  with_tool(() => {
-    write_file("site.json", json.encode_deep(site))
-    write_cleanings("booked.csv", booked)
-    planned = run_command("plan site.json --trials 24 --save plan.csv {options}")
-    expect planned.exit_code == 0
-
-    cleanings = printed_cleanings(planned.stdout, site, has_status: true)
-    expect site.allows(cleanings) and are_same(cleanings.filter(each => not each.is_new), booked)
-    check_report(planned.stdout, site, cleanings)
-    check_daily_file(site, cleanings)
-
-    totals = figures(planned.stdout, "Total cost")
-    expect totals[0] <= totals[1] and totals[0] <= totals[2]
-    rows = cleanings.map(each => "{each.unit},{each.first_day},{site.dates_of(each).last}\n")
-    expect read_file("plan.csv") == "unit,first_day,last_day\n{rows.join("")}"
-    expect run_command("assess site.json plan.csv {options}") == planned
-  })
+  interval = rng.between(2, 9)
+  with_tool(() => { _ = check_plan(site, booked, "--interval {interval}") })
 }
 
 test "assess takes just the bookings and new rows that keep the rules, and prices each once" (
@@ -1494,8 +1498,6 @@ test "assess takes just the bookings and new rows that keep the rules, and price
   var rng = random.new(seed)
   site = drawn.restricted_site(edit rng)
   with_tool(() => {
-    write_file("site.json", json.encode_deep(site))
-
     // Each try adds a row to one of the two files, and the calendar may also repeat a booked row.
     var taken = List<Cleaning>()
     for _ in 0..6 {
@@ -1503,17 +1505,10 @@ test "assess takes just the bookings and new rows that keep the rules, and price
       booked = rows.filter(row => not row.is_new)
       write_cleanings("booked.csv", booked)
       write_cleanings("mine.csv", rows.filter(row => row.is_new or rng.chance(0.5)))
-      assessed = run_command("assess site.json mine.csv --booked booked.csv --daily daily.csv")
 
       cleanings = booked.filter(row => site.dates_of(row).last >= site.period.first)
         + rows.filter(row => row.is_new and not booked.has(Cleaning { ..row, is_new: false }))
-      expect assessed.exit_code == if site.allows(cleanings) { 0 } else { 1 }
-      if assessed.exit_code != 0 { continue }
-
-      expect are_same(printed_cleanings(assessed.stdout, site, has_status: true), cleanings)
-      check_report(assessed.stdout, site, cleanings)
-      check_daily_file(site, cleanings)
-      taken = rows
+      if check_assess(site, cleanings, has_booked: true) { taken = rows }
     }
   })
 }
@@ -1526,27 +1521,15 @@ test "a plan keeps within its budget, and is assessed just as it was planned" (s
   limit = drawn.budget(site, booked, edit rng)
   given = if rng.chance(0.7) { Length.of(rng.between(1, 9)) } else { none }
   interval = if given is some(days) { " --interval {days}" } else { "" }
-  options = "--booked booked.csv --daily daily.csv{interval}"
   with_tool(() => {
-    write_file("site.json", json.encode_deep(site))
-    write_cleanings("booked.csv", booked)
-    planned = run_command("plan site.json --trials 24 --save plan.csv {options} --budget {limit}")
-    expect planned.exit_code == 0
-
-    cleanings = printed_cleanings(planned.stdout, site, has_status: true)
-    expect site.allows(cleanings) and are_same(cleanings.filter(each => not each.is_new), booked)
-    check_report(planned.stdout, site, cleanings)
-    check_daily_file(site, cleanings)
-
+    (output, cleanings) = check_plan(site, booked, "--budget {limit}{interval}")
     spent = site.spending(cleanings)
-    expect spent <= limit and figures(planned.stdout, "Cleaning cost")[1] <= F64(limit)
+    expect spent <= limit and figures(output, "Cleaning cost")[1] <= F64(limit)
     line = "Cleanings use {spent.with_commas()} of the budget of {limit.with_commas()}."
-    totals = figures(planned.stdout, "Total cost")
-    expect totals[0] <= totals[1] and totals[0] <= totals[2]
 
     // The next line says that the fixed intervals were cut short, if they were and only then.
     fixed = priced.cheapest_fixed(site, booked, given, limit)
-    expect totals[1] == F64(fixed.forecast.costs.total())
+    expect figures(output, "Total cost")[1] == F64(fixed.forecast.costs.total())
     every_days = if fixed.interval == 1 { "1 day" } else { "{fixed.interval} days" }
     shortfall = match fixed.left_out {
       0 => ""
@@ -1554,10 +1537,10 @@ test "a plan keeps within its budget, and is assessed just as it was planned" (s
       else => "Cleaning every {every_days} runs out of money, and leaves out {fixed.left_out} cleanings.\n"
     }
 
-    expect planned.stdout.contains(".\n{line}\n{shortfall}On its worst day")
+    expect output.contains(".\n{line}\n{shortfall}On its worst day")
 
-    assess_within = "assess site.json plan.csv {options} --budget"
-    expect run_command("{assess_within} {limit}") == planned
+    assess_within =
+      "assess site.json plan.csv --booked booked.csv --daily daily.csv{interval} --budget"
     expect run_command("{assess_within} {spent}").exit_code == 0
     if spent > 0 {
       expect run_command("{assess_within} {spent - 1}").exit_code == 1
