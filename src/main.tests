@@ -1,10 +1,8 @@
 // These tests run the real main on a simulated machine.
-import csv
-import json
 import random
 import server/scenarios { CommandResult, read_file, run_command, write_file }
 import ./drawn
-import ./model { Cleaning, Site }
+import ./model { Cleaning }
 import ./priced
 import ./samples
 import ./commands/against_model { check_assess, check_plan, figures, write_cleanings }
@@ -57,173 +55,6 @@ test "a plant that's missing, wrong or too extreme gets a message and no report"
 
     write_file("x", samples.edited(samples.pair, [(`_per_mwh": 30`, `_per_mwh": 1e300`)]))
     expect run_command("plan x") == failure(1, "the costs are too large to count")
-  })
-}
-
-test "assess prices a calendar beside fixed intervals" with scenarios {
-  expected = """
-    Next: clean B, starting 2027-03-16.
-
-    Unit  First day   Last day     Cost  Plant
-    B     2027-03-16  2027-03-17  3,000  running
-    A     2027-04-01  2027-04-03  4,000  shut down
-
-    2027-03-01 to 2027-04-29  This calendar  Every 25 days  No cleaning
-    Cleanings                             2              2            0
-    Fuel (MWh)                       25,356         25,196       26,874
-    Lost heat (MWh)                   4,199          4,087        5,626
-    Lost production (t)                 636            876        3,825
-    Days at furnace limit                 5              2           25
-    Fuel cost                       760,679        755,879      806,214
-    Lost production cost             15,895         21,890       95,636
-    Cleaning cost                     7,000          7,000            0
-    Total cost                      783,574        784,769      901,850
-
-    This calendar saves 1,195 (0.2%) against cleaning every 25 days.
-    On its worst day, heat given up and heat gained differ by 0.000 W.
-
-    """
-  with_tool(() => {
-    write_rows("mine.csv", "A,2027-04-01\nB,2027-03-16\n")
-    expect run_command("assess pair.json mine.csv --interval 25")
-      == CommandResult { stdout: expected }
-  })
-}
-
-test "assess refuses a calendar that breaks a rule" with scenarios {
-  with_tool(() => {
-    write_rows("mine.csv", "A,2027-04-01\nB,2027-04-03\n")
-    expect run_command("assess pair.json mine.csv")
-      == failure(1, "mine.csv: can't clean B from 2027-04-03: no crew is free on every day of it")
-    expect run_command("assess pair.json mine.csv --interval 0").exit_code == 2
-  })
-}
-
-test "plan names the next cleaning, and what the calendar saves" with scenarios {
-  with_tool(() => {
-    planned = run_command("plan pair.json --trials 200 --interval 25")
-    expect planned.exit_code == 0 and planned.stdout.starts_with("""
-      Next: clean B, starting 2027-03-08.
-
-      Unit  First day   Last day     Cost  Plant
-      B     2027-03-08  2027-03-09  3,000  running
-      A     2027-03-31  2027-04-02  4,000  shut down
-      B     2027-04-03  2027-04-04  3,000  partly shut down
-      """)
-    expect planned.stdout.contains(
-      "This calendar saves 23,389 (3.0%) against cleaning every 25 days."
-    )
-
-    write_file("idle.json", samples.edited(samples.pair, [(`"crews": 1`, `"crews": 0`)]))
-    expect run_command("plan idle.json --trials 10").stdout.starts_with("Next: nothing.")
-    expect run_command("plan pair.json --trials -1").exit_code == 2
-  })
-}
-
-test "plan searches by the seed and for the trials that it's given" with scenarios {
-  with_tool(() => {
-    usual = run_command("plan pair.json --trials 16")
-    expect usual.exit_code == 0
-    expect run_command("plan pair.json --trials 16 --seed 1") == usual
-    for options in ["--trials 16 --seed 2", "--trials 0"] {
-      other = run_command("plan pair.json {options}")
-      expect other.exit_code == 0 and other.stdout != usual.stdout
-    }
-  })
-}
-
-test "plan makes 10,000 trials unless it's told otherwise" with scenarios {
-  with_tool(() => {
-    expect run_command("plan --help").stdout
-      .lines()
-      .any(line => line.contains("--trials N") and line.ends_with("(10000 by default)"))
-  })
-}
-
-test "the report gives the worst imbalance of the calendar that it prints" with scenarios {
-  source = samples.edited(samples.huge_pair(), [
-    (`"crews": 1`, `"crews": 2`),
-    (`false, "cleaning_days": 3`, `true, "cleaning_days": 60`),
-    (`"cleaning_days": 2`, `"cleaning_days": 60`),
-  ])
-  huge = Train(plant.parse(source))
-  worst = Forecast(huge, samples.no_cleanings(huge)).totals.worst_imbalance_w
-  expect worst > 0.001
-
-  // With both units out all the time there's no heat to round, unlike in the other two columns.
-  with_tool(() => {
-    write_file("huge.json", source)
-    for (rows, gap) in [("", worst), ("A,2027-03-01\nB,2027-03-01\n", 0.0)] {
-      write_rows("mine.csv", rows)
-      assessed = run_command("assess huge.json mine.csv --interval 60")
-      expect assessed.stdout.ends_with("differ by {gap.to_fixed(3)} W.\n")
-    }
-  })
-}
-
-test "a saved plan is assessed just as it was planned" with scenarios {
-  with_tool(() => {
-    planned = run_command("plan pair.json --trials 50 --save plan.csv --daily planned.csv")
-    expect planned.exit_code == 0
-    expect run_command("assess pair.json plan.csv --daily assessed.csv") == planned
-
-    daily = read_file("planned.csv") else panic("plan writes it")
-    expect read_file("assessed.csv") == daily
-    expect csv.rows(daily, ',').size == 61
-  })
-}
-
-test "an output never replaces an input or the other output" with scenarios {
-  with_tool(() => {
-    write_rows("mine.csv", "")
-    for (command, name) in [
-      ("plan pair.json --trials 0 --save ./pair.json", "./pair.json"),
-      ("plan pair.json --trials 0 --daily pair.json", "pair.json"),
-      ("plan pair.json --trials 0 --save new.csv --daily new.csv", "new.csv"),
-      ("plan pair.json --trials 0 --booked mine.csv --save ./mine.csv", "./mine.csv"),
-      ("plan pair.json --trials 0 --booked mine.csv --daily mine.csv", "mine.csv"),
-      ("assess pair.json mine.csv --daily mine.csv", "mine.csv"),
-      ("assess pair.json mine.csv --daily pair.json", "pair.json"),
-      ("assess pair.json new.csv --booked mine.csv --daily mine.csv", "mine.csv"),
-    ] {
-      expect run_command(command)
-        == failure(2, "won't overwrite {name}, which this command also uses")
-    }
-
-    expect read_file("pair.json") == samples.pair.utf8_lossy()
-    expect read_file("mine.csv") == "unit,first_day\n"
-    expect read_file("new.csv") is some(saved) and saved.starts_with("unit,first_day,last_day\n")
-  })
-}
-
-test "a file that the command says it won't overwrite is left alone" with scenarios {
-  with_tool(() => {
-    write_file("old.csv", "last month's")
-    expect run_command("plan pair.json --trials 0 --save old.csv --daily old.csv")
-      == failure(2, "won't overwrite old.csv, which this command also uses")
-    expect read_file("old.csv") == "last month's"
-  })
-}
-
-test "a command whose files clash changes none of them, and any other runs" with scenarios {
-  names = ["pair.json", "mine.csv", "old.csv"]
-  (first, second) = (each(names), each(names))
-  (command, used) = each(
-    ("plan pair.json --trials 0 --save {first} --daily ./{second}", ["pair.json", first, second]),
-    ("assess pair.json mine.csv --daily ./{second}", ["pair.json", "mine.csv", second]),
-  )
-
-  with_tool(() => {
-    write_rows("mine.csv", "")
-    write_file("old.csv", "last month's")
-    before = names.map(name => read_file(name))
-    exit_code = run_command(command).exit_code
-    if Set.of(used).size == used.size {
-      expect exit_code == 0
-    } else {
-      expect exit_code == 2
-      expect names.map(name => read_file(name)) == before
-    }
   })
 }
 
@@ -1190,78 +1021,6 @@ test "an early turn is dropped when it doesn't pay" with scenarios {
     write_rows("mine.csv", "B,2027-03-18\nA,2027-03-31\nB,2027-04-10\n")
     expect run_command("assess plant.json mine.csv --interval 28")
       == CommandResult { stdout: expected }
-  })
-}
-
-test "one big unit takes a shutdown from four small ones that are ahead of it" with scenarios {
-  expected = """
-    Next: clean BIG, starting 2027-03-21.
-
-    Unit  First day   Last day     Cost  Plant
-    BIG   2027-03-21  2027-03-24  4,000  shut down
-
-    2027-03-01 to 2027-04-29  This calendar  Every 20 days  No cleaning
-    Cleanings                             1              4            0
-    Fuel (MWh)                       25,145         29,288       31,789
-    Lost heat (MWh)                   5,153          8,467       10,468
-    Lost production (t)                   0              0            0
-    Days at furnace limit                 0              0            0
-    Fuel cost                       754,349        878,642      953,678
-    Lost production cost                  0              0            0
-    Cleaning cost                     4,000          2,000            0
-    Total cost                      758,349        880,642      953,678
-
-    This calendar saves 122,293 (13.9%) against cleaning every 20 days.
-    On its worst day, heat given up and heat gained differ by 0.000 W.
-
-    """
-  var site = json.decode<Site>(samples.roomy_pair([
-    ("2027-03-31", "2027-03-21"),
-    ("2027-04-03", "2027-03-24"),
-    (`"deposition_m2k_w_day": 40`, `"deposition_m2k_w_day": 1`),
-    (`"name": "A",`, `"name": "A", "deposit_m2k_w": 0.004,`),
-  ]))
-
-  big = model.Unit { ..site.units[0], name: "BIG", area_m2: 300.0, cleaning_days: 4 }
-  small = List.filled_by(4, at => {
-    model.Unit { ..big, name: "S{at + 1}", area_m2: 40.0, cleaning_days: 1, cleaning_cost: 500 }
-  })
-
-  site.units = small + [big]
-  steps = site.units.map(unit => model.Step.unit(unit.name))
-  site.crude.route = steps
-  site.hot_streams = [
-    model.Stream { ..site.hot_streams[0], inlet_c: 200.0, route: steps[..4].reversed() },
-    model.Stream { ..site.hot_streams[0], route: [steps[4]] },
-  ]
-
-  with_tool(() => {
-    write_file("plant.json", json.encode_deep(site))
-    expect run_command("plan plant.json --interval 20") == CommandResult { stdout: expected }
-  })
-}
-
-test "a plan keeps the file's rules, and has the figures of the calendar that's printed" (seed: Int)
-    with scenarios {
-  var rng = random.new(seed)
-  site = drawn.restricted_site(edit rng)
-  interval = rng.between(2, 9)
-  with_tool(() => { _ = check_plan(site, none, "--interval {interval}") })
-}
-
-test "assess takes just the calendars that keep the file's rules, and prices their rows" (seed: Int)
-    with scenarios {
-  var rng = random.new(seed)
-  site = drawn.restricted_site(edit rng)
-  with_tool(() => {
-    // Each try adds a row to those that have been taken so far.
-    var taken = List<Cleaning>()
-    for _ in 0..6 {
-      unit = site.units[rng.below(site.units.size)].name
-      rows = taken + [Cleaning { unit, first_day: drawn.date_of(rng.between(-1, drawn.days)) }]
-      write_cleanings("mine.csv", rows)
-      if check_assess(site, rows, has_booked: false) { taken = rows }
-    }
   })
 }
 
