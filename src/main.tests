@@ -54,6 +54,14 @@ test "a plant that's missing, wrong or too extreme gets a message and no report"
   })
 }
 
+test "a unit that's on a route twice is refused" with scenarios {
+  with_tool(() => {
+    write_file("x", samples.edited(samples.pair, [(`["B", "A"]`, `["B", "A", "B"]`)]))
+    expect run_command("balance x")
+      == failure(1, "x: B must be on the hot streams' routes once, but is there 2 times")
+  })
+}
+
 test "an option that's given twice is a wrong command, even with the same value" with scenarios {
   (command, option, first, second) = each(
     ("plan plant.json --save out.csv", "--booked", "a.csv", "b.csv"),

@@ -40,6 +40,39 @@ test "assess prices a calendar beside fixed intervals" with scenarios {
   })
 }
 
+test "two crews may start together, and clean across the edge of a shutdown" with scenarios {
+  expected = """
+    Next: clean A and B, starting 2027-03-30.
+
+    Unit  First day   Last day     Cost  Plant
+    A     2027-03-30  2027-04-01  4,000  partly shut down
+    B     2027-03-30  2027-03-31  3,000  partly shut down
+    B     2027-04-14  2027-04-15  3,000  running
+
+    2027-03-01 to 2027-04-29  This calendar  Every 25 days  No cleaning
+    Cleanings                             3              2            0
+    Fuel (MWh)                       24,770         25,365       26,874
+    Lost heat (MWh)                   3,838          4,221        5,626
+    Lost production (t)               2,252            852        3,825
+    Days at furnace limit                 3              3           25
+    Fuel cost                       743,100        760,938      806,214
+    Lost production cost             56,306         21,310       95,636
+    Cleaning cost                    10,000          7,000            0
+    Total cost                      809,406        789,248      901,850
+
+    This calendar loses 20,158 (2.6%) against cleaning every 25 days.
+    On its worst day, heat given up and heat gained differ by 0.000 W.
+
+    """
+  edits = [(`"crews": 1`, `"crews": 2`), ("false", "true")]
+  with_tool(() => {
+    write_file("plant.json", samples.edited(samples.pair, edits))
+    write_rows("mine.csv", "A,2027-03-30\nB,2027-03-30\nB,2027-04-14\n")
+    expect run_command("assess plant.json mine.csv --interval 25")
+      == CommandResult { stdout: expected }
+  })
+}
+
 test "assess refuses a calendar that breaks a rule" with scenarios {
   with_tool(() => {
     write_rows("mine.csv", "A,2027-04-01\nB,2027-04-03\n")

@@ -4,6 +4,7 @@ import random
 import server/scenarios { CommandResult, run_command, write_file }
 import ../drawn
 import ../main { with_tool }
+import ../model { Site }
 import ../samples
 import ./against_model { figures }
 
@@ -36,6 +37,48 @@ test "balance uses today's deposits" with scenarios {
       "A        5.40         50.0         104.0      212.0       158.0    104.0",
       "B       10.80        104.0         212.0      320.0       212.0    212.0",
     ]
+  })
+}
+
+test "balance shows a split, a shell-and-tube unit and a full furnace" with scenarios {
+  expected = """
+    Unit  Duty MW  Crude in °C  Crude out °C  Hot in °C  Hot out °C  Wall °C
+    A        4.76         50.0         104.0      227.5       173.4    103.4
+    B        8.15        104.0         258.2      320.0       227.5    226.2
+    C        2.52        104.0         175.5      260.0       180.6    163.0
+
+    Heat given up by hot streams (MW)  15.43
+    Heat gained by the crude (MW)      15.43
+    Furnace inlet (°C)                 225.1
+    Furnace duty (MW)                  11.00
+    Furnace capacity (MW)              11.00
+    Throughput (%)                      88.1
+
+    """
+  var site = json.decode<Site>(samples.edited(samples.pair, [
+    (`"capacity_mw": 17`, `"capacity_mw": 11`),
+    (`"name": "A",`, `"name": "A", "deposit_m2k_w": 0.003,`),
+    (
+      `["A", "B"]`,
+      `["A", {"split": [{"share": 0.6, "route": ["B"]}, {"share": 0.4, "route": ["C"]}]}]`,
+    ),
+    (
+      `["B", "A"]}`,
+      `["B", "A"]}, {"flow_kg_s": 15, "heat_capacity_kj_kg_k": 2.4, "inlet_c": 260, "route": ["C"]}`,
+    ),
+  ]))
+
+  site.units.push(model.Unit {
+    ..site.units[1],
+    name: "C",
+    layout: "shell_and_tube",
+    area_m2: 120.0,
+    deposit_m2k_w: 0.001,
+  })
+
+  with_tool(() => {
+    write_file("plant.json", json.encode_deep(site))
+    expect run_command("balance plant.json") == CommandResult { stdout: expected }
   })
 }
 

@@ -255,6 +255,41 @@ test "an interval whose only turn is late may clean nothing" with scenarios {
   })
 }
 
+test "the cheapest interval cleans nothing if one unit is too dear, though the other pays"
+    with scenarios {
+  expected = """
+    Next: clean A, starting 2027-04-10.
+
+    Unit  First day   Last day     Cost  Plant
+    A     2027-04-10  2027-04-12  4,000  shut down
+
+    2027-03-01 to 2027-04-29  This calendar  Every 42 days  No cleaning
+    Cleanings                             1              0            0
+    Fuel (MWh)                       28,463         30,148       30,148
+    Lost heat (MWh)                   6,643          7,991        7,991
+    Lost production (t)                   0              0            0
+    Days at furnace limit                 0              0            0
+    Fuel cost                       853,904        904,449      904,449
+    Lost production cost                  0              0            0
+    Cleaning cost                     4,000              0            0
+    Total cost                      857,904        904,449      904,449
+
+    This calendar saves 46,545 (5.1%) against cleaning every 42 days.
+    On its worst day, heat given up and heat gained differ by 0.000 W.
+
+    """
+  with_tool(() => {
+    write_pair([
+      ("2027-03-31", "2027-04-10"),
+      ("2027-04-03", "2027-04-13"),
+      (`"name": "A",`, `"name": "A", "deposit_m2k_w": 0.004,`),
+      ("3000", "90000"),
+    ])
+    write_rows("mine.csv", "A,2027-04-10\n")
+    expect run_command("assess plant.json mine.csv") == CommandResult { stdout: expected }
+  })
+}
+
 test "an early turn uses a shutdown at the front of the period" with scenarios {
   expected = """
     Next: clean A, starting 2027-03-03.

@@ -69,3 +69,22 @@ test "a command whose files clash changes none of them, and any other runs" with
     }
   })
 }
+
+test "plan doesn't save over its bookings" with scenarios {
+  with_tool(() => {
+    write_rows("booked.csv", "B,2027-03-10\n")
+    expect run_command("plan pair.json --booked booked.csv --save ./booked.csv")
+      == failure(2, "won't overwrite ./booked.csv, which this command also uses")
+    expect read_file("booked.csv") == "unit,first_day\nB,2027-03-10\n"
+  })
+}
+
+test "assess refuses a wrong row before an output that would replace it" with scenarios {
+  reason = "the unit has no bypass, so every day of it must be in a listed shutdown"
+  with_tool(() => {
+    write_rows("mine.csv", "A,2027-03-10\n")
+    expect run_command("assess pair.json mine.csv --daily mine.csv")
+      == failure(1, "mine.csv: can't clean A from 2027-03-10: {reason}")
+    expect read_file("mine.csv") == "unit,first_day\nA,2027-03-10\n"
+  })
+}
