@@ -17,38 +17,38 @@ import ./train { Train }
 
 // Plans the cleaning of a refinery's crude preheat train.
 type Command =
-  | plan(plant: cli.File, Planning)  // find a cheap cleaning calendar
-  | assess(plant: cli.File, calendar: cli.File, Assessing)  // check and price your own calendar
+  | plan(plant: cli.File, Terms, Planning, Charting)  // find a cheap cleaning calendar
+  // check and price your own calendar
+  | assess(plant: cli.File, calendar: cli.File, Terms, Charting)
   | balance(plant: cli.File)  // show the temperatures with today's deposits
 
-data Planning {
-  booked: cli.File?,      // a calendar of the cleanings that are already booked or under way
-  budget: Amount?,        // the most that may be spent on cleanings, bookings included
-  interval: Length?,      // the fixed interval to compare with, in place of the cheapest
-  trials: Size = 10_000,  // how many calendars to try
-  seed: Int = 1,          // another seed tries other calendars
-  save: cli.File?,        // write the calendar as CSV, which assess reads
-  daily: cli.File?,       // write each day's results as CSV
-}
-
-data Assessing {
+data Terms {
   booked: cli.File?,  // a calendar of the cleanings that are already booked or under way
   budget: Amount?,    // the most that may be spent on cleanings, bookings included
   interval: Length?,  // the fixed interval to compare with, in place of the cheapest
-  daily: cli.File?,   // write each day's results as CSV
+}
+
+data Planning {
+  trials: Size = 10_000,  // how many calendars to try
+  seed: Int = 1,          // another seed tries other calendars
+  save: cli.File?,        // write the calendar as CSV, which assess reads
+}
+
+// This is a record of its own so that `plan --help` lists it last, beside `--save`.
+data Charting {
+  daily: cli.File?,  // write each day's results as CSV
 }
 
 Command is cli.Cli
-Planning is cli.Cli { budget as "--budget AMOUNT", interval as "--interval DAYS" }
-Assessing is cli.Cli { budget as "--budget AMOUNT", interval as "--interval DAYS" }
+Terms is cli.Cli { budget as "--budget AMOUNT", interval as "--interval DAYS" }
 
 data WouldOverwrite { name: Text }
 
 // Returns the report.
 fn run(command: Command) -> Text {
   match command {
-    :plan(file, options) => plan(file, options)
-    :assess(file, calendar, options) => assess(file, calendar, options)
+    :plan(file, terms, options, chart) => plan(file, terms, options, chart)
+    :assess(file, calendar, terms, chart) => assess(file, calendar, terms, chart)
     :balance(file) => balance(read_train(file))
   }
 }
@@ -87,15 +87,15 @@ fn found_in(file: cli.File, problem: plant.Invalid) -> plant.Invalid {
   plant.Invalid { message: "{file.text()}: {problem.message}" }
 }
 
-fn plan(plant_file: cli.File, options: Planning) -> Text {
+fn plan(plant_file: cli.File, terms: Terms, options: Planning, chart: Charting) -> Text {
   // The search is given this plant, these bookings and these options.
   claim before search.plan(on, around, interval, trials, seed, limit) {
     any read_train(file) returned read { file == plant_file and identical(on, read) }
       and any read_booked(site, file) returned read {
-        identical(site, on.plant) and file == options.booked and around == read.calendar
+        identical(site, on.plant) and file == terms.booked and around == read.calendar
       }
-      and (interval, trials, seed) == (options.interval, options.trials, options.seed)
-      and limit == options.budget
+      and (interval, trials, seed) == (terms.interval, options.trials, options.seed)
+      and limit == terms.budget
   }
 
   // The report and both files are of the one plan that it found.
@@ -104,21 +104,14 @@ fn plan(plant_file: cli.File, options: Planning) -> Text {
     any search.plan(on, around, _, _, _, _) returned planned {
       identical(
         result,
-        compare(
-          on,
-          planned.chosen,
-          planned.fixed,
-          around,
-          options.booked is not none,
-          options.budget,
-        ),
+        compare(on, planned.chosen, planned.fixed, around, terms.booked is not none, terms.budget),
       )
     }
   }
 
   // Nothing is planned or written around bookings that are over the budget.
   claim before search.plan(on, around, _, _, _, _) {
-    budget.is_within(on.plant, around.cleanings, options.budget)
+    budget.is_within(on.plant, around.cleanings, terms.budget)
   }
 
   claim before io.save { search.plan returned _ }
@@ -132,32 +125,31 @@ fn plan(plant_file: cli.File, options: Planning) -> Text {
   }
 
   preheat = read_train(plant_file)
-  booked = read_booked(preheat.plant, options.booked).calendar
-  budget.refuse_excess(preheat.plant, booked, options.budget, "the bookings alone")
-  refuse_clash(options.save, [plant_file, options.booked])
-  refuse_clash(options.daily, [plant_file, options.booked, options.save])
-  found =
-    search.plan(preheat, booked, options.interval, options.trials, options.seed, options.budget)
+  booked = read_booked(preheat.plant, terms.booked).calendar
+  budget.refuse_excess(preheat.plant, booked, terms.budget, "the bookings alone")
+  refuse_clash(options.save, [plant_file, terms.booked])
+  refuse_clash(chart.daily, [plant_file, terms.booked, options.save])
+  found = search.plan(preheat, booked, terms.interval, options.trials, options.seed, terms.budget)
 
   if options.save is some(file) {
     io.save(file.path(), calendar_file.write(preheat.plant, found.chosen.calendar))
   }
 
-  if options.daily is some(file) {
+  if chart.daily is some(file) {
     // A calendar file that's new couldn't be compared until now.
     refuse_clash(file, [options.save])
     io.save(file.path(), daily_file.write(preheat, found.chosen.calendar))
   }
 
-  compare(preheat, found.chosen, found.fixed, booked, options.booked is not none, options.budget)
+  compare(preheat, found.chosen, found.fixed, booked, terms.booked is not none, terms.budget)
 }
 
-fn assess(plant_file: cli.File, own_file: cli.File, options: Assessing) -> Text {
+fn assess(plant_file: cli.File, own_file: cli.File, terms: Terms, chart: Charting) -> Text {
   // The calendar that's priced is the two files' rows, read under the rules of the plant's file.
   claim before calendar_file.parse(site, around, rows) {
     any read_train(file) returned read { file == plant_file and identical(site, read.plant) }
       and any read_booked(on, file) returned read {
-        identical(on, site) and file == options.booked and identical(around, read)
+        identical(on, site) and file == terms.booked and identical(around, read)
       }
       and any io.read_text(path, _) returned contents {
         path == own_file.path() and rows == contents
@@ -171,10 +163,10 @@ fn assess(plant_file: cli.File, own_file: cli.File, options: Assessing) -> Text 
         result == compare(
           on,
           Forecast(on, own),
-          intervals.baseline(on, around.calendar, options.interval, options.budget),
+          intervals.baseline(on, around.calendar, terms.interval, terms.budget),
           around.calendar,
-          options.booked is not none,
-          options.budget,
+          terms.booked is not none,
+          terms.budget,
         )
       }
     }
@@ -186,28 +178,28 @@ fn assess(plant_file: cli.File, own_file: cli.File, options: Assessing) -> Text 
 
   // Nothing is reported or written of a calendar that's over the budget.
   claim before compare(on, chosen, _, _, _, _) {
-    budget.is_within(on.plant, chosen.calendar.cleanings, options.budget)
+    budget.is_within(on.plant, chosen.calendar.cleanings, terms.budget)
   }
 
   claim if succeeds { compare returned _ }
   claim before io.save { compare returned _ }
 
   preheat = read_train(plant_file)
-  booked = read_booked(preheat.plant, options.booked)
-  budget.refuse_excess(preheat.plant, booked.calendar, options.budget, "the bookings alone")
+  booked = read_booked(preheat.plant, terms.booked)
+  budget.refuse_excess(preheat.plant, booked.calendar, terms.budget, "the bookings alone")
   text = io.read_text(own_file.path())
   given = calendar_file.parse(preheat.plant, booked, text) catch e { fail found_in(own_file, e) }
-  budget.refuse_excess(preheat.plant, given, options.budget, "the cleanings, with any bookings,")
+  budget.refuse_excess(preheat.plant, given, terms.budget, "the cleanings, with any bookings,")
   output = compare(
     preheat,
     Forecast(preheat, given),
-    intervals.baseline(preheat, booked.calendar, options.interval, options.budget),
+    intervals.baseline(preheat, booked.calendar, terms.interval, terms.budget),
     booked.calendar,
-    options.booked is not none,
-    options.budget,
+    terms.booked is not none,
+    terms.budget,
   )
-  refuse_clash(options.daily, [plant_file, own_file, options.booked])
-  if options.daily is some(file) { io.save(file.path(), daily_file.write(preheat, given)) }
+  refuse_clash(chart.daily, [plant_file, own_file, terms.booked])
+  if chart.daily is some(file) { io.save(file.path(), daily_file.write(preheat, given)) }
 
   output
 }
