@@ -4,6 +4,7 @@ import ./budget { Amount }
 import ./calendar { Calendar, Cleaning, Rules, Span }
 import ./forecast { Forecast }
 import ./furnace { Operation }
+import ./inputs { Inputs }
 import ./intervals { Baseline }
 import ./plant { Plant }
 
@@ -41,14 +42,9 @@ pub fn temperatures(plant: Plant, operation: Operation) -> Text {
 
 // Shows a calendar, and sets its results beside those of fixed intervals and of cleaning nothing
 // new. The bookings are shown if a booked file was given, even one that has none.
-pub fn comparison(
-  plant: Plant,
-  chosen: Forecast,
-  fixed: Baseline,
-  booked_only: Forecast,
-  shows_bookings: Bool,
-  limit: Amount?,
-) -> Text {
+pub fn comparison(given: Inputs, chosen: Forecast, fixed: Baseline, booked_only: Forecast) -> Text {
+  plant = given.preheat.plant
+  shows_bookings = given.has_booked_file()
   interval = fixed.interval.with_noun("day", "days")
   var rows: List<List<Text>> = [
     [
@@ -69,7 +65,7 @@ pub fn comparison(
     {schedule(plant, chosen.calendar, shows_bookings)}
     {figure_table(rows)}
     This calendar {verdict} against cleaning every {interval}.
-    {budget_lines(chosen, fixed, limit)}On its worst day, heat given up and heat gained differ by {imbalance} W.
+    {budget_lines(chosen, fixed, given.terms.budget)}On its worst day, heat given up and heat gained differ by {imbalance} W.
 
     """
 }
