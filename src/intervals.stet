@@ -13,6 +13,11 @@ pub data Baseline { interval: Length, forecast: Forecast, left_out: Int }
 // the first day too.
 data Routine { interval: Length, crews: Size, turns: Int, has_early_turn: Bool = false }
 
+// Half of an odd interval isn't a whole number of days. So a rule that says "at most half an
+// interval" rounds it down, and one that says "at least half" rounds it up.
+fn at_most_half(interval: Length) -> Int { interval / 2 }
+fn at_least_half(interval: Length) -> Int { interval.ceil_div(2) }
+
 // Forecasts the cheapest routine around the bookings and within the budget, at the interval that's
 // given or else at any on the ladder.
 pub fn baseline(train: Train, booked: Calendar, given: Length?, limit: Amount? = none) -> Baseline {
@@ -117,7 +122,7 @@ fn routines(rules: Rules, given: Length?) -> List<Routine> {
   var found = List<Routine>()
   for interval in intervals {
     turns = (rules.days - 1) / interval
-    is_last_late = turns > 0 and 2 * (rules.days - turns * interval) < interval
+    is_last_late = turns > 0 and rules.days - turns * interval < at_least_half(interval)
     can_start_early = reaches_shutdown_early(rules, interval)
     for crews in min(most_crews, 1)..=most_crews {
       // A turn with less than half an interval left to run may not pay for itself.
@@ -135,7 +140,9 @@ fn routines(rules: Rules, given: Length?) -> List<Routine> {
 // If this is false an early turn would clean nothing, so there's no need to forecast it.
 fn reaches_shutdown_early(rules: Rules, interval: Length) -> Bool {
   rules.jobs.any(job => not job.has_bypass)
-    and rules.shutdowns.any(shutdown => shutdown.end > 0 and shutdown.start <= interval / 2)
+    and rules.shutdowns.any(
+      shutdown => shutdown.end > 0 and shutdown.start <= at_most_half(interval)
+    )
 }
 
 // Returns every whole number of weeks up to a year, and then steps of about 4%, until one is at
@@ -188,54 +195,54 @@ fn add_turns(edit calendar: Calendar, unit: Size, routine: Routine) {
     is_clear_of_bookings(calendar, routine.interval)
   }
 
-  (reach, gap) = (routine.interval / 2, routine.interval.ceil_div(2))
+  interval = routine.interval
   is_early = routine.has_early_turn and not calendar.rules.jobs[unit].has_bypass
   first_turn = if is_early { 0 } else { 1 }
   var earliest = 0
   for turn in first_turn..=routine.turns {
-    due = turn * routine.interval
+    due = turn * interval
     near = Span {
-      start: max(due - reach, earliest),
-      end: min(due + reach + 1, calendar.rules.days),
+      start: max(due - at_most_half(interval), earliest),
+      end: min(due + at_most_half(interval) + 1, calendar.rules.days),
     }
 
-    allowed = clear_of_bookings(near, calendar.bookings, unit, due, gap) else continue
+    allowed = clear_of_bookings(near, calendar.bookings, unit, due, interval) else continue
     if calendar.add_near(unit, due, allowed, routine.crews) is some(start) {
-      earliest = start + gap
+      earliest = start + at_least_half(interval)
     }
   }
 }
 
-// Narrows the days around `due` to those at least `gap` from the first day of each of the unit's
-// bookings. Returns none if `due` itself is nearer than that, since the booking then takes the
-// turn.
+// Narrows the days around `due` to those at least half an interval from the first day of each of
+// the unit's bookings. Returns none if `due` itself is nearer than that, since the booking then
+// takes the turn.
 fn clear_of_bookings(
   take days: Span,
   bookings: [Cleaning],
   unit: Size,
   due: Int,
-  gap: Int,
+  interval: Length,
 ) -> Span? {
   claim (result is none) == any booking in bookings {
-    booking.unit == unit and (booking.span.start - due).abs() < gap
+    booking.unit == unit and 2 * (booking.span.start - due).abs() < interval
   }
 
   claim if result is some(left) {
     every booking in bookings {
       booking.unit != unit
-        or booking.span.start + gap <= left.start
-        or left.end - 1 <= booking.span.start - gap
+        or 2 * (left.start - booking.span.start) >= interval
+        or 2 * (booking.span.start - (left.end - 1)) >= interval
     }
   }
 
   for booking in bookings {
     if booking.unit != unit { continue }
     first = booking.span.start
-    if (first - due).abs() < gap { return none }
+    if (first - due).abs() < at_least_half(interval) { return none }
     if first < due {
-      days.start = max(days.start, first + gap)
+      days.start = max(days.start, first + at_least_half(interval))
     } else {
-      days.end = min(days.end, first - gap + 1)
+      days.end = min(days.end, first - at_least_half(interval) + 1)
     }
   }
 
