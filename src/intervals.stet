@@ -1,17 +1,37 @@
 // Cleaning at fixed intervals, which is what savings are measured against.
 import parallel
 import ./budget { Amount }
-import ./calendar { Calendar, Cleaning, Length, Rules, Span }
+import ./calendar { Calendar, Cleaning, Job, Length, Rules, Span }
 import ./forecast { Forecast }
 import ./train { Train }
 
 // `left_out` counts the cleanings that the money didn't reach.
 pub data Baseline { interval: Length, forecast: Forecast, left_out: Int }
 
-// One way to clean at a fixed interval: as if the plant had just this many crews, and as if each
-// unit fell due just this many times. With an early turn, the units without a bypass fall due on
-// the first day too.
-data Routine { interval: Length, crews: Size, turns: Int, has_early_turn: Bool = false }
+// One way to clean at a fixed interval, as if the plant had just this many crews. Turn n falls due
+// n intervals into the period. The early turn is turn 0, and is only for units without a bypass.
+data Routine {
+  interval: Length,
+  crews: Size,
+  drops_late_turn: Bool = false,
+  has_early_turn: Bool = false,
+}
+
+fn Routine.first_turn(self, job: Job) -> Int {
+  if @has_early_turn and not job.has_bypass { 0 } else { 1 }
+}
+
+fn Routine.last_turn(self, days: Size) -> Int {
+  last = (days - 1) / @interval
+  if @drops_late_turn and has_late_turn(days, @interval) { last - 1 } else { last }
+}
+
+// A turn is late if it falls due with less than half an interval left to run, and so may not pay
+// for itself. The early turn never counts as late.
+fn has_late_turn(days: Size, interval: Length) -> Bool {
+  last_due = (days - 1) / interval * interval
+  last_due > 0 and days - last_due < at_least_half(interval)
+}
 
 // Half of an odd interval isn't a whole number of days. So a rule that says "at most half an
 // interval" rounds it down, and one that says "at least half" rounds it up.
@@ -121,20 +141,23 @@ fn routines(rules: Rules, given: Length?) -> List<Routine> {
   most_crews = min(rules.crews, rules.jobs.size)
   var found = List<Routine>()
   for interval in intervals {
-    turns = (rules.days - 1) / interval
-    is_last_late = turns > 0 and rules.days - turns * interval < at_least_half(interval)
-    can_start_early = reaches_shutdown_early(rules, interval)
+    late_choices = choices(has_late_turn(rules.days, interval))
+    early_choices = choices(reaches_shutdown_early(rules, interval))
     for crews in min(most_crews, 1)..=most_crews {
-      // A turn with less than half an interval left to run may not pay for itself.
-      for dropped in 0..=Int(is_last_late) {
-        routine = Routine { interval, crews, turns: turns - dropped }
-        found.push(routine)
-        if can_start_early { found.push(Routine { ..routine, has_early_turn: true }) }
+      for drops_late_turn in late_choices {
+        for has_early_turn in early_choices {
+          found.push(Routine { interval, crews, drops_late_turn, has_early_turn })
+        }
       }
     }
   }
 
   found
+}
+
+// A flag is tried both ways only where it could change the calendar.
+fn choices(could_matter: Bool) -> List<Bool> {
+  if could_matter { [false, true] } else { [false] }
 }
 
 // If this is false an early turn would clean nothing, so there's no need to forecast it.
@@ -196,10 +219,10 @@ fn add_turns(edit calendar: Calendar, unit: Size, routine: Routine) {
   }
 
   interval = routine.interval
-  is_early = routine.has_early_turn and not calendar.rules.jobs[unit].has_bypass
-  first_turn = if is_early { 0 } else { 1 }
   var earliest = 0
-  for turn in first_turn..=routine.turns {
+  for turn in routine.first_turn(calendar.rules.jobs[unit])..=routine.last_turn(
+    calendar.rules.days
+  ) {
     due = turn * interval
     near = Span {
       start: max(due - at_most_half(interval), earliest),

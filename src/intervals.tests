@@ -8,8 +8,7 @@ import ./samples { no_cleanings }
 
 // The calendar that has all the crews to draw on, and every turn.
 fn in_full(booked: Calendar, interval: Length) -> Calendar {
-  rules = booked.rules
-  calendar_for(booked, Routine { interval, crews: rules.crews, turns: (rules.days - 1) / interval })
+  calendar_for(booked, Routine { interval, crews: booked.rules.crews })
 }
 
 fn starts(edits: [(Str, Str)], interval: Length, booked: [(Size, Int)] = []) -> List<(Int, Int)> {
@@ -194,9 +193,9 @@ test "the example isn't charged for a round of cleanings in its last month" {
 
 test "over 60 days, the turn of a 41-day interval is late, and that of a 40-day one isn't" {
   rules = plant.parse(samples.pair).rules
-  expect routines(rules, 40).map(routine => routine.turns) == [1]
-  expect routines(rules, 41).map(routine => routine.turns) == [1, 0]
-  expect routines(rules, each(60, Int.max_value())).map(routine => routine.turns) == [0, 0]
+  expect routines(rules, 40).map(routine => routine.last_turn(60)) == [1]
+  expect routines(rules, 41).map(routine => routine.last_turn(60)) == [1, 0]
+  expect routines(rules, each(60, Int.max_value())).map(routine => routine.last_turn(60)) == [0, 0]
 }
 
 test "an early turn is taken half an interval in, however long that is, or missed if there's no room" {
@@ -209,8 +208,13 @@ test "an early turn is taken half an interval in, however long that is, or misse
     (`"notice_days": 32, "crews"`, Int.max_value(), "[]"),
   )
   rules = samples.pair_with([(`"crews"`, fields)]).rules
-  early =
-    calendar_for(Calendar(rules), Routine { interval, crews: 1, turns: 0, has_early_turn: true })
+  early = calendar_for(Calendar(rules), Routine {
+    interval,
+    crews: 1,
+    drops_late_turn: true,
+    has_early_turn: true,
+  })
+
   expect "{early.cleanings.map(each => each.span.start)}" == expected
 }
 
@@ -254,9 +258,9 @@ test "with fewer crews than the bookings use, they all stay and no fixed cleanin
   pair = samples.pair_with([(`"crews": 1`, `"crews": 2`)])
   booked = samples.with_bookings(pair, [(0, 30), (1, 32)])
   (crews, start) = each((1, 27), (2, 29))
-  fixed = calendar_for(booked, Routine { interval: 1, crews, turns: 30 })
+  fixed = calendar_for(booked, Routine { interval: 1, crews })
   expect fixed.bookings == booked.cleanings
-  expect fixed.new_cleanings().last()?.span.start == start
+  expect fixed.new_cleanings().last_where(each => each.span.start <= 30)?.span.start == start
 }
 
 test "the example's fixed intervals stay if they fit the budget, and otherwise stop short" {
