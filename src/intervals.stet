@@ -70,14 +70,25 @@ pub fn baseline(train: Train, booked: Calendar, given: Length?, limit: Amount? =
     }
   }
 
+  // A large plant has thousands of routines, some with thousands of cleanings. To save memory only
+  // their ranks are kept, and the winner is followed again.
   tried = routines(train.plant.rules, given)
-  ranks = parallel.map(tried, routine => {
-    fixed = follow(train, booked, routine, limit)
-    (fixed.forecast.costs.total(), fixed.left_out)
-  })
+  ranks = parallel.map(tried, routine => routine.rank(follow(train, booked, routine, limit)))
+  winner = tried[ranks.find_min_by(rank => rank) else panic("there's a routine")]
+  follow(train, booked, winner, limit)
+}
 
-  cheapest = tried[ranks.find_min_by(rank => rank) else panic("there's a routine")]
-  follow(train, booked, cheapest, limit)
+// The lowest rank wins. It's the cheapest routine's, and each later part settles a tie in those
+// before it. False is lower than true, and no two routines have the same rank.
+fn Routine.rank(self, fixed: Baseline) -> (Int, Int, Length, Size, Bool, Bool) {
+  (
+    fixed.forecast.costs.total(),
+    fixed.left_out,
+    @interval,
+    @crews,
+    @drops_late_turn,
+    @has_early_turn,
+  )
 }
 
 // Follows the routine until the money runs out.
@@ -127,8 +138,7 @@ fn follow(train: Train, booked: Calendar, routine: Routine, limit: Amount?) -> B
   Baseline { interval: routine.interval, forecast: Forecast(train, calendar), left_out }
 }
 
-// Returns the routines to try. Of two that cost the same and leave out as many cleanings, the
-// earlier one wins.
+// Returns the routines to try.
 fn routines(rules: Rules, given: Length?) -> List<Routine> {
   claim every routine in result { routine.crews <= rules.crews }
   claim if given is some(asked) {
