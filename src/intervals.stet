@@ -228,15 +228,13 @@ fn add_turns(edit calendar: Calendar, unit: Size, routine: Routine) {
     is_clear_of_bookings(calendar, routine.interval)
   }
 
-  interval = routine.interval
+  (interval, job, days) = (routine.interval, calendar.rules.jobs[unit], calendar.rules.days)
   var earliest = 0
-  for turn in routine.first_turn(calendar.rules.jobs[unit])..=routine.last_turn(
-    calendar.rules.days
-  ) {
+  for turn in routine.first_turn(job)..=routine.last_turn(days) {
     due = turn * interval
     near = Span {
       start: max(due - at_most_half(interval), earliest),
-      end: min(due + at_most_half(interval) + 1, calendar.rules.days),
+      end: min(due + at_most_half(interval) + 1, days),
     }
 
     allowed = clear_of_bookings(near, calendar.bookings, unit, due, interval) else continue
