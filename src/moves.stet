@@ -69,6 +69,11 @@ fn place(edit calendar: Calendar, unit: Size, wanted: Int) {
   _ = calendar.add_near(unit, wanted, period, calendar.rules.crews)
 }
 
+// The same, but it starts as early as it can among these days, or not at all.
+fn place_in(edit calendar: Calendar, unit: Size, days: Span) {
+  _ = calendar.add_near(unit, days.start, days, calendar.rules.crews)
+}
+
 fn cancel_any(edit calendar: Calendar, edit rng: Rng) -> Cleaning {
   calendar.cancel(rng.below(calendar.new_cleanings().size))
 }
@@ -89,36 +94,45 @@ fn exchange(edit calendar: Calendar, edit rng: Rng) {
   place(edit calendar, first.unit, second.span.start)
 }
 
-// Empties a shutdown, where a cleaning loses no heat, and gives the first choice of its days to
-// this unit, or else to some that have no bypass. Those that had it then take what's left. One
-// cleaning at a time, a long one could seldom displace several short ones, nor they it.
+// Gives the first choice of a shutdown, where a cleaning loses no heat, to some units without a
+// bypass, or else to this unit.
 fn into_shutdown(edit calendar: Calendar, unit: Size, edit rng: Rng) {
   shutdown = any_shutdown(calendar.rules, edit rng) else return
-  var favored: List<Size> = [unit]
   if rng.chance(0.5) {
     favored = some_without_bypass(calendar.rules, edit rng)
-  } else if starts_of(calendar, unit).min_by(start => (start - shutdown.start).abs())
-      is some(nearest) {
-    cancel_start(edit calendar, unit, nearest)
+    share_out(edit calendar, shutdown, favored, edit rng)
+  } else {
+    // The unit's nearest cleaning moves into the shutdown. If it stayed where it was too, the unit
+    // could be cleaned twice in quick succession, which seldom pays.
+    cancel_nearest(edit calendar, unit, shutdown.start)
+    share_out(edit calendar, shutdown, [unit], edit rng)
   }
+}
 
-  var displaced = calendar.new_cleanings().filter(each => {
-    each.span.start < shutdown.end and shutdown.start < each.span.end
-  })
+// Empties the shutdown, and fills it again with the favored units first. One cleaning at a time, a
+// long one could seldom displace several short ones, nor they it.
+fn share_out(edit calendar: Calendar, shutdown: Span, favored: [Size], edit rng: Rng) {
+  displaced = cancel_during(edit calendar, shutdown)
+  for unit in favored { place_in(edit calendar, unit, shutdown) }
+  put_back(edit calendar, displaced.filter(each => not favored.has(each.unit)), shutdown, edit rng)
+}
 
-  for each in displaced { cancel_start(edit calendar, each.unit, each.span.start) }
-  for each in favored {
-    _ = calendar.add_near(each, shutdown.start, shutdown, calendar.rules.crews)
-  }
-
-  // Units without a bypass choose first. Half the time they can go on to another shutdown.
-  displaced.retain(each => not favored.has(each.unit))
+// Fits cleanings that lost their days in the shutdown around those that took them. Units without a
+// bypass choose first, and the order is otherwise random.
+fn put_back(
+  edit calendar: Calendar,
+  take displaced: List<Cleaning>,
+  shutdown: Span,
+  edit rng: Rng,
+) {
   rng.shuffle(edit displaced)
   for each in displaced.sorted_by(each => calendar.rules.jobs[each.unit].has_bypass) {
-    if calendar.rules.jobs[each.unit].has_bypass or rng.chance(0.5) {
+    // Half the time, a unit without a bypass may go on to another shutdown.
+    may_leave = calendar.rules.jobs[each.unit].has_bypass or rng.chance(0.5)
+    if may_leave {
       place(edit calendar, each.unit, each.span.start)
     } else {
-      _ = calendar.add_near(each.unit, shutdown.start, shutdown, calendar.rules.crews)
+      place_in(edit calendar, each.unit, shutdown)
     }
   }
 }
@@ -168,4 +182,18 @@ fn starts_of(calendar: Calendar, unit: Size) -> List<Int> {
 fn cancel_start(edit calendar: Calendar, unit: Size, start: Int) {
   at = calendar.new_cleanings().find_where(each => each.unit == unit and each.span.start == start)
   _ = calendar.cancel(at else panic("the start came from this calendar"))
+}
+
+// Cancels the unit's new cleaning that starts nearest to that day, if it has any.
+fn cancel_nearest(edit calendar: Calendar, unit: Size, day: Int) {
+  nearest = starts_of(calendar, unit).min_by(start => (start - day).abs()) else return
+  cancel_start(edit calendar, unit, nearest)
+}
+
+// Cancels the new cleanings that have any of these days, and returns them.
+fn cancel_during(edit calendar: Calendar, days: Span) -> List<Cleaning> {
+  canceled = calendar.new_cleanings()
+    .filter(each => each.span.start < days.end and days.start < each.span.end)
+  for each in canceled { cancel_start(edit calendar, each.unit, each.span.start) }
+  canceled
 }
