@@ -65,13 +65,20 @@ pub fn plan(
 
 // At first the search may step to a calendar that's dearer by this fraction, to get out of a dead
 // end. The allowance fades to nothing as the trials run out.
+//
+// When the money runs out, a unit gains a cleaning only if another loses one. So the dead ends are
+// deeper, the more so the fewer cleanings there are.
+//
+// The figures for that were tuned on just two plants. On examples/refinery.json within 800,000,
+// with 21 cleanings, the widest allowance kept all 16 seeds that were tried under 22,400,000. But
+// it made a plan for 40 units 0.2% dearer, so it narrows to the usual one by 130 cleanings.
 fn allowance_for(cheapest: Baseline) -> F64 {
-  usual = 0.001
+  (usual, widest) = (0.001, 0.006)
   if cheapest.left_out == 0 { return usual }
 
-  // When the money runs out, a unit gains a cleaning only if another loses one. So the dead ends
-  // are deeper, the more so the fewer cleanings there are. These figures were found by trial.
-  (0.13 / F64(cheapest.forecast.calendar.cleanings.size)).clamp(usual, 0.006)
+  cleanings = cheapest.forecast.calendar.cleanings.size
+  if cleanings == 0 { return widest }
+  (0.13 / F64(cleanings)).clamp(usual, widest)
 }
 
 // Returns the cheapest calendar that it comes across.
