@@ -1,5 +1,5 @@
 // Runs the plant through the planning period under a calendar, a day at a time, and prices it.
-import ./budget
+import ./budget { Amount }
 import ./calendar { Calendar, is_being_cleaned }
 import ./furnace { Operation }
 import ./plant { Plant }
@@ -74,6 +74,14 @@ pub fn Forecast.new(train: Train, take calendar: Calendar) -> Forecast {
   }
 
   claim if succeeds { result.is_priced_for(train.plant) }
+
+  // So a claim that a calendar is within the budget also limits the cleaning cost that's reported.
+  claim if succeeds {
+    every most: Amount {
+      budget.is_within(train.plant, result.calendar.cleanings, most)
+        == (result.costs.cleaning <= most)
+    }
+  }
 
   totals = run(train, calendar, _ => {})
   costs = price(train.plant, calendar, totals)

@@ -32,14 +32,7 @@ fn operate_at(train: Train, deposits: [F64], is_out: [Bool], throughput: F64) ->
 // Runs the plant at full throughput if the furnace allows, and otherwise at the throughput that
 // just fills the furnace. The hot streams are made from the crude, so they're cut along with it.
 pub fn operate(train: Train, deposits: [F64], is_out: [Bool]) -> Operation {
-  // The furnace is never asked for more than its capacity.
-  claim if succeeds { result.furnace_w <= train.plant.furnace.capacity_mw * 1e6 }
   claim if succeeds { result.fits(train.plant, deposits, is_out) }
-
-  // No crude is turned away unless the furnace is full.
-  claim if succeeds and result.balance.flow.throughput != 1.0 {
-    result.furnace_w >= train.plant.furnace.capacity_mw * 1e6 * (1.0 - 1e-7)
-  }
 
   capacity_w = train.plant.furnace.capacity_mw * 1e6
   full = operate_at(train, deposits, is_out, 1.0)

@@ -50,8 +50,6 @@ pub fn baseline(train: Train, booked: Calendar, given: Length?, limit: Amount? =
     budget.is_within(train.plant, result.forecast.calendar.cleanings, limit)
   }
 
-  claim if succeeds and limit is some(most) { result.forecast.costs.cleaning <= most }
-
   claim if succeeds {
     any routine in routines(train.plant.rules, given) {
       routine.interval == result.interval

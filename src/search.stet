@@ -39,8 +39,6 @@ pub fn plan(
     budget.is_within(train.plant, result.chosen.calendar.cleanings, limit)
   }
 
-  claim if succeeds and limit is some(most) { result.chosen.costs.cleaning <= most }
-
   // Its figures are those of its own calendar, and the fixed intervals are the ones asked for.
   claim if succeeds {
     identical(result.chosen, Forecast(train, result.chosen.calendar))
@@ -92,13 +90,11 @@ fn improve(
 ) -> Forecast {
   proved require start.calendar.rules == train.plant.rules
   proved require budget.is_within(train.plant, start.calendar.cleanings, limit)
-  proved require if limit is some(most) { start.costs.cleaning <= most }
 
   claim if succeeds {
     budget.is_within(train.plant, result.calendar.cleanings, limit)
   }
 
-  claim if succeeds and limit is some(most) { result.costs.cleaning <= most }
   claim if succeeds { result.costs.total() <= start.costs.total() }
   claim if succeeds { result.calendar.rules == start.calendar.rules }
   claim if succeeds { result.calendar.bookings == start.calendar.bookings }
@@ -114,7 +110,6 @@ fn improve(
     invariant best.calendar.bookings == bookings and current.calendar.bookings == bookings
     invariant identical(best, start) or identical(best, Forecast(train, best.calendar))
     invariant budget.is_within(train.plant, best.calendar.cleanings, limit)
-    invariant if limit is some(most) { best.costs.cleaning <= most }
 
     var calendars = List<Calendar>()
     for _ in 0..min(round_size, trials - done) {
@@ -137,7 +132,6 @@ fn improve(
       invariant best.calendar.bookings == bookings and current.calendar.bookings == bookings
       invariant identical(best, start) or identical(best, Forecast(train, best.calendar))
       invariant budget.is_within(train.plant, best.calendar.cleanings, limit)
-      invariant if limit is some(most) { best.costs.cleaning <= most }
 
       if trial.costs.total() < best.costs.total() { best = trial }
       score = F64(trial.costs.total()) - allowance * rng.float()
