@@ -1,11 +1,12 @@
 // Improves a calendar by trial. Each trial changes the calendar a little and runs the whole period.
 import parallel
-import random
+import random { Rng }
 import ./budget { Amount }
 import ./calendar { Calendar, Length }
 import ./forecast { Forecast }
 import ./intervals { Baseline }
 import ./moves
+import ./plant { Plant }
 import ./train { Train }
 
 // A round's trials run side by side. Its size is fixed so that the answer doesn't depend on the
@@ -92,52 +93,79 @@ fn improve(
   proved require budget.is_within(train.plant, start.calendar.cleanings, limit)
 
   claim if succeeds {
-    budget.is_within(train.plant, result.calendar.cleanings, limit)
+    is_allowed(result.calendar, start.calendar, train.plant, limit)
   }
 
   claim if succeeds { result.costs.total() <= start.costs.total() }
-  claim if succeeds { result.calendar.rules == start.calendar.rules }
-  claim if succeeds { result.calendar.bookings == start.calendar.bookings }
   claim if succeeds {
     identical(result, start) or identical(result, Forecast(train, result.calendar))
   }
 
-  spec rules = start.calendar.rules
-  spec bookings = start.calendar.bookings
-  var rng = random.new(seed), current = copy start, best = copy start
+  var rng = random.new(seed), progress = Progress { current: start, best: start }
   for done in 0..trials by round_size {
-    invariant best.calendar.rules == rules and current.calendar.rules == rules
-    invariant best.calendar.bookings == bookings and current.calendar.bookings == bookings
-    invariant identical(best, start) or identical(best, Forecast(train, best.calendar))
-    invariant budget.is_within(train.plant, best.calendar.cleanings, limit)
+    invariant is_allowed(progress.current.calendar, start.calendar, train.plant, limit)
+    invariant is_allowed(progress.best.calendar, start.calendar, train.plant, limit)
+    invariant identical(progress.best, start)
+      or identical(progress.best, Forecast(train, progress.best.calendar))
 
-    var calendars = List<Calendar>()
-    for _ in 0..min(round_size, trials - done) {
-      invariant every calendar in calendars {
-        calendar.rules == rules
-          and calendar.bookings == bookings
-          and budget.is_within(train.plant, calendar.cleanings, limit)
-      }
-
-      var varied = moves.vary(current.calendar, edit rng)
-      moves.economize(edit varied, train.plant, limit, edit rng)
-      if varied.in_order() != current.calendar.in_order() { calendars.push(varied) }
-    }
-
+    count = min(round_size, trials - done)
+    calendars = draw_trials(progress.current.calendar, count, train.plant, limit, edit rng)
     left = 1.0 - F64(done) / F64(trials)
-    allowance = first_allowance * left * left * F64(best.costs.total())
-    var bar = F64(current.costs.total())
-    for trial in parallel.map(calendars, calendar => Forecast(train, calendar)) {
-      invariant best.calendar.rules == rules and current.calendar.rules == rules
-      invariant best.calendar.bookings == bookings and current.calendar.bookings == bookings
-      invariant identical(best, start) or identical(best, Forecast(train, best.calendar))
-      invariant budget.is_within(train.plant, best.calendar.cleanings, limit)
-
-      if trial.costs.total() < best.costs.total() { best = trial }
-      score = F64(trial.costs.total()) - allowance * rng.float()
-      if score < bar { (current, bar) = (trial, score) }
-    }
+    allowance = first_allowance * left * left * F64(progress.best.costs.total())
+    progress.judge(
+      parallel.map(calendars, calendar => Forecast(train, calendar)),
+      allowance,
+      edit rng,
+    )
   }
 
-  best
+  progress.best
+}
+
+// Whether the calendar has the rules and the bookings of `start`, and is within the budget.
+spec fn is_allowed(calendar: Calendar, start: Calendar, plant: Plant, limit: Amount?) -> Bool {
+  calendar.rules == start.rules
+    and calendar.bookings == start.bookings
+    and budget.is_within(plant, calendar.cleanings, limit)
+}
+
+// Varies the calendar this many times, and returns those that differ from it.
+fn draw_trials(
+  current: Calendar,
+  count: Int,
+  plant: Plant,
+  limit: Amount?,
+  edit rng: Rng,
+) -> List<Calendar> {
+  claim every trial in result { is_allowed(trial, current, plant, limit) }
+
+  var trials = List<Calendar>()
+  for _ in 0..count {
+    var varied = moves.vary(current, edit rng)
+    moves.economize(edit varied, plant, limit, edit rng)
+    if varied.in_order() != current.in_order() { trials.push(varied) }
+  }
+
+  trials
+}
+
+// The next trials are drawn from `current`, which may be dearer than the best so far.
+data Progress { current: Forecast, best: Forecast }
+
+// Takes a random part of the allowance off each trial's cost, and steps to the lowest if that's
+// below the current calendar's cost.
+fn Progress.judge(edit self, trials: [Forecast], allowance: F64, edit rng: Rng) {
+  claim is_one_of(@current, old @current, trials) and is_one_of(@best, old @best, trials)
+  claim @best.costs.total() <= (old @best).costs.total()
+
+  var bar = F64(@current.costs.total())
+  for trial in trials {
+    if trial.costs.total() < @best.costs.total() { @best = trial }
+    score = F64(trial.costs.total()) - allowance * rng.float()
+    if score < bar { (@current, bar) = (trial, score) }
+  }
+}
+
+spec fn is_one_of(kept: Forecast, earlier: Forecast, trials: [Forecast]) -> Bool {
+  identical(kept, earlier) or any trial in trials { identical(kept, trial) }
 }
