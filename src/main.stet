@@ -1,4 +1,4 @@
-// The command line: reads the files, runs a command and prints its report.
+// The command line: runs a command, saves its files and prints its report.
 import cli
 import io
 import system
@@ -40,19 +40,25 @@ data WouldOverwrite { name: Text }
 
 // Returns the report.
 fn run(command: Command) -> Text {
-  // Each command starts from its own plant file and options.
+  // Each command starts from what was read for its own plant file and options.
   claim before plan(given, _, _) {
-    command is :plan(file, terms, _, _) and (given.plant_file, given.terms) == (file, terms)
+    command is :plan(file, terms, _, _) and was_read(given, file, terms)
   }
 
   claim before assess(given, _, _) {
-    command is :assess(file, _, terms, _) and (given.plant_file, given.terms) == (file, terms)
+    command is :assess(file, _, terms, _) and was_read(given, file, terms)
   }
 
   match command {
     :plan(file, terms, options, chart) => plan(Inputs.read(file, terms), options, chart)
     :assess(file, own_file, terms, chart) => assess(Inputs.read(file, terms), own_file, chart)
     :balance(file) => balance(inputs.read_train(file))
+  }
+}
+
+spec fn was_read(given: Inputs, plant_file: cli.File, terms: Terms) -> Bool {
+  any Inputs.read(file, options) returned read {
+    (file, options) == (plant_file, terms) and identical(read, given)
   }
 }
 
