@@ -1,30 +1,26 @@
 # descale
 
-Decides when to clean the heat exchangers that preheat a refinery's crude. It rebalances the train's
-temperatures each day, grows each unit's deposit from its wall temperature and flow speed, and
-improves a cleaning calendar by trial. It reports fuel, lost heat, lost production, and the savings
-against cleaning at fixed intervals.
+descale tells a refinery when to clean the heat exchangers that warm its crude oil.
 
-## Running it
+A refinery saves fuel by passing its cold crude through a train of exchangers, or *units*, which take heat
+from hot streams on their way out. Deposits slowly build up in the units and insulate them. The furnace then
+burns more fuel to make up the heat, and once it's at its capacity, crude has to be turned away. Cleaning a
+unit cures that, but it costs money and takes the unit out of service for days. It also changes how fast
+the others foul.
+
+You describe the plant in a JSON file. descale simulates it a day at a time, tries thousands of cleaning
+calendars, and prints the cheapest that it finds. It also says what that saves against cleaning at fixed
+intervals. The rules of a calendar are proved, while the physics and the search are only tested, as
+[the last section](#whats-proved-and-whats-only-tested) explains.
+
+## Making a plan
+
+Build the program, and plan three years of the example refinery. The plan takes a few seconds.
 
     stet build -o tmp/descale
-    tmp/descale balance examples/refinery.json
-    tmp/descale plan examples/refinery.json --save tmp/calendar.csv --daily tmp/daily.csv
-    tmp/descale assess examples/refinery.json tmp/calendar.csv --interval 365
+    tmp/descale plan examples/refinery.json
 
-- `balance` shows each unit's temperatures with today's deposits, to compare with the real plant.
-- `plan` searches for a calendar. `--trials N` (10,000) sets how long, and `--seed N` tries another
-  search. The example takes a few seconds, and 40 units over ten years take a minute or two on four
-  cores, plus about four seconds for each crew up to the number of units. A shutdown near the start or
-  a tight budget can double those seconds. `assess` takes them too, unless it's given `--interval`.
-- `assess` checks and prices a calendar of your own: a CSV file with the columns `unit`, `first_day`
-  and, if you like, `last_day`. `plan --save` writes one. Other columns are skipped, but a file that
-  has any must have `last_day` too, even if its cells are empty.
-
-Both `plan` and `assess` compare with the cheapest fixed interval that they find, or with
-`--interval DAYS`. `--daily` writes each day's fuel, heat, throughput and deposits as CSV. The exit
-code is 1 for a wrong plant, calendar or booking, or for going over the budget, and 2 for a wrong command
-or a file that can't be used. A command that gives an option twice is wrong, even with the same value.
+It prints this report, whose list of 26 cleanings is cut short here:
 
     Next: clean E7, starting 2027-02-05.
 
@@ -48,24 +44,67 @@ or a file that can't be used. A command that gives an option twice is wrong, eve
     This calendar saves 419,511 (1.9%) against cleaning every 154 days.
     On its worst day, heat given up and heat gained differ by 0.000 W.
 
-The search finds a good calendar, and not always the best. When a shutdown can't hold every unit, it tries
-other ways to share it out, and cost decides. It puts no value on how clean the train is when the period
-ends, so plan well past the dates that you'll act on.
+The first line says what to do next. The table compares the plan with the cheapest fixed interval that was
+tried, and with no cleaning at all. To plan for your own refinery, copy the example and fill in
+[the plant file](#the-plant-file).
 
-The reports of `plan` and `assess` end with a line for each unit that takes more than 1 kW from the
-crude on any day, either under the printed calendar or with no cleaning. The lines are in the order
-of `units`, and change no calendar, figure or exit code. One wrong stream can also make a unit on
-another stream cool the crude.
+A report may end with warnings. There's one for each unit that takes more than 1 kW from the crude on any
+day, either under the printed calendar or with no cleaning. They're in the order of `units`, and change no
+calendar, figure or exit code. One wrong stream can also make a unit on another stream cool the crude.
 
     Warning: E5 cools the crude. Check its hot stream.
 
+## The other commands and options
+
+    tmp/descale plan examples/refinery.json --save tmp/calendar.csv --daily tmp/daily.csv
+    tmp/descale assess examples/refinery.json tmp/calendar.csv --interval 365
+    tmp/descale balance examples/refinery.json
+
+`assess` checks and prices a calendar of your own, and prints the same kind of report as `plan`. The calendar
+is a CSV file with the columns `unit`, `first_day` and, if you like, `last_day`. Other columns are skipped,
+but a file that has any must have `last_day` too, even if its cells are empty.
+
+`balance` shows each unit's temperatures with today's deposits, so that you can compare them with the real
+plant's.
+
+| Option | Commands | What it does |
+|-|-|-|
+| `--save FILE` | `plan` | Writes the calendar as CSV, which `assess` reads |
+| `--trials N` | `plan` | Sets how many calendars to try, which is 10,000 by default |
+| `--seed N` | `plan` | Tries another search |
+| `--daily FILE` | `plan`, `assess` | Writes each day's fuel, heat, throughput and deposits as CSV |
+| `--interval DAYS` | `plan`, `assess` | Compares with this [fixed interval](#the-fixed-intervals), in place of the cheapest |
+| `--booked FILE` | `plan`, `assess` | Keeps the [cleanings that can no longer move](#replanning-each-month) |
+| `--budget AMOUNT` | `plan`, `assess` | Limits [what's spent on cleanings](#keeping-within-a-budget) |
+
+The exit code is 1 for a wrong plant, calendar or booking, or for going over the budget. It's 2 for a wrong
+command or a file that can't be used. A command that gives an option twice is wrong, even with the same value.
+
+## Limits
+
+- The search finds a good calendar, and not always the best. It puts no value on how clean the train is when
+  the period ends, so plan well past the dates that you'll act on.
+- The order of `units` can change the fixed intervals. The example's saved plan saves 419,511, or 890,155
+  with `units` reversed.
+- An interval that isn't tried can be cheaper than all that are. On the example with `--budget 100000`,
+  574 days costs 43,628,280, and the chosen 490 costs 47,085,168. One that's longer than the period can be
+  cheaper too.
+- A tight budget slows the whole search. With the default trials on four cores, the first plant in
+  [test/large.py](test/large.py), which has 40 units and ten years, took 51 seconds, and 163 with
+  `--budget 900000`.
+- At that size, each crew up to the number of units adds about four seconds, which a shutdown near the start or
+  a tight budget can double. `assess` takes those seconds too, unless it's given `--interval`.
+- An output that can't be written is found only after the search, and the report is then lost.
+- A booked row with last year's date by mistake is skipped without a word.
+
 ## Replanning each month
 
-`plan` and `assess` take `--booked FILE`, a calendar file of the cleanings that can no longer move.
-They're kept even if they lose money, and any other cleaning is new. Say that it's now 10 March, that E7
-is being cleaned, and that the contractor has confirmed E5 for April. Write those two rows as a saved
-calendar has them, as in [examples/booked.csv](examples/booked.csv). Then start the period today, and
-enter today's deposits. This example keeps its old deposits, and adds 30 days' notice and a blackout:
+`plan` and `assess` take `--booked FILE`, a calendar file of the *bookings*, which are the cleanings that can
+no longer move. They're kept even if they lose money, and any other cleaning is new.
+
+Say that it's now 10 March, that E7 is being cleaned, and that E5 is booked for April. Write those two rows
+as a saved calendar has them, as in [examples/booked.csv](examples/booked.csv). Then start the period today,
+and enter today's deposits. This example keeps its old deposits, and adds 30 days' notice and a blackout:
 
     sed -e 's/2027-02-01/2027-03-10/' \
       -e 's/"crews"/"notice_days": 30, "blackouts": [{"first": "2027-06-15", "last": "2027-07-15"}], &/' \
@@ -88,7 +127,7 @@ The report marks each cleaning, names the next new one, and prices the bookings 
     Total cost                   21,338,937      21,703,788   53,869,660
 
 - A booked row that ends before the period is skipped, so next month just add the rows that have been
-  confirmed since. It must still name a unit, and any last day must be right.
+  booked since. It must still name a unit, and any last day must be right.
 - One that begins before the period and ends within it is under way. Its unit is out, has no deposit and
   holds a crew until its last day. Its earlier days count for nothing, but it keeps its true dates and
   its whole cost.
@@ -130,7 +169,8 @@ without one. With 800,000:
 
 ## The fixed intervals
 
-The savings are measured against the cheapest of these ways to clean at a fixed interval:
+At a fixed interval, every unit falls due for cleaning once in each interval, which is called a *turn*. The
+savings are measured against the cheapest of these ways to do that:
 
 - The intervals are whole weeks, since plants schedule by the week: every one up to a year, and then
   steps of about 4%, until one is as long as the period. `--interval` names a single one, of any number of days.
@@ -187,14 +227,15 @@ can nest: `{"split": [{"share": 0.55, "route": ["E4A"]}, {"share": 0.45, "route"
 - A unit passes heat by the effectiveness-NTU method, with
   `1/U = 1/crude film + deposit + 1/hot film`. All the units are solved together, so a hot stream may
   run against the crude. Heat capacities are constant, and pressure drop and the desalter are left out.
-- Each day a deposit grows by `a · v^-0.8 · exp(-E / (R · T)) - s · v^0.8`, if that's positive. v is the
-  crude's speed in m/s. T is the wall's temperature in kelvin: the crude's mean temperature in the
-  unit, plus the heat flux over the crude's film coefficient.
+- Each day a deposit grows by `a · v^-0.8 · exp(-E / (R · T)) - s · v^0.8`, if that's positive, which is a
+  threshold law in Polley's form. v is the crude's speed in m/s. T is the wall's temperature in kelvin: the
+  crude's mean temperature in the unit, plus the heat flux over the crude's film coefficient.
 - The furnace heats the crude the rest of the way. If that's beyond its capacity, all the flows are
   cut by the same fraction until it fits. The crude's film falls as the flow to the power 0.8, and the
   hot film as the power 0.6. The crude that's turned away is the lost production.
 - Lost heat is what the furnace adds because the crude arrives colder than from a clean train.
-- A calendar costs its fuel, its lost production and its cleanings.
+- A calendar costs its fuel, its lost production and its cleanings. Cost also decides who gets a shutdown
+  that can't hold every unit, since the search tries other ways to share it out.
 
 ## What's proved, checked and tested
 
