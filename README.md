@@ -237,84 +237,98 @@ can nest: `{"split": [{"share": 0.55, "route": ["E4A"]}, {"share": 0.45, "route"
 - A calendar costs its fuel, its lost production and its cleanings. Cost also decides who gets a shutdown
   that can't hold every unit, since the search tries other ways to share it out.
 
-## What's proved, checked and tested
+## What's proved, and what's only tested
 
-**Proved of calendars,** whether the program planned them or read them. A booking's days before the
+A rule that's *proved* holds for every input, as `stet prove` shows. One that's *tested* held on the cases that
+`stet test --scripts` tries. In short:
+
+- **It's proved** that every calendar keeps the plant's rules, the bookings and the budget, and that a plan
+  never costs more than the fixed intervals beside it.
+- **It's checked on every simulated day** that the heat balances, and that the furnace is within its capacity.
+- **It's only tested** that the physics is right, that the search finds a good calendar, and that the text
+  which is read and printed is right. Nothing has been compared with a real refinery.
+
+### Calendars
+These are proved of every calendar, whether the program planned it or read it. A booking's days before the
 period need no shutdown, and may be in a blackout.
 - A unit without a bypass is cleaned only on days of a listed shutdown.
 - Cleanings on one day never outnumber the crews, and no unit is cleaned twice at once.
 - No cleaning has a day in a blackout, and no new one starts within the notice.
-- Each cleaning takes its full number of days, and ends within the period. Only a booking may begin
-  before it.
-- A cleaning or a booking on a given day is refused only if it would break one of those rules, or if its
-  row names no unit or has the wrong last day. The reason that's given is only tested.
+- Each cleaning takes its full number of days, and ends within the period. Only a booking may begin before it.
+- A cleaning on a given day is refused only if it would break one of those rules, or if its row names no unit
+  or has the wrong last day.
 
-**Proved of the files that are read.** These proofs start from the fields that the JSON and CSV
-readers return. That reading is only tested, and so is that a good file is accepted.
-- Every calendar that's priced is under the plant file's own period, crews, shutdowns, blackouts,
-  notice, bypasses and cleaning days, with each date turned into the right day.
-- The furnace, the prices, and each unit's figures and starting deposit are the file's. The streams'
-  flows, temperatures and routes are only tested.
-- The bookings are the booked file's rows, no more and no fewer, but for those that end before the period.
-- The calendar that `assess` prices is the bookings, and just those rows of its own file that don't
-  repeat one of the booked file's.
+The reason that's given for a refusal is only tested.
 
-**Proved of a forecast.** Carrying the deposits from one day to the next is only tested, and so are
-working out and adding up each day's fuel, lost heat and lost production.
-- Each day of the period is run once, in order, starting from today's deposits. The plant stops on
-  just the days of its shutdowns.
-- On each day, a unit that's being cleaned loses its whole deposit, and no other deposit shrinks.
-- On no day do heat given up and heat gained differ by more than the figure for the worst day. That the
-  figure isn't too high is only tested.
-- The costs are the fuel and the lost production at the file's prices, rounded, and the exact sum of
-  the cleanings' costs.
+### Reading the files
+These are proved, starting from the fields that the JSON and CSV readers return.
+- Every calendar that's priced is under the plant file's own period, crews, shutdowns, blackouts, notice,
+  bypasses and cleaning days, with each date turned into the right day.
+- The furnace, the prices, and each unit's figures and starting deposit are the file's.
+- The bookings are just the booked file's rows, but for those that end before the period.
+- `assess` prices the bookings, and just those rows of its own file that don't repeat a booked row.
 
-**Proved of the commands.** These proofs stop at the values that are handed to the report and to the
-two files. Reading the command line is only tested, and so is all the text that's printed or saved, such
-as the dates, the statuses, "Next", the savings and the refusals.
-- `plan` searches with the plant, bookings, `--budget`, `--interval`, `--trials` and `--seed` that it was given.
-- Every booking is in the plan, in the assessed calendar and in the fixed intervals, once and on its own
-  days. The report's last column is the forecast of the bookings alone.
-- A plan's figures are the forecast of its own calendar, and the report and both files get that one
-  calendar. Its total cost is never above that of the fixed intervals beside it.
-- The cleanings of the plan, of the assessed calendar and of the fixed intervals never cost more than
-  `--budget`, bookings included. Nothing is reported or written if the bookings or the assessed calendar
-  are over it. That a command within the budget is accepted is only tested.
-- The fixed intervals keep the plant's own rules. No fixed cleaning starts less than half an interval
-  from the first day of one of its unit's bookings.
-- The fixed intervals cost no more than any fixed calendar that's tried, followed until its money runs out.
-  Which calendars are tried, the days on which they clean, where they stop and how ties are settled are
-  only tested.
-- The count of cleanings left out is the number missing from the whole fixed calendar, and is above 0 just
-  when that calendar is over the budget.
+The readers themselves are only tested. So are the streams' flows, temperatures and routes, and that a good
+file is accepted.
+
+### Plans and reports
+These are proved, as far as the values that are handed to the report and to the two files.
+- `plan` searches with the plant, bookings and options that it was given.
+- The plan, the assessed calendar and the fixed intervals each have every booking, once and on its own days.
+- Their cleanings never cost more than `--budget`, bookings included. Nothing is reported or written if the
+  bookings or the assessed calendar are over it.
+- A plan's figures are the forecast of its own calendar, and the report and both files get that one calendar.
+- A plan never costs more than the fixed intervals beside it.
+- The report's last column is the forecast of the bookings alone.
 - `balance` uses today's deposits, with every unit in service.
 
-**Checked on every simulated day** that the plant runs. If one of these can't be met, the command
-fails. It's proved that no day gets past them, but only tested that ordinary plants meet them. Heat
-must match to within one part in a million, plus one watt.
-- A unit that's being cleaned passes no heat at all.
-- Each other unit's duty is what it passes, with that day's deposit, between its two inlet
-  temperatures. The formula for what it passes is only tested.
-- Heat given up by the hot streams matches heat gained by the crude on its way to the furnace.
-  Following the temperatures along the routes is only tested.
-- The furnace's duty, which is the heat that the crude still needs, is within its capacity. No crude
-  is turned away unless the furnace is full, to one part in ten million. That the plant never runs
-  above its full flow is only tested.
+It's only tested that the command line is read rightly, that a command within the budget is accepted, and that
+an output never replaces an input. So is all the text that's printed or saved, including the warnings.
 
-**Only tested:**
-- The physics, against textbook values and two slow models that share no code with the program. One
-  takes any plant. It's compared day by day with a month of the example refinery, and with random
-  plants of up to five units that have nested splits, both layouts, suppression and starting
-  deposits. Nothing has been compared with a real refinery.
-- The reports and both files. For those random plants, with and without bookings, blackouts, notice and
-  a budget, the calendar that's printed is checked against the file's rules, and its figures against the
-  model's. A saved plan is assessed just as it was planned.
-- The search, which finds the cheapest of all calendars in a two-week case, with and without a budget,
-  and that a plan never costs more than cleaning nothing new.
-- Who gets a shutdown. For random plants of up to five units that compete for one, the plan is the cheapest
-  way to share it, with `units` in either order. The example's goes to E6 when it can't hold E3 too.
-- The fixed intervals. For the random plants they're the cheapest of the calendars that the model
-  places, and another crew never makes them cost more, with or without a budget. The report says that
+### Comparing with fixed intervals
+These are proved.
+- The fixed intervals keep the plant's own rules, and no fixed cleaning starts less than half an interval from
+  the first day of one of its unit's bookings.
+- They cost no more than any fixed calendar that's tried, followed until its money runs out.
+- The count of cleanings left out is the number missing from the whole fixed calendar, and is above 0 just
+  when that calendar is over the budget.
+
+Which calendars are tried, the days on which they clean, where they stop and how ties are settled are only
+tested. So is the rule that another crew never makes them cost more.
+
+### The simulation
+These are proved.
+- Each day of the period is run once, in order, starting from today's deposits. The plant stops on just the
+  days of its shutdowns.
+- On each day, a unit that's being cleaned loses its whole deposit, and no other deposit shrinks.
+- On no day do heat given up and heat gained differ by more than the figure for the worst day.
+- The costs are the fuel and the lost production at the file's prices, rounded, and the exact sum of the
+  cleanings' costs.
+
+These are checked on every day that the plant runs, and the command fails if one can't be met. It's proved that
+no day gets past the checks. Heat has to match to one part in a million, plus one watt.
+- A unit that's being cleaned passes no heat at all.
+- Each other unit's duty is what it passes, with that day's deposit, between its two inlet temperatures.
+- Heat given up by the hot streams matches heat gained by the crude on its way to the furnace.
+- The furnace's duty, which is the heat that the crude still needs, is within its capacity. No crude is turned
+  away unless the furnace is full, to one part in ten million.
+
+The rest is only tested. That includes the formula for what a unit passes, following the temperatures along the
+routes, carrying the deposits to the next day, and working out and adding up each day's fuel, lost heat and
+lost production. It's also only tested that ordinary plants meet the checks, that the plant never runs above
+its full flow, and that the figure for the worst day isn't too high.
+
+### How it's tested
+- **The physics** is compared with textbook values, and with two slow models that share no code with the
+  program. One takes any plant. It's compared day by day on a month of the example, and on random plants of up
+  to five units, with nested splits, both layouts, suppression and starting deposits.
+- **The reports and both files** are held to that model's rules, figures and warnings on the random plants, with
+  and without bookings, blackouts, notice and a budget. Each saved plan must be assessed just as it was planned.
+- **The fixed intervals** must be the cheapest of the calendars that the model places. The report must say that
   they ran out of money just when the model's did, and with its count.
-- The warnings, which for those plants name just the units that cool the crude in the model.
-- That an output never replaces an input.
+- **The search** must find the cheapest of all calendars in a two-week case, with and without a budget, and the
+  cheapest way to share a shutdown in random plants, with `units` in either order. The example's shutdown must
+  go to E6 when it can't hold E3 too, and no plan may cost more than cleaning nothing new.
+
+The tests of the commands are in [src/commands](src/commands), with a file for each command or rule. Each other
+module's tests are beside it in src, and the scripts in [test](test) run the built program.
