@@ -49,7 +49,11 @@ pub fn Inputs.read(plant_file: cli.File, terms: Terms) -> Inputs {
 pub fn Inputs.files(self) -> List<cli.File?> { [@plant_file, @terms.booked] }
 
 // A booked file that has no bookings left in it still counts.
-pub fn Inputs.has_booked_file(self) -> Bool { @terms.booked is not none }
+pub fn Inputs.has_booked_file(self) -> Bool {
+  claim result == (@terms.booked is not none)
+
+  @terms.booked is not none
+}
 
 // Reads the user's own calendar, and returns it together with the bookings.
 pub fn Inputs.read_calendar(self, file: cli.File) -> Calendar {
